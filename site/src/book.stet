@@ -1,0 +1,125 @@
+// The attendance book: who is listed, who came each Sunday, and who has called whom. It holds only
+// what someone wrote down. Rhythms and suggestions are worked out from it each time.
+import json { Json }
+import time { Date }
+import unicode
+import ./calendar { Week }
+
+pub type PersonId = distinct Int
+pub type HouseholdId = distinct Int
+
+// Travel that was announced. It includes both of its days.
+pub data Trip { from: Date, to: Date, note: Text = "" } where from <= to
+
+// What's typed into the form for a person.
+pub data Details { name: Text, phone: Text = "", is_on_committee: Bool = false }
+
+pub data Person {
+  key id: PersonId,
+  household: HouseholdId,
+  details: Details,
+  wants_no_contact: Bool,
+  trips: List<Trip> = [],
+}
+
+// A sheet stays open while people are being ticked off, so that one which is left half done counts
+// against nobody.
+pub type Status = open | finished | canceled
+
+// One Sunday's page. A Sunday that nobody recorded has none.
+pub data Sheet { status: Status = :open, present: Set<PersonId> = Set() }
+
+pub type Book {
+  pub readonly title: Text,
+  pub readonly people: Map<PersonId, Person>,
+  pub readonly sheets: Map<Week, Sheet>,
+  next_id: Size,
+}
+  // An id is never used twice, so a newcomer can't inherit someone else's record.
+  claim every id, person in @people { person.id == id and Int(id) < @next_id }
+
+pub Book is Json
+
+pub fn Book.new(title: Str) -> Book { Book { title, people: Map(), sheets: Map(), next_id: 1 } }
+
+pub fn Book.rename(edit self, title: Str) { @title = title }
+
+pub fn Person.is_traveling(self, day: Date) -> Bool {
+  @trips.any(trip => trip.from <= day <= trip.to)
+}
+
+pub fn Book.person_named(self, name: Str) -> Person? {
+  wanted = unicode.name_key(name)
+  @people.values().first_where(person => unicode.name_key(person.details.name) == wanted)
+}
+
+pub fn Book.members(self, household: HouseholdId) -> List<Person> {
+  @people.values().filter(person => person.household == household)
+}
+
+fn Book.new_id(edit self) -> Int {
+  @next_id += 1
+  @next_id - 1
+}
+
+// With no `household`, the person gets one of their own.
+pub fn Book.add_person(edit self, details: Details, household: HouseholdId? = none) -> PersonId {
+  claim every id, person in old @people { @people.get(id) == person }
+
+  id = PersonId(@new_id())
+  home = household else HouseholdId(@new_id())
+  @people[id] = Person { id, household: home, details, wants_no_contact: false }
+  id
+}
+
+pub fn Book.change_person(edit self, id: PersonId, details: Details, household: HouseholdId?) {
+  // Correcting a name or moving house never cancels a request not to be contacted.
+  claim every other, person in old @people {
+    @people.get(other)?.wants_no_contact == person.wants_no_contact
+  }
+
+  home = household else HouseholdId(@new_id())
+  if edit @people.get(id) is some(person) {
+    person.details = details
+    person.household = home
+  }
+}
+
+pub fn Book.set_no_contact(edit self, id: PersonId, wants_no_contact: Bool) {
+  claim if @people.get(id) is some(person) { person.wants_no_contact == wants_no_contact }
+
+  if edit @people.get(id) is some(person) { person.wants_no_contact = wants_no_contact }
+}
+
+pub fn Book.add_trip(edit self, id: PersonId, trip: Trip) {
+  if edit @people.get(id) is some(person) and not person.trips.has(trip) { person.trips.push(trip) }
+}
+
+pub fn Book.remove_trip(edit self, id: PersonId, trip: Trip) {
+  if edit @people.get(id) is some(person) { person.trips.retain(other => other != trip) }
+}
+
+// For someone who no longer agrees to be listed. Their attendance goes with them.
+pub fn Book.remove_person(edit self, id: PersonId) {
+  claim not @people.has(id)
+  claim every _, sheet in @sheets { not sheet.present.has(id) }
+
+  @people.retain((other, _) => other != id)
+  for _, edit sheet in @sheets { _ = sheet.present.swap_remove(id) }
+}
+
+pub fn Book.sheet(self, week: Week) -> Sheet { @sheets.get(week) else Sheet {} }
+
+// Only someone who is listed can be ticked off. Taking the last tick off a sheet opens it again.
+pub fn Book.tick(edit self, week: Week, id: PersonId, is_present: Bool) {
+  if not @people.has(id) { return }
+  edit sheet = @sheets.get_or_insert(week, Sheet {})
+  if is_present { _ = sheet.present.add(id) } else { _ = sheet.present.swap_remove(id) }
+  if sheet.present.is_empty() and sheet.status == :finished { sheet.status = :open }
+}
+
+// A sheet with no ticks can't be finished, since that would make the whole meeting absent.
+pub fn Book.set_status(edit self, week: Week, status: Status) {
+  edit sheet = @sheets.get_or_insert(week, Sheet {})
+  if status != :finished or not sheet.present.is_empty() { sheet.status = status }
+}

@@ -1,0 +1,53 @@
+import json
+
+test "people share a household only when that's asked for" {
+  var book = Book("Test")
+  ann = book.add_person(Details { name: "Ann" })
+  home = (book.people.get(ann) else panic("Ann was added")).household
+  ben = book.add_person(Details { name: "Ben" }, household: home)
+  _ = book.add_person(Details { name: "Cy" })
+  expect book.members(home).map(person => person.id) == [ann, ben]
+
+  book.change_person(ben, Details { name: "Ben" }, none)
+  expect book.members(home).map(person => person.id) == [ann]
+}
+
+test "a name is found however it's capitalized" {
+  var book = Book("Test")
+  id = book.add_person(Details { name: "Inés Ortega" })
+  expect book.person_named("INÉS ortega")?.id == id
+  expect book.person_named("Inés") is none
+}
+
+test "a sheet with nobody on it is never finished" {
+  var book = Book("Test")
+  ann = book.add_person(Details { name: "Ann" })
+  book.set_status(7, :finished)
+  expect book.sheet(7).status == :open
+
+  book.tick(7, ann, true)
+  book.set_status(7, :finished)
+  expect book.sheet(7).status == :finished
+
+  book.tick(7, ann, false)
+  expect book.sheet(7).status == :open
+}
+
+test "someone who has been removed can't be ticked off" {
+  var book = Book("Test")
+  ann = book.add_person(Details { name: "Ann" })
+  book.tick(7, ann, true)
+  book.remove_person(ann)
+  book.tick(8, ann, true)
+  expect book.sheet(7).present.is_empty() and book.sheet(8).present.is_empty()
+}
+
+test "a book reads back as it was saved, unless it would use an id twice" {
+  var book = Book("Test")
+  ann = book.add_person(Details { name: "Ann" })
+  book.add_trip(ann, Trip { from: calendar.sunday(5), to: calendar.sunday(6) })
+  book.tick(7, ann, true)
+  saved = json.encode(book)
+  expect json.try_decode<Book>(saved) == book
+  expect json.try_decode<Book>(saved.replace(`"next_id":3`, `"next_id":1`)) is none
+}

@@ -1,0 +1,27 @@
+// The meeting worships on Sundays, so the book counts time in weeks that begin on one.
+import time { Date }
+
+// This is the day number of Sunday, January 2, 2000, when week 0 begins.
+const first_sunday = 10_958
+
+pub const last_week = 10_000
+pub const weeks_in_year = 52
+
+pub type Week = Int where 0 <= it <= last_week
+
+pub fn sunday(week: Week) -> Date { Date.from_day_number(first_sunday + 7 * week) }
+
+// Returns the week of the latest Sunday that's on or before `day`. A day that's outside the
+// calendar gets the nearest week that's in it.
+pub fn week_of(day: Date) -> Week {
+  (day.day_number() - first_sunday).floor_div(7).clamp(0, last_week)
+}
+
+expect "{sunday(0)}" == "2000-01-02"
+
+test "a week runs from its Sunday to the next Saturday" (week: Week) {
+  expect sunday(week).weekday() == 7
+  for days in 0..7 {
+    expect week_of(Date.from_day_number(sunday(week).day_number() + days)) == week
+  }
+}
