@@ -1,0 +1,102 @@
+// Learns how often someone comes, and whether their present absence is unusual for them.
+import ./attendance { Mark }
+import ./season { Season }
+
+// With fewer visits than this, there's no rhythm to break.
+pub const least_visits = 3
+
+// Only this many of the latest gaps are learned from, since habits change.
+const gaps_remembered = 24
+
+pub table Pace     | label: Str {
+  weekly           | "Nearly every week"
+  most_weeks       | "Most weeks"
+  every_other_week | "About every other week"
+  monthly          | "About once a month"
+  now_and_then     | "Now and then"
+}
+
+// `last_seen` and `missed` are positions in the list of marks that this was learned from.
+pub data Rhythm {
+  pace: Pace,
+  season: Season?,
+  // How many meetings they may let go by between visits, in the ordinary way of things.
+  usual_gap: Size,
+  last_seen: Size,
+  // The absences since they were last seen, apart from those in their season away.
+  missed: List<Size>,
+}
+
+// An absence is unusual once their turn to come has gone by twice, and one more meeting after that.
+pub fn Rhythm.unusual_after(self) -> Int { 2 * (@usual_gap + 1) + 1 }
+
+pub fn Rhythm.is_broken(self) -> Bool { @missed.size >= @unusual_after() }
+
+pub fn is_in_season(season: Season?, at: Int) -> Bool { season is some(away) and away.has(at) }
+
+pub fn learn(marks: [Mark]) -> Rhythm? {
+  claim (result is none) == (marks.count(mark => mark == :present) < least_visits)
+  claim if result is some(rhythm) {
+    marks.get(rhythm.last_seen) == :present
+      and (every at in rhythm.last_seen + 1..marks.size { marks[at] != :present })
+      and are_absences(rhythm.missed, marks, rhythm.season, rhythm.last_seen + 1, marks.size)
+  }
+
+  if marks.count(mark => mark == :present) < least_visits { return none }
+  last_seen = try marks.find_last_where(mark => mark == :present)
+  away = season.find(marks)
+  gaps = attendance.gaps(marks)
+  lengths: List<Size> = gaps[max(0, gaps.size - gaps_remembered)..].map(
+    gap => absences(marks, away, gap.from, gap.to).size
+  )
+  ordinary = without_outliers(lengths)
+
+  Rhythm {
+    pace: pace_of(ordinary),
+    season: away,
+    usual_gap: ordinary.last() else 0,
+    last_seen,
+    missed: absences(marks, away, last_seen + 1, marks.size),
+  }
+}
+
+// `found` has every absence in `from..to` that's out of season, once each, and nothing else.
+pub spec fn are_absences(found: [Size], marks: [Mark], away: Season?, from: Int, to: Int) -> Bool {
+  (every at in found {
+    from <= at < to and marks.get(at) == :absent and not is_in_season(away, at)
+  })
+    and (every i in 1..found.size { found[i - 1] < found[i] })
+    and (every at in from..to {
+      marks.get(at) != :absent or is_in_season(away, at) or found.has(at)
+    })
+}
+
+fn absences(marks: [Mark], away: Season?, from: Size, to: Size) -> List<Size> {
+  claim are_absences(result, marks, away, from, to)
+
+  var found = List<Size>()
+  for at in from..to {
+    if marks[at] == :absent and not is_in_season(away, at) { found.push(at) }
+  }
+
+  found
+}
+
+// Sorts the gaps and sets the longest eighth aside, so that one illness doesn't become a habit.
+fn without_outliers(lengths: [Size]) -> List<Size> {
+  var kept = lengths.sorted()
+  kept.truncate(kept.size - kept.size / 8)
+  kept
+}
+
+fn pace_of(lengths: [Size]) -> Pace {
+  pace_for(100 * lengths.size / max(1, lengths.size + lengths.sum()))
+}
+
+table pace_for(percent_attended: Int) -> Pace {
+  0..=14  => :now_and_then
+  15..=35 => :monthly
+  36..=59 => :every_other_week
+  60..=84 => :most_weeks
+  else    => :weekly
+}
