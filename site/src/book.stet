@@ -7,6 +7,7 @@ import ./calendar { Week }
 
 pub type PersonId = distinct Int
 pub type HouseholdId = distinct Int
+pub type CallId = distinct Int
 
 // Travel that was announced. It includes both of its days.
 pub data Trip { from: Date, to: Date, note: Text = "" } where from <= to
@@ -29,10 +30,29 @@ pub type Status = open | finished | canceled
 // One Sunday's page. A Sunday that nobody recorded has none.
 pub data Sheet { status: Status = :open, present: Set<PersonId> = Set() }
 
+// After a call, the household is left in peace for `rest_days` before it's suggested again.
+pub table CallKind | label: Str              | rest_days: Int {
+  spoke            | "Spoke with them"       | 42
+  visited          | "Visited"               | 42
+  wrote            | "Sent a card or a note" | 21
+  left_message     | "Left a message"        | 7
+}
+
+// A call is kept by the people it was for, so its history follows them if they move. `caller` is
+// none if that was someone who isn't in the book.
+pub data Call {
+  reached: List<PersonId>,
+  caller: PersonId?,
+  day: Date,
+  kind: CallKind,
+  note: Text = "",
+}
+
 pub type Book {
   pub readonly title: Text,
   pub readonly people: Map<PersonId, Person>,
   pub readonly sheets: Map<Week, Sheet>,
+  pub readonly calls: Map<CallId, Call>,
   next_id: Size,
 }
   // An id is never used twice, so a newcomer can't inherit someone else's record.
@@ -40,7 +60,9 @@ pub type Book {
 
 pub Book is Json
 
-pub fn Book.new(title: Str) -> Book { Book { title, people: Map(), sheets: Map(), next_id: 1 } }
+pub fn Book.new(title: Str) -> Book {
+  Book { title, people: Map(), sheets: Map(), calls: Map(), next_id: 1 }
+}
 
 pub fn Book.rename(edit self, title: Str) { @title = title }
 
@@ -99,13 +121,21 @@ pub fn Book.remove_trip(edit self, id: PersonId, trip: Trip) {
   if edit @people.get(id) is some(person) { person.trips.retain(other => other != trip) }
 }
 
-// For someone who no longer agrees to be listed. Their attendance goes with them.
+// For someone who no longer agrees to be listed. Their attendance and the calls that were only
+// for them go too, and the calls that they made no longer name them.
 pub fn Book.remove_person(edit self, id: PersonId) {
   claim not @people.has(id)
   claim every _, sheet in @sheets { not sheet.present.has(id) }
+  claim every _, call in @calls { call.caller != id and not call.reached.has(id) }
 
   @people.retain((other, _) => other != id)
   for _, edit sheet in @sheets { _ = sheet.present.swap_remove(id) }
+  for _, edit call in @calls {
+    call.reached.retain(other => other != id)
+    if call.caller == id { call.caller = none }
+  }
+
+  @calls.retain((_, call) => not call.reached.is_empty())
 }
 
 pub fn Book.sheet(self, week: Week) -> Sheet { @sheets.get(week) else Sheet {} }
@@ -122,4 +152,24 @@ pub fn Book.tick(edit self, week: Week, id: PersonId, is_present: Bool) {
 pub fn Book.set_status(edit self, week: Week, status: Status) {
   edit sheet = @sheets.get_or_insert(week, Sheet {})
   if status != :finished or not sheet.present.is_empty() { sheet.status = status }
+}
+
+// Anyone who was removed while the call was being written down is left out of it.
+pub fn Book.record_call(edit self, take call: Call) {
+  call.reached.retain(id => @people.has(id))
+  if call.caller is some(id) and not @people.has(id) { call.caller = none }
+  if call.reached.is_empty() { return }
+  id = CallId(@new_id())
+  @calls[id] = call
+}
+
+pub fn Book.remove_call(edit self, id: CallId) { @calls.retain((other, _) => other != id) }
+
+pub fn Book.lives_in(self, id: PersonId, household: HouseholdId) -> Bool {
+  @people.get(id)?.household == household
+}
+
+// Returns the calls that were for anyone in a household, in the order they were written down.
+pub fn Book.calls_to(self, household: HouseholdId) -> List<Call> {
+  @calls.values().filter(call => call.reached.any(id => @lives_in(id, household)))
 }

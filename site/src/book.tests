@@ -51,3 +51,25 @@ test "a book reads back as it was saved, unless it would use an id twice" {
   expect json.try_decode<Book>(saved) == book
   expect json.try_decode<Book>(saved.replace(`"next_id":3`, `"next_id":1`)) is none
 }
+
+test "a call follows the person it was for when they move" {
+  var book = Book("Test")
+  ann = book.add_person(Details { name: "Ann" }, household: HouseholdId(100))
+  book.record_call(Call { reached: [ann], caller: none, day: calendar.sunday(5), kind: :spoke })
+  book.change_person(ann, Details { name: "Ann" }, HouseholdId(200))
+  expect book.calls_to(HouseholdId(100)).is_empty()
+  expect book.calls_to(HouseholdId(200)).size == 1
+}
+
+test "removing someone keeps the calls that were for other people" {
+  var book = Book("Test")
+  ann = book.add_person(Details { name: "Ann" })
+  ben = book.add_person(Details { name: "Ben" })
+  call = Call { reached: [ben], caller: none, day: calendar.sunday(5), kind: :spoke }
+  book.record_call(Call { ..call, reached: [ann] })
+  book.record_call(Call { ..call, reached: [ann, ben] })
+  book.record_call(Call { ..call, caller: ann })
+  book.remove_person(ann)
+  book.record_call(Call { ..call, reached: [ann] })
+  expect book.calls.values() == [call, call]
+}
