@@ -1,4 +1,14 @@
+import time { Date }
 import ./attendance { Mark }
+import ./book { Book, Call, CallKind, Details, HouseholdId, PersonId }
+import ./calendar
+
+// A test's clock starts on this Monday.
+pub const today = Date { year: 2027, month: 3, day: 1 }
+
+pub fn days_ago(days: Int) -> Date {
+  today.plus_days(-days) else panic("that's outside the calendar")
+}
 
 // Tests write a person's Sundays as a line of letters: x for present, a dot for absent, c for
 // canceled, ? for unrecorded and t for traveling. Spaces are only there to help the reader.
@@ -11,4 +21,44 @@ pub fn read_marks(line: Str) -> List<Mark> {
     't' => Mark.traveling
     else => panic("no mark has this letter")
   })
+}
+
+// Adds someone whose Sundays are `line`, which ends yesterday, and finishes those Sundays' sheets.
+// A sheet needs a tick to be finished, so begin with someone who always comes.
+pub fn add(
+  edit book: Book,
+  name: Str,
+  line: Str,
+  home: Int? = none,
+  is_on_committee: Bool = false,
+) -> PersonId {
+  id = book.add_person(
+    Details { name, is_on_committee },
+    household: home.map(it => HouseholdId(1000 + it)),
+  )
+  marks = read_marks(line)
+  for at, mark in marks {
+    week = calendar.week_of(today) - (marks.size - 1 - at)
+    book.tick(week, id, mark == :present)
+    book.set_status(week, :finished)
+  }
+
+  id
+}
+
+// Returns a book whose last twenty Sundays are finished, with only Cora Clerk at them.
+pub fn small_meeting() -> Book {
+  var book = Book("Test Meeting")
+  _ = add(edit book, "Cora Clerk", "x".repeat(20))
+  book
+}
+
+pub fn call(
+  edit book: Book,
+  id: PersonId,
+  days: Int,
+  caller: PersonId? = none,
+  kind: CallKind = :spoke,
+) {
+  book.record_call(Call { reached: [id], caller, day: days_ago(days), kind })
 }
