@@ -1,3 +1,5 @@
+import json
+import test_tabs { BrowserTab, open_tab }
 import time { Date }
 import ./attendance { Mark }
 import ./book { Book, Call, CallKind, Details, HouseholdId, PersonId }
@@ -61,4 +63,12 @@ pub fn call(
   kind: CallKind = :spoke,
 ) {
   book.record_call(Call { reached: [id], caller, day: days_ago(days), kind })
+}
+
+// Opens the page with this book already saved in the browser.
+pub fn open_book(book: Book, address: Str = "/") -> BrowserTab {
+  tab = open_tab("/")
+  tab.store(:unsent, "book", `{"is_sample":false,"book":` + json.encode(book) + "}")
+  tab.visit(address)
+  tab
 }

@@ -1,0 +1,54 @@
+import test_tabs { css, open_tab }
+import ./helpers { add, open_book, small_meeting }
+
+with test_tabs
+
+test "the first visit shows the sample's list, with a reason and a caller for each household" {
+  tab = open_tab("/")
+  expect tab.texts(css("h1")) == ["Three households might welcome a call"]
+  expect tab.texts(css(".suggestion h2"))
+    == ["Ruth and Amos Pemberton", "Theo Okafor", "June Satterthwaite"]
+
+  // Meeting was canceled on February 7, and December 27 wasn't recorded.
+  expect tab.texts(css(".reason")) == [
+    "Ruth: Usually comes nearly every week. Last with us on January 10, and has missed 6 meetings since.",
+    "Amos: Usually comes nearly every week. Last with us on January 10, and has missed 6 meetings since.",
+    "Usually comes about once a month. Last with us on November 8, and has missed 14 meetings since.",
+    "Usually comes nearly every week. Last with us on January 31, and has missed 3 meetings since.",
+  ]
+  expect tab.texts(css(".caller strong"))
+    == ["Hannah Yarnall might call", "Marcus Bell might call", "Lucía Ferrer might call"]
+  expect tab.texts(css(".caller small")) == [
+    "Was last in touch on April 29, 2026",
+    "Was last in touch on July 30, 2025",
+    "Nobody who’s free has been in touch before",
+  ]
+}
+
+test "the list stays short until the rest is asked for" {
+  var book = small_meeting()
+  for number in 1..=7 { _ = add(edit book, "Friend {number}", "xxxx...") }
+  tab = open_book(book)
+  expect tab.texts(css("h1")) == ["Seven households might welcome a call"]
+  expect tab.count(css(".suggestion")) == 5
+  tab.click("Show 2 more")
+  expect tab.count(css(".suggestion")) == 7
+}
+
+test "a housemate who asked for no contact isn't named, and the caller is warned" {
+  var book = small_meeting()
+  ann = add(edit book, "Ann Lee", "xxxx......", home: 1)
+  _ = add(edit book, "Ben Ray", "xxxx...", home: 1)
+  expect open_book(book).texts(css(".suggestion h2")) == ["Ann Lee and Ben Ray"]
+
+  book.set_no_contact(ann, true)
+  tab = open_book(book)
+  expect not tab.screen().contains("Ann")
+  expect tab.is_visible(
+    "Someone else at this home has asked not to be contacted. Ask only for Ben Ray."
+  )
+}
+
+test "a meeting where everyone keeps their rhythm has nobody to call" {
+  expect open_book(small_meeting()).texts(css("h1")) == ["There’s nobody to call just now"]
+}

@@ -1,0 +1,36 @@
+// The book that's open, which is saved in this browser, and all that follows from it today.
+import json { Json }
+import locale
+import storage
+import time { Date }
+import ./book { Book }
+import ./calendar
+import ./care
+import ./sample
+
+data Saved { book: Book, is_sample: Bool }
+Saved is Json
+
+pub var today = local_today()
+
+// The page may be left open in the meetinghouse from one week to the next.
+task follow_the_calendar {
+  loop {
+    await sleep(1m)
+    @today = local_today()
+  }
+}
+
+fn local_today() -> Date { locale.local_date(Clock.now()) else time.date(Clock.now()) }
+
+// This area keeps the last few ticks even if the browser is killed straight afterward.
+live saved =
+  storage.slot("book", Saved { book: sample.meeting(@today), is_sample: true }, area: :unsent)
+
+pub live book = @saved.value.book
+pub live is_sample = @saved.value.is_sample
+pub live this_week = calendar.week_of(@today)
+pub live review = care.review(@book, @today)
+
+// Changes the newest saved book, so that nothing done in another tab is lost.
+pub fn change(make_change: pure fn(edit Book)) { @saved.change(it => make_change(edit it.book)) }

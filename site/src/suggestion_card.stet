@@ -1,0 +1,63 @@
+// One household on the list: who has been missed, why that's unusual, and who might call.
+import avatar
+import icons { Icon }
+import ./callers { Caller }
+import ./care { Suggestion }
+import ./friend { Friend }
+import ./state
+import ./words
+
+pub view SuggestionCard(suggestion: Suggestion) {
+  live names = words.names(suggestion.missed.map(it => it.person.details.name))
+  live has_private_member = state.book.members(suggestion.household).any(it => it.wants_no_contact)
+
+  <article class="card suggestion">
+    <h2>{@names}</h2>
+    for friend in suggestion.missed key friend.person.id {
+      <Absence friend={friend} shows_name={suggestion.missed.size > 1}/>
+    }
+    if @has_private_member {
+      <p class="alert warning">
+        "Someone else at this home has asked not to be contacted. Ask only for {@names}."
+      </p>
+    }
+    <footer>
+      <SuggestedCaller caller={suggestion.caller}/>
+    </footer>
+  </article>
+}
+
+view Absence(friend: Friend, shows_name: Bool) {
+  phone = friend.person.details.phone
+
+  <div class="absence">
+    <p class="reason">
+      if shows_name { <strong>"{words.first_name(friend.name())}: "</strong> }
+      "{words.habit(friend)} {words.absence(friend, state.today)}"
+    </p>
+    if not phone.is_empty() {
+      <a class="phone" href="tel:{phone}"><Icon name={icons.phone}/>{phone}</a>
+    }
+  </div>
+}
+
+view SuggestedCaller(caller: Caller?) {
+  if caller is some(chosen) {
+    name = chosen.person.details.name
+
+    <avatar.Avatar name={name} aria-hidden="true"/>
+    <p class="caller">
+      <strong>"{name} might call"</strong>
+      if chosen.last_in_touch is some(day) {
+        <small>"Was last in touch on {words.day(day, state.today)}"</small>
+      } else {
+        <small>"Nobody who’s free has been in touch before"</small>
+      }
+    </p>
+  } else {
+    <p class="caller">
+      <strong>"No caller to suggest"</strong>
+      <small>"Nobody on the care committee is free to call"</small>
+    </p>
+  }
+}

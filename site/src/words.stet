@@ -1,0 +1,58 @@
+// The sentences that the page uses about people.
+import locale
+import time { Date }
+import ./calendar
+import ./friend { Friend }
+import ./season { Season }
+
+// The year is left out when it's plain which one is meant.
+pub fn day(date: Date, today: Date) -> Text {
+  if time.days_between(date, today).abs() > 300 { return locale.date(date, :long) }
+  "{locale.month_name(date.month)} {date.day}"
+}
+
+pub fn first_name(name: Str) -> Str { name.cut(' ').0 }
+
+pub fn last_name(name: Str) -> Str { name.cut_last(' ').1 else name }
+
+// A last name that everyone shares is said once, as in "Ruth and Amos Pemberton".
+pub fn names(people: [Text]) -> Text {
+  last = people.last() else return ""
+  ending = " {last_name(last)}"
+  if not people.all(name => name.ends_with(ending)) { return locale.list(people) }
+  "{locale.list(people.map(name => "{name.strip_suffix(ending) else name}"))}{ending}"
+}
+
+pub fn habit(friend: Friend) -> Text {
+  rhythm = friend.rhythm else return "Hasn’t come often enough yet to show a rhythm."
+  pace = "Usually comes {rhythm.pace.label.lower_ascii()}"
+  away = rhythm.season else return "{pace}."
+  "{pace}, and is away {season_away(friend, away)}."
+}
+
+pub fn season_away(friend: Friend, away: Season) -> Text {
+  from = locale.month_name(month_at(friend, away.first_away()))
+  to = locale.month_name(month_at(friend, away.last_away()))
+  "every {season_name(month_at(friend, away.middle()))}, from about {from} to {to}"
+}
+
+fn month_at(friend: Friend, at: Int) -> time.Month { calendar.sunday(friend.first + at).month }
+
+table season_name(month: Int) -> Str {
+  3..=5  => "spring"
+  6..=8  => "summer"
+  9..=11 => "fall"
+  else   => "winter"
+}
+
+pub fn absence(friend: Friend, today: Date) -> Text {
+  seen = "Last with us on {day(friend.last_seen() else return "Not ticked off yet.", today)}"
+  if friend.missed.is_empty() { return "{seen}." }
+  "{seen}, and has missed {friend.missed.size.with_noun("meeting", "meetings")} since."
+}
+
+pub fn households_to_call(count: Int) -> Text {
+  spelled = ["No", "One", "Two", "Three", "Four", "Five", "Six", "Seven", "Eight", "Nine"]
+  number = if spelled.get(count) is some(word) { "{word}" } else { "{count}" }
+  "{number} {if count == 1 { "household" } else { "households" }} might welcome a call"
+}
