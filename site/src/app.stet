@@ -2,6 +2,7 @@
 import calls { CallError }
 import icons { Icon }
 import router
+import widgets/tooltips
 import ./missed_screen
 
 pub view Layout(children: view()) {
@@ -13,6 +14,7 @@ pub view Layout(children: view()) {
       </nav>
     </header>
     <main class="page">children()</main>
+    <tooltips.Tooltips/>
   </div>
 }
 

@@ -1,6 +1,7 @@
 // The first screen, which has the short list.
 import locale
 import ./app { Layout }
+import ./ribbon { Legend }
 import ./state
 import ./suggestion_card { SuggestionCard }
 import ./words
@@ -29,5 +30,6 @@ pub view MissedScreen() at "/" in Layout {
     if @shown < @suggestions.size {
       <button on.click={@shows_all = true}>"Show {@suggestions.size - @shown} more"</button>
     }
+    if not @suggestions.is_empty() { <Legend/> }
   </div>
 }

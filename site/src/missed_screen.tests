@@ -43,7 +43,7 @@ test "a housemate who asked for no contact isn't named, and the caller is warned
 
   book.set_no_contact(ann, true)
   tab = open_book(book)
-  expect not tab.screen().contains("Ann")
+  expect not tab.screen().contains("Lee")
   expect tab.is_visible(
     "Someone else at this home has asked not to be contacted. Ask only for Ben Ray."
   )

@@ -4,7 +4,9 @@ import icons { Icon }
 import ./callers { Caller }
 import ./care { Suggestion }
 import ./friend { Friend }
+import ./ribbon { Months, Ribbon }
 import ./state
+import ./ticks
 import ./words
 
 pub view SuggestionCard(suggestion: Suggestion) {
@@ -29,6 +31,7 @@ pub view SuggestionCard(suggestion: Suggestion) {
 
 view Absence(friend: Friend, shows_name: Bool) {
   phone = friend.person.details.phone
+  weeks = ticks.past_year(state.this_week)
 
   <div class="absence">
     <p class="reason">
@@ -38,6 +41,10 @@ view Absence(friend: Friend, shows_name: Bool) {
     if not phone.is_empty() {
       <a class="phone" href="tel:{phone}"><Icon name={icons.phone}/>{phone}</a>
     }
+    <div class="year">
+      <Ribbon friend={friend} weeks={weeks}/>
+      <Months weeks={weeks}/>
+    </div>
   </div>
 }
 
