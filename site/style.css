@@ -37,3 +37,8 @@ hgroup { display: grid; gap: 0.5rem; }
 }
 
 .eyebrow { font-size: 0.8rem; letter-spacing: 0.07em; text-transform: uppercase; }
+.hint { color: var(--muted-foreground); font-size: 0.875rem; }
+.pair { display: grid; grid-template-columns: repeat(auto-fit, minmax(10rem, 1fr)); gap: 1rem; }
+
+dialog h2 { font-size: 1.45rem; }
+dialog label + .hint { margin-top: -0.6rem; }

@@ -2,6 +2,7 @@
 import calls { CallError }
 import icons { Icon }
 import router
+import widgets/toasts
 import widgets/tooltips
 import ./missed_screen
 
@@ -14,6 +15,7 @@ pub view Layout(children: view()) {
       </nav>
     </header>
     <main class="page">children()</main>
+    <toasts.ToastList/>
     <tooltips.Tooltips/>
   </div>
 }

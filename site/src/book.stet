@@ -155,12 +155,13 @@ pub fn Book.set_status(edit self, week: Week, status: Status) {
 }
 
 // Anyone who was removed while the call was being written down is left out of it.
-pub fn Book.record_call(edit self, take call: Call) {
+pub fn Book.record_call(edit self, take call: Call) -> ignorable CallId? {
   call.reached.retain(id => @people.has(id))
   if call.caller is some(id) and not @people.has(id) { call.caller = none }
-  if call.reached.is_empty() { return }
+  if call.reached.is_empty() { return none }
   id = CallId(@new_id())
   @calls[id] = call
+  id
 }
 
 pub fn Book.remove_call(edit self, id: CallId) { @calls.retain((other, _) => other != id) }

@@ -17,7 +17,8 @@ pub var today = local_today()
 task follow_the_calendar {
   loop {
     await sleep(1m)
-    @today = local_today()
+    day = local_today()
+    if day != @today { @today = day }
   }
 }
 
@@ -33,4 +34,6 @@ pub live this_week = calendar.week_of(@today)
 pub live review = care.review(@book, @today)
 
 // Changes the newest saved book, so that nothing done in another tab is lost.
-pub fn change(make_change: pure fn(edit Book)) { @saved.change(it => make_change(edit it.book)) }
+pub fn change<R: Owned>(make_change: pure fn(edit Book) -> R) -> R {
+  @saved.change(it => make_change(edit it.book))
+}

@@ -1,6 +1,7 @@
 // One household on the list: who has been missed, why that's unusual, and who might call.
 import avatar
 import icons { Icon }
+import ./call_dialog { CallDialog }
 import ./callers { Caller }
 import ./care { Suggestion }
 import ./friend { Friend }
@@ -10,6 +11,7 @@ import ./ticks
 import ./words
 
 pub view SuggestionCard(suggestion: Suggestion) {
+  var is_recording = false
   live names = words.names(suggestion.missed.map(it => it.person.details.name))
   live has_private_member = state.book.members(suggestion.household).any(it => it.wants_no_contact)
 
@@ -25,7 +27,21 @@ pub view SuggestionCard(suggestion: Suggestion) {
     }
     <footer>
       <SuggestedCaller caller={suggestion.caller}/>
+      <button
+        class="primary"
+        aria-label="Record a call to {@names}"
+        on.click={@is_recording = true}
+      >
+        "Record a call"
+      </button>
     </footer>
+    if @is_recording {
+      <CallDialog
+        people={suggestion.missed.map(it => it.person)}
+        suggested={suggestion.caller?.person.id}
+        on.close={@is_recording = false}
+      />
+    }
   </article>
 }
 

@@ -1,0 +1,62 @@
+import test_tabs { BrowserTab, css, open_tab, wait }
+
+with test_tabs
+
+const pembertons = "Ruth and Amos Pemberton"
+
+fn listed(tab: BrowserTab) -> List<Text> { tab.texts(css(".suggestion h2")) }
+
+test "a call takes a household off the list, and Undo puts it back" {
+  tab = open_tab("/")
+  tab.click("Record a call to {pembertons}")
+  expect tab.is_visible("They’ll stay off the list for 6 weeks from that day.")
+  tab.click("Save the call")
+  expect listed(tab) == ["Theo Okafor", "June Satterthwaite"]
+  tab.click("Undo")
+  expect listed(tab) == [pembertons, "Theo Okafor", "June Satterthwaite"]
+}
+
+test "after a message, they come back in a week, at the end, with whoever left it" {
+  tab = open_tab("/")
+  tab.click("Record a call to {pembertons}")
+  tab.type("Who called", "Lucía Ferrer")
+  tab.type("When", "2027-02-23")
+  tab.type("What happened", "Left a message")
+  expect tab.is_visible("They’ll stay off the list for 1 week from that day.")
+  tab.click("Save the call")
+  expect not listed(tab).has(pembertons)
+
+  // The page is left open past midnight.
+  wait(16h)
+  expect listed(tab) == ["Theo Okafor", "June Satterthwaite", pembertons]
+  expect tab.texts(css(".caller strong")).last() == "Lucía Ferrer might call"
+  expect tab.texts(css(".caller small")).last() == "Was last in touch on February 23"
+}
+
+test "a request for no contact outlasts the call's rest, and covers only who made it" {
+  tab = open_tab("/")
+  tab.click("Record a call to {pembertons}")
+  tab.type("When", "2027-01-12")
+  tab.click("Amos Pemberton asked not to be contacted again")
+  tab.click("Save the call")
+  expect not tab.is_visible("Undo")
+  tab.reload()
+  expect listed(tab) == ["Theo Okafor", "June Satterthwaite", "Ruth Pemberton"]
+}
+
+test "a call needs a day that has come, and a canceled form leaves nothing behind" {
+  tab = open_tab("/")
+  tab.click("Record a call to Theo Okafor")
+  tab.type("When", "")
+  tab.click("Save the call")
+  expect tab.is_visible("Give the day of the call.")
+  tab.type("When", "2027-03-02")
+  tab.click("Theo Okafor asked not to be contacted again")
+  tab.click("Save the call")
+  expect tab.is_visible("That day hasn’t come yet.")
+
+  tab.press("escape")
+  tab.click("Record a call to Theo Okafor")
+  expect tab.value("When") == "2027-03-01"
+  expect not tab.is_checked("Theo Okafor asked not to be contacted again")
+}
