@@ -140,6 +140,10 @@ pub fn Book.remove_person(edit self, id: PersonId) {
 
 pub fn Book.sheet(self, week: Week) -> Sheet { @sheets.get(week) else Sheet {} }
 
+pub fn Book.latest_finished(self, now: Week) -> Week? {
+  @sheets.keys().filter(week => week <= now and @sheet(week).status == :finished).max()
+}
+
 // Only someone who is listed can be ticked off. Taking the last tick off a sheet opens it again.
 pub fn Book.tick(edit self, week: Week, id: PersonId, is_present: Bool) {
   if not @people.has(id) { return }

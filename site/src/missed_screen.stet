@@ -1,6 +1,7 @@
 // The first screen, which has the short list.
 import locale
 import ./app { Layout }
+import ./benches { Benches }
 import ./ribbon { Legend }
 import ./state
 import ./suggestion_card { SuggestionCard }
@@ -24,6 +25,7 @@ pub view MissedScreen() at "/" in Layout {
       }
       <p>"A friend is named here only when an absence is unusual for them."</p>
     </hgroup>
+    if state.book.latest_finished(state.this_week) is some(week) { <Benches week={week}/> }
   </header>
   <div class="suggestions" tabindex="-1">
     for suggestion in @suggestions[..@shown] { <SuggestionCard suggestion={suggestion}/> }

@@ -15,6 +15,15 @@ pub fn first_name(name: Str) -> Str { name.cut(' ').0 }
 
 pub fn last_name(name: Str) -> Str { name.cut_last(' ').1 else name }
 
+pub fn initials(name: Str) -> Text {
+  if name.has(' ') { initial(name) + initial(last_name(name)) } else { initial(name) }
+}
+
+fn initial(word: Str) -> Text {
+  for letter in word.chars { return "{letter}" }
+  ""
+}
+
 // A last name that everyone shares is said once, as in "Ruth and Amos Pemberton".
 pub fn names(people: [Text]) -> Text {
   last = people.last() else return ""
