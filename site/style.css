@@ -17,7 +17,8 @@
 }
 
 body { background: var(--plaster); }
-h1, h2 { font-weight: 500; letter-spacing: -0.01em; overflow-wrap: anywhere; }
+h1, h2, p, ul, dl { margin-block: 0; }
+h1, h2 { font-family: var(--font-heading); font-weight: 500; letter-spacing: -0.01em; overflow-wrap: anywhere; }
 h1 { font-size: clamp(1.8rem, 3.5vw, 2.4rem); line-height: 1.15; }
 h2 { font-size: 1.3rem; }
 hgroup { display: grid; gap: 0.5rem; }

@@ -70,6 +70,11 @@ pub fn Person.is_traveling(self, day: Date) -> Bool {
   @trips.any(trip => trip.from <= day <= trip.to)
 }
 
+// Returns the last day of the travel that they're on, if they're traveling that day.
+pub fn Person.back_after(self, day: Date) -> Date? {
+  @trips.filter(trip => trip.from <= day <= trip.to).map(trip => trip.to).max()
+}
+
 pub fn Book.person_named(self, name: Str) -> Person? {
   wanted = unicode.name_key(name)
   @people.values().first_where(person => unicode.name_key(person.details.name) == wanted)

@@ -2,6 +2,7 @@
 import locale
 import ./app { Layout }
 import ./benches { Benches }
+import ./others { Others }
 import ./ribbon { Legend }
 import ./state
 import ./suggestion_card { SuggestionCard }
@@ -23,15 +24,20 @@ pub view MissedScreen() at "/" in Layout {
       } else {
         <h1>{words.households_to_call(@suggestions.size)}</h1>
       }
-      <p>"A friend is named here only when an absence is unusual for them."</p>
+      <p>
+        "The book learns each friend’s rhythm, and suggests a call only when an absence is unusual for them."
+      </p>
     </hgroup>
     if state.book.latest_finished(state.this_week) is some(week) { <Benches week={week}/> }
   </header>
-  <div class="suggestions" tabindex="-1">
-    for suggestion in @suggestions[..@shown] { <SuggestionCard suggestion={suggestion}/> }
-    if @shown < @suggestions.size {
-      <button on.click={@shows_all = true}>"Show {@suggestions.size - @shown} more"</button>
-    }
-    if not @suggestions.is_empty() { <Legend/> }
+  <div class="lists">
+    <div class="suggestions" tabindex="-1">
+      for suggestion in @suggestions[..@shown] { <SuggestionCard suggestion={suggestion}/> }
+      if @shown < @suggestions.size {
+        <button on.click={@shows_all = true}>"Show {@suggestions.size - @shown} more"</button>
+      }
+      if not @suggestions.is_empty() { <Legend/> }
+    </div>
+    <Others/>
   </div>
 }

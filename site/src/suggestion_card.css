@@ -1,7 +1,7 @@
 .suggestion { display: grid; gap: 1rem; padding: 1.5rem; }
 h2 { font-size: 1.55rem; }
 
-.absence { display: grid; grid-template-columns: 1fr auto; gap: 0.6rem 1.5rem; align-items: baseline; }
+.absence { display: grid; grid-template-columns: 1fr auto; gap: 0.6rem 1.5rem; align-items: start; }
 .year { display: grid; grid-column: 1 / -1; gap: 0.25rem; }
 .phone { display: inline-flex; gap: 0.4rem; align-items: center; white-space: nowrap; text-decoration: none; }
 

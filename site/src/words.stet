@@ -60,6 +60,21 @@ pub fn absence(friend: Friend, today: Date) -> Text {
   "{seen}, and has missed {friend.missed.size.with_noun("meeting", "meetings")} since."
 }
 
+// Says in a few words why someone isn't on the list.
+pub fn why_not_listed(friend: Friend, today: Date) -> Text {
+  visits = friend.marks.count(mark => mark == :present)
+  match friend.standing {
+    :called if friend.rests_until is some(end) => "Off the list until {day(end, today)}"
+    :traveling if friend.person.back_after(today) is some(end) =>
+      "Traveling until {day(end, today)}"
+    :in_season if friend.rhythm?.season is some(away) => "Away {season_away(friend, away)}"
+    :in_rhythm if friend.last_seen() is some(seen) => "With us again on {day(seen, today)}"
+    :learning if visits > 0 => "Has come {visits.with_noun("time", "times")} so far"
+    :learning => "Not ticked off yet"
+    else => friend.standing.label
+  }
+}
+
 pub fn households_to_call(count: Int) -> Text {
   spelled = ["No", "One", "Two", "Three", "Four", "Five", "Six", "Seven", "Eight", "Nine"]
   number = if spelled.get(count) is some(word) { "{word}" } else { "{count}" }
