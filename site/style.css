@@ -37,6 +37,7 @@ hgroup { display: grid; gap: 0.5rem; }
   padding: 1.5rem clamp(1rem, 3vw, 2rem) 4rem;
 }
 
+.heading { display: flex; flex-wrap: wrap; gap: 1rem; align-items: center; justify-content: space-between; }
 .eyebrow { font-size: 0.8rem; letter-spacing: 0.07em; text-transform: uppercase; }
 .hint { color: var(--muted-foreground); font-size: 0.875rem; }
 .pair { display: grid; grid-template-columns: repeat(auto-fit, minmax(10rem, 1fr)); gap: 1rem; }

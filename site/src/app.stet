@@ -4,6 +4,7 @@ import icons { Icon }
 import router
 import widgets/toasts
 import widgets/tooltips
+import ./friends_screen
 import ./missed_screen
 
 pub view Layout(children: view()) {
@@ -12,6 +13,7 @@ pub view Layout(children: view()) {
       <a class="brand" href="/"><img src="/meetinghouse.svg" alt=""/>"Friends We Have Missed"</a>
       <nav>
         <a href="/" aria-current={current("")}><Icon name={icons.hand_heart}/>"Missed"</a>
+        <a href="/friends" aria-current={current("friends")}><Icon name={icons.users}/>"Friends"</a>
       </nav>
     </header>
     <main class="page">children()</main>

@@ -3,9 +3,10 @@ import json { Json }
 import locale
 import storage
 import time { Date }
-import ./book { Book }
+import ./book { Book, PersonId }
 import ./calendar
 import ./care
+import ./friend { Friend }
 import ./sample
 
 data Saved { book: Book, is_sample: Bool }
@@ -32,6 +33,8 @@ pub live book = @saved.value.book
 pub live is_sample = @saved.value.is_sample
 pub live this_week = calendar.week_of(@today)
 pub live review = care.review(@book, @today)
+
+pub fn friend(id: PersonId) -> Friend? { @review.friends.first_where(it => it.person.id == id) }
 
 // Changes the newest saved book, so that nothing done in another tab is lost.
 pub fn change<R: Owned>(make_change: pure fn(edit Book) -> R) -> R {

@@ -15,6 +15,9 @@ pub fn first_name(name: Str) -> Str { name.cut(' ').0 }
 
 pub fn last_name(name: Str) -> Str { name.cut_last(' ').1 else name }
 
+// This is what a name is sorted by, as in "Pemberton Ruth Pemberton".
+pub fn filing_name(name: Str) -> Text { "{last_name(name)} {name}" }
+
 pub fn initials(name: Str) -> Text {
   if name.has(' ') { initial(name) + initial(last_name(name)) } else { initial(name) }
 }

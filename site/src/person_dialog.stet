@@ -1,0 +1,108 @@
+// The form for adding a friend to the book, or for changing their details.
+import icons { Icon }
+import unicode
+import widgets/dialog
+import ./book { Details, HouseholdId, Person }
+import ./households
+import ./state
+
+// With no `person`, it adds one. It then stays open for the next, since a book begins with many.
+pub view PersonDialog(person: Person? = none, on.close) {
+  var name = person?.details.name else ""
+  var phone = person?.details.phone else ""
+  var is_on_committee = person?.details.is_on_committee else false
+  var home = shared_home(person)
+  var has_agreed = person is not none
+  var problem = ""
+  var last_added: Text? = none
+
+  live title = if person is none { "Add a friend" } else { "Change details" }
+  live homes = households.of(state.book.people.values().filter(it => it.id != person?.id))
+
+  fn save() {
+    details = Details { name: tidy(@name), phone: tidy(@phone), is_on_committee: @is_on_committee }
+    @problem = objection(details.name, person, @has_agreed) else ""
+    if not @problem.is_empty() { return }
+    household = @home
+    if person is some(known) {
+      state.change(book => book.change_person(known.id, details, household))
+      on.close()
+    } else {
+      _ = state.change(book => book.add_person(details, household: household))
+      clear_for_next(details.name)
+    }
+  }
+
+  fn clear_for_next(added: Str) {
+    (@name, @phone, @is_on_committee, @home, @has_agreed) = ("", "", false, none, false)
+    @last_added = added
+    Window.focus("person-name")
+  }
+
+  <dialog.AlertDialog aria-label={@title} on.close={on.close()}>
+    <form on.submit={save()}>
+      <h2>{@title}</h2>
+      <div class="pair">
+        <label>"Name" <input id="person-name" autocomplete="off" value={edit @name}/></label>
+        <label>
+          "Phone" <input type="tel" autocomplete="off" placeholder="Optional" value={edit @phone}/>
+        </label>
+      </div>
+      <label>
+        "Lives with"
+        <select value={edit @home}>
+          <option value="">"Nobody else in the book"</option>
+          for other in @homes { <option value={other.id}>{other.title()}</option> }
+        </select>
+      </label>
+      <label>
+        <input type="checkbox" checked={edit @is_on_committee}/>"Serves on the care committee"
+      </label>
+      if person is none {
+        <label><input type="checkbox" checked={edit @has_agreed}/>"Has agreed to be listed"</label>
+      }
+      if not @problem.is_empty() {
+        <p class="alert danger" role="alert">{@problem}</p>
+      } else if @last_added is some(added) {
+        <p class="alert success" role="status">"{added} is in the book. Is there anyone else?"</p>
+      }
+      <footer>
+        <button type="button" on.click={on.close()}>
+          if @last_added is none { "Cancel" } else { "Close" }
+        </button>
+        <button class="primary">
+          if person is none { "Add to the book" } else { "Save" }
+        </button>
+      </footer>
+    </form>
+  </dialog.AlertDialog>
+}
+
+pub view AddFriendButton(is_primary: Bool = false) {
+  var is_adding = false
+
+  <button class.primary={is_primary} on.click={@is_adding = true}>
+    <Icon name={icons.user_plus}/>"Add a friend"
+  </button>
+  if @is_adding { <PersonDialog on.close={@is_adding = false}/> }
+}
+
+fn shared_home(person: Person?) -> HouseholdId? {
+  home = try person?.household
+  if state.book.members(home).size > 1 { home } else { none }
+}
+
+fn tidy(typed: Str) -> Text { unicode.trim(typed).words().list().join(" ") }
+
+fn objection(name: Str, person: Person?, has_agreed: Bool) -> Text? {
+  if name.is_empty() { return "Give their name." }
+  if state.book.person_named(name) is some(other) and other.id != person?.id {
+    return "{other.details.name} is already in the book. If there are two, add an initial."
+  }
+
+  if has_agreed {
+    none
+  } else {
+    "The book is only for those who have agreed. Please ask them first."
+  }
+}
