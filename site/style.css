@@ -38,6 +38,12 @@ hgroup { display: grid; gap: 0.5rem; }
 }
 
 .heading { display: flex; flex-wrap: wrap; gap: 1rem; align-items: center; justify-content: space-between; }
+.panels { display: grid; grid-template-columns: repeat(auto-fit, minmax(min(19rem, 100%), 1fr)); gap: 1.25rem; align-items: start; }
+.panel { display: grid; gap: 0.9rem; }
+.panel > button { justify-self: start; }
+
+.friend-link { color: var(--foreground); font-weight: 600; text-decoration: none; }
+.friend-link:hover { text-decoration: underline; }
 .eyebrow { font-size: 0.8rem; letter-spacing: 0.07em; text-transform: uppercase; }
 .hint { color: var(--muted-foreground); font-size: 0.875rem; }
 .pair { display: grid; grid-template-columns: repeat(auto-fit, minmax(10rem, 1fr)); gap: 1rem; }

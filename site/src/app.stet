@@ -2,8 +2,10 @@
 import calls { CallError }
 import icons { Icon }
 import router
+import widgets/dialog
 import widgets/toasts
 import widgets/tooltips
+import ./friend_screen
 import ./friends_screen
 import ./missed_screen
 
@@ -17,6 +19,7 @@ pub view Layout(children: view()) {
       </nav>
     </header>
     <main class="page">children()</main>
+    <dialog.ConfirmDialog/>
     <toasts.ToastList/>
     <tooltips.Tooltips/>
   </div>
@@ -26,7 +29,9 @@ fn current(section: Str) -> Literal? {
   if (router.segments().first() else "") == section { "page" } else { none }
 }
 
-view NoSuchScreen(error: CallError) at else in Layout {
+view NoSuchScreen(error: CallError) at else in Layout { <NotFound/> }
+
+pub view NotFound() {
   <title>"Not found"</title>
   <div class="empty"><h1>"The book has no such page"</h1><a href="/">"Back to the list"</a></div>
 }

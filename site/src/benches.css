@@ -6,6 +6,7 @@ text { text-anchor: middle; text-rendering: geometricPrecision; user-select: non
 .count { fill: var(--foreground); font: 0.62px var(--font-heading); }
 .day { fill: var(--muted-foreground); font-size: 0.34px; }
 
+.seat { cursor: pointer; }
 .seat text { font-size: 0.29px; font-weight: 600; }
 .seat-present circle { fill: var(--present); }
 .seat-present text { fill: var(--plaster); }

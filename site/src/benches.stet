@@ -1,4 +1,5 @@
 // The latest meeting as a picture of the room, with a place for everyone in the book.
+import router
 import ./calendar { Week }
 import ./friend { Friend }
 import ./seating { Point }
@@ -47,7 +48,11 @@ pub view Benches(week: Week) {
 }
 
 view Place(friend: Friend, seat: Seat, at: Point) {
-  <g class="seat seat-{seat.name}" data-tip="{friend.name()}: {seat.label}">
+  <g
+    class="seat seat-{seat.name}"
+    data-tip="{friend.name()}: {seat.label}"
+    on.click={router.push("/friends/{friend.person.id}")}
+  >
     <circle cx={at.x} cy={at.y} r="0.38"/>
     <text x={at.x} y={at.y + 0.1}>{words.initials(friend.name())}</text>
   </g>

@@ -85,6 +85,8 @@ fn is_away_for_season(learned: Rhythm, marks: [Mark]) -> Bool {
 
 pub fn Friend.name(self) -> Str { @person.details.name }
 
+pub fn Friend.first_seen(self) -> Date? { calendar.sunday(@first + try @marks.find(:present)) }
+
 pub fn Friend.last_seen(self) -> Date? {
   calendar.sunday(@first + try @marks.find_last_where(mark => mark == :present))
 }

@@ -5,6 +5,7 @@ import extra/data_table { DataTable }
 import ./app { Layout }
 import ./book { PersonId }
 import ./friend { Friend, Standing }
+import ./friend_screen { FriendLink }
 import ./person_dialog { AddFriendButton }
 import ./ribbon { Legend, Ribbon }
 import ./state
@@ -55,7 +56,7 @@ pub view FriendsScreen() at "/friends" in Layout {
 
 view Cell(friend: Friend, row: Row, field: Str) {
   match field {
-    "name" => <div class="who"><strong>{friend.name()}</strong><small>{row.pace}</small></div>
+    "name" => <div class="who"><FriendLink person={friend.person}/><small>{row.pace}</small></div>
     "year" => <div class="year">
       <Ribbon friend={friend} weeks={ticks.past_year(state.this_week)}/>
     </div>

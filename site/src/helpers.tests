@@ -1,5 +1,5 @@
 import json
-import test_tabs { BrowserTab, open_tab }
+import test_tabs { BrowserTab, css, open_tab }
 import time { Date }
 import ./attendance { Mark }
 import ./book { Book, Call, CallKind, Details, HouseholdId, PersonId }
@@ -71,4 +71,10 @@ pub fn open_book(book: Book, address: Str = "/") -> BrowserTab {
   tab.store(:unsent, "book", `{"is_sample":false,"book":` + json.encode(book) + "}")
   tab.visit(address)
   tab
+}
+
+pub fn visit_friend(tab: BrowserTab, name: Str) {
+  tab.visit("/friends")
+  tab.type(css("input[type=search]"), name)
+  tab.click(name)
 }

@@ -1,6 +1,7 @@
 // Beside the list, the people who might be wondered about, and why they aren't on it.
 import icons { Icon }
 import ./friend { Friend }
+import ./friend_screen { FriendLink }
 import ./state
 import ./words
 
@@ -42,7 +43,8 @@ view Group(title: Str, icon: icons.Drawing, friends: [Friend]) {
     <ul>
       for friend in friends[..min(most_shown, friends.size)] key friend.person.id {
         <li>
-          <strong>{friend.name()}</strong><small>{words.why_not_listed(friend, state.today)}</small>
+          <FriendLink person={friend.person}/>
+          <small>{words.why_not_listed(friend, state.today)}</small>
         </li>
       }
     </ul>

@@ -57,10 +57,10 @@ view Absence(friend: Friend, shows_name: Bool) {
     if not phone.is_empty() {
       <a class="phone" href="tel:{phone}"><Icon name={icons.phone}/>{phone}</a>
     }
-    <div class="year">
+    <a class="year" href="/friends/{friend.person.id}" aria-label="More about {friend.name()}">
       <Ribbon friend={friend} weeks={weeks}/>
       <Months weeks={weeks}/>
-    </div>
+    </a>
   </div>
 }
 

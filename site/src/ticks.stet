@@ -1,4 +1,5 @@
 // How each of a person's Sundays is drawn.
+import time
 import ./calendar { Week }
 import ./friend { Friend }
 import ./rhythm
@@ -43,4 +44,10 @@ pub fn tick(friend: Friend, week: Int) -> Tick {
 pub fn past_year(now: Week) -> List<Week> {
   first = max(0, now - calendar.weeks_in_year + 1)
   List.filled_by(now - first + 1, at => first + at)
+}
+
+pub fn sundays_in(year: time.Year) -> List<Week> {
+  first = calendar.week_of(time.Date { year, month: 1, day: 7 })
+  last = calendar.week_of(time.Date { year, month: 12, day: 31 })
+  List.filled_by(last - first + 1, at => first + at)
 }

@@ -3,6 +3,7 @@ import locale
 import time { Date }
 import ./calendar
 import ./friend { Friend }
+import ./rhythm
 import ./season { Season }
 
 // The year is left out when it's plain which one is meant.
@@ -61,6 +62,14 @@ pub fn absence(friend: Friend, today: Date) -> Text {
   seen = "Last with us on {day(friend.last_seen() else return "Not ticked off yet.", today)}"
   if friend.missed.is_empty() { return "{seen}." }
   "{seen}, and has missed {friend.missed.size.with_noun("meeting", "meetings")} since."
+}
+
+// Says what it would take for someone to be suggested.
+pub fn outlook(friend: Friend) -> Text {
+  if friend.standing == :no_contact { return "They won’t be suggested for a call." }
+  learned = friend.rhythm else return "A rhythm takes {rhythm.least_visits} visits to learn."
+  season = if learned.season is none { "" } else { ", outside their season away" }
+  "For them, it’s unusual to miss {learned.unusual_after()} in a row{season}."
 }
 
 // Says in a few words why someone isn't on the list.

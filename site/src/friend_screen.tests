@@ -1,0 +1,82 @@
+import test_tabs { BrowserTab, css, open_tab }
+import ./helpers { add, open_book, small_meeting, visit_friend }
+
+with test_tabs
+
+const no_contact = "Has asked not to be contacted"
+
+fn listed(tab: BrowserTab) -> List<Text> {
+  tab.visit("/")
+  tab.texts(css(".suggestion h2"))
+}
+
+test "a friend's page says what's unusual for them, and draws each year since they first came" {
+  var book = small_meeting()
+  ann = add(edit book, "Ann", "x.x.x.x.x.x.x..")
+  tab = open_book(book, address: "/friends/{ann}")
+  expect tab.texts(css(".history h2, .reason")) == [
+    "Usually comes about every other week.",
+    "Last with us on February 14, and has missed 2 meetings since. For them, it’s unusual to miss 5 in a row.",
+  ]
+
+  // She came on November 22 and December 6 and 20, and then four times from January 3.
+  expect tab.texts(css(".year")) == ["2026", "2027"]
+  expect tab.count(css(".years > :nth-child(2) .tick-present")) == 3
+  expect tab.attribute(css(".years > :nth-child(4) > :first-child"), "data-tip")
+    == "Jan 3, 2027: Present"
+  expect tab.count(css(".years > :nth-child(4) .tick-present")) == 4
+}
+
+test "a request for no contact hides their number, and is taken back only on purpose" {
+  tab = open_tab("/")
+  tab.click("More about Theo Okafor")
+  expect tab.is_visible("(610) 555-0108") and tab.count(css(".years .tick-missed")) == 14
+  tab.click(no_contact)
+  expect not tab.is_visible("(610) 555-0108") and tab.count(css(".years .tick-missed")) == 0
+
+  tab.click(no_contact)
+  tab.click("Cancel")
+  expect tab.is_checked(no_contact) and not listed(tab).has("Theo Okafor")
+
+  visit_friend(tab, "Theo Okafor")
+  tab.click(no_contact)
+  tab.click("Yes, they have")
+  expect listed(tab).has("Theo Okafor")
+}
+
+test "someone who moves in joins that household's place on the list" {
+  tab = open_tab("/")
+  visit_friend(tab, "Theo Okafor")
+  tab.click("Change details")
+  tab.type("Lives with", "Ruth and Amos Pemberton")
+  tab.click("Save")
+  expect tab.has_text(css(".facts"), "Lives with Ruth Pemberton, Amos Pemberton")
+
+  // Saving the form again, unchanged, leaves him there.
+  tab.click("Change details")
+  tab.click("Save")
+  expect listed(tab) == ["Ruth Pemberton, Amos Pemberton, and Theo Okafor", "June Satterthwaite"]
+}
+
+test "a form that was open in another tab doesn't undo a request for no contact" {
+  (first, second) = (open_tab("/"), open_tab("/"))
+  for tab in [first, second] { visit_friend(tab, "Theo Okafor") }
+  first.click("Change details")
+  first.type("Name", "Theodore Okafor")
+  second.click(no_contact)
+  first.click("Save")
+  expect first.is_checked(no_contact) and second.texts(css("h1")) == ["Theodore Okafor"]
+}
+
+test "removing someone asks first, and then their page is gone" {
+  tab = open_tab("/")
+  visit_friend(tab, "Theo Okafor")
+  address = tab.address()
+  tab.click("Remove from the book")
+  tab.click("Cancel")
+  tab.click("Remove from the book")
+  tab.click("Remove")
+  expect tab.is_visible("31 listed, and 3 on the care committee")
+  tab.visit(address)
+  expect tab.is_visible("The book has no such page")
+}
