@@ -42,6 +42,13 @@ hgroup { display: grid; gap: 0.5rem; }
 .panel { display: grid; gap: 0.9rem; }
 .panel > button { justify-self: start; }
 
+.entries { display: grid; padding: 0; list-style: none; outline: none; }
+.entries:empty { display: none; }
+.entries > li { display: flex; gap: 0.75rem; align-items: start; margin: 0; padding-block: 0.7rem; }
+.entries > li + li { border-top: 1px solid var(--border); }
+.entries > li > div { display: grid; flex: 1; gap: 0.15rem; min-width: 0; overflow-wrap: anywhere; }
+.entries small { color: var(--muted-foreground); }
+
 .friend-link { color: var(--foreground); font-weight: 600; text-decoration: none; }
 .friend-link:hover { text-decoration: underline; }
 .eyebrow { font-size: 0.8rem; letter-spacing: 0.07em; text-transform: uppercase; }

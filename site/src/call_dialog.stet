@@ -4,6 +4,7 @@ import unicode
 import widgets/dialog
 import widgets/toasts
 import ./book { Call, CallKind, Person, PersonId }
+import ./person_checkbox { PersonCheckbox }
 import ./state
 import ./words
 
@@ -32,11 +33,6 @@ pub view CallDialog(people: [Person], suggested: PersonId? = none, on.close) {
     call = Call { reached, caller: @caller, day: called_on, kind: @kind, note: unicode.trim(@note) }
     record(call, @wanting_no_contact)
     on.close()
-  }
-
-  fn set_no_contact(id: PersonId, is_wanted: Bool) {
-    @wanting_no_contact.retain(other => other != id)
-    if is_wanted { @wanting_no_contact.push(id) }
   }
 
   <dialog.AlertDialog aria-label="Record a call" on.close={on.close()}>
@@ -69,14 +65,9 @@ pub view CallDialog(people: [Person], suggested: PersonId? = none, on.close) {
         ></textarea>
       </label>
       for person in people {
-        <label>
-          <input
-            type="checkbox"
-            checked={@wanting_no_contact.has(person.id)}
-            on.change={set_no_contact(person.id, checked)}
-          />
+        <PersonCheckbox id={person.id} chosen={edit @wanting_no_contact}>
           "{person.details.name} asked not to be contacted again"
-        </label>
+        </PersonCheckbox>
       }
       if not @problem.is_empty() { <p class="alert danger" role="alert">{@problem}</p> }
       <footer>

@@ -11,6 +11,7 @@ import ./person_dialog { PersonDialog }
 import ./ribbon { Legend, Months, Ribbon }
 import ./state
 import ./ticks
+import ./travel { Travel }
 import ./words
 
 pub view FriendScreen(id: PersonId) at "/friends/{id}" in Layout {
@@ -19,6 +20,7 @@ pub view FriendScreen(id: PersonId) at "/friends/{id}" in Layout {
     <Heading friend={friend}/>
     <History friend={friend}/>
     <div class="panels">
+      <Travel person={friend.person}/>
       <Wishes person={friend.person}/>
     </div>
   } else {
