@@ -5,6 +5,7 @@ import router
 import widgets/dialog
 import widgets/toasts
 import widgets/tooltips
+import ./calls_screen
 import ./friend_screen
 import ./friends_screen
 import ./missed_screen
@@ -16,6 +17,7 @@ pub view Layout(children: view()) {
       <nav>
         <a href="/" aria-current={current("")}><Icon name={icons.hand_heart}/>"Missed"</a>
         <a href="/friends" aria-current={current("friends")}><Icon name={icons.users}/>"Friends"</a>
+        <a href="/calls" aria-current={current("calls")}><Icon name={icons.phone}/>"Calls"</a>
       </nav>
     </header>
     <main class="page">children()</main>

@@ -5,6 +5,7 @@ import widgets/dialog
 import ./app { Layout, NotFound }
 import ./book { Person, PersonId }
 import ./calendar
+import ./calls_screen { CallsTo }
 import ./friend { Friend }
 import ./friends_screen { StandingBadge }
 import ./person_dialog { PersonDialog }
@@ -20,6 +21,7 @@ pub view FriendScreen(id: PersonId) at "/friends/{id}" in Layout {
     <Heading friend={friend}/>
     <History friend={friend}/>
     <div class="panels">
+      <CallsTo person={friend.person}/>
       <Travel person={friend.person}/>
       <Wishes person={friend.person}/>
     </div>
