@@ -9,6 +9,7 @@ import ./calls_screen
 import ./friend_screen
 import ./friends_screen
 import ./missed_screen
+import ./roll_screen
 
 pub view Layout(children: view()) {
   <div class="shell">
@@ -16,6 +17,9 @@ pub view Layout(children: view()) {
       <a class="brand" href="/"><img src="/meetinghouse.svg" alt=""/>"Friends We Have Missed"</a>
       <nav>
         <a href="/" aria-current={current("")}><Icon name={icons.hand_heart}/>"Missed"</a>
+        <a href="/attendance" aria-current={current("attendance")}>
+          <Icon name={icons.list_checks}/>"Attendance"
+        </a>
         <a href="/friends" aria-current={current("friends")}><Icon name={icons.users}/>"Friends"</a>
         <a href="/calls" aria-current={current("calls")}><Icon name={icons.phone}/>"Calls"</a>
       </nav>

@@ -1,0 +1,75 @@
+import test_tabs { BrowserTab, css, open_tab }
+import ./book { Book }
+import ./helpers { add, open_book }
+
+with test_tabs
+
+// Ann has missed two Sundays, and yesterday's sheet hasn't been started.
+fn open_roll() -> BrowserTab {
+  var book = Book("Test")
+  _ = add(edit book, "Cora Clerk", "xxxxxxx.", home: 1)
+  _ = add(edit book, "Ann Lee", "xxxxx...")
+  _ = add(edit book, "Zoë Young", "", home: 1)
+  open_book(book, address: "/attendance")
+}
+
+fn is_ann_missed(tab: BrowserTab) -> Bool {
+  tab.click("Missed")
+  is_missed = tab.texts(css(".suggestion h2")) == ["Ann Lee"]
+  tab.back()
+  is_missed
+}
+
+test "a half-done sheet is kept, but counts against nobody until it's finished" {
+  tab = open_roll()
+  expect tab.texts(css("h1")) == ["Sunday, February 28, 2027"]
+  expect tab.is_disabled("Finish this Sunday")
+  tab.click("Cora Clerk")
+  tab.reload()
+  expect tab.is_checked("Cora Clerk") and tab.is_visible("1 present") and not is_ann_missed(tab)
+
+  tab.click("Finish this Sunday")
+  expect is_ann_missed(tab)
+  tab.click("Mark as unfinished")
+  expect not is_ann_missed(tab)
+}
+
+test "a tick that was forgotten can be added afterward" {
+  tab = open_roll()
+  for step in ["Cora Clerk", "Finish this Sunday", "Earlier Sunday", "Ann Lee"] { tab.click(step) }
+  expect tab.texts(css("h1")) == ["Sunday, February 21, 2027"]
+  expect tab.is_visible("2 present") and not is_ann_missed(tab)
+  tab.click("Ann Lee")
+  expect is_ann_missed(tab)
+}
+
+test "a canceled meeting isn't an absence, and canceling by mistake loses no ticks" {
+  tab = open_roll()
+  for step in ["Cora Clerk", "Finish this Sunday", "Mark as canceled"] { tab.click(step) }
+  expect tab.is_visible("Meeting was canceled") and not is_ann_missed(tab)
+  tab.click("It was held after all")
+  expect tab.is_checked("Cora Clerk")
+}
+
+test "a household's names are together, and a search ignores accents" {
+  tab = open_roll()
+  expect tab.texts(css(".roll span")) == ["Cora Clerk", "Zoë Young", "Ann Lee"]
+  tab.type("Find a name", "zoe")
+  expect tab.texts(css(".roll span")) == ["Zoë Young"]
+  tab.type("Find a name", "zed")
+  expect tab.is_visible("Nobody by that name is listed.")
+}
+
+test "a Sunday that hasn't come can't be reached" {
+  tab = open_tab("/attendance?sunday=2031-01-05")
+  expect tab.texts(css("h1")) == ["Sunday, February 28, 2027"] and tab.is_disabled("Later Sunday")
+}
+
+test "two tabs can tick off the same Sunday" {
+  first = open_roll()
+  second = open_tab("/attendance")
+  first.click("Cora Clerk")
+  second.click("Ann Lee")
+  first.click("Zoë Young")
+  expect first.is_visible("3 present") and second.is_visible("3 present")
+}
