@@ -17,6 +17,13 @@ pub fn week_of(day: Date) -> Week {
   (day.day_number() - first_sunday).floor_div(7).clamp(0, last_week)
 }
 
+// Returns `count` weeks, oldest first, or fewer where the calendar begins.
+pub fn weeks_ending(last: Week, count: Size) -> List<Week> {
+  first = max(0, last - count + 1)
+  List.filled_by(last - first + 1, at => first + at)
+}
+
+expect weeks_ending(9, 3) == [7, 8, 9] and weeks_ending(1, 3) == [0, 1]
 expect "{sunday(0)}" == "2000-01-02"
 
 test "a week runs from its Sunday to the next Saturday" (week: Week) {

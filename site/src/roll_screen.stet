@@ -10,6 +10,7 @@ import ./calendar { Week }
 import ./households
 import ./person_dialog { AddFriendButton }
 import ./state
+import ./sundays { Sundays }
 
 pub view RollScreen(sunday: Date? = none) at "/attendance" in Layout {
   live week: Week = min(calendar.week_of(sunday else state.today), state.this_week)
@@ -40,6 +41,7 @@ pub view RollScreen(sunday: Date? = none) at "/attendance" in Layout {
       </button>
     </div>
   </header>
+  <Sundays chosen={@week} on.choose={turn_to(value)}/>
   if @sheet.status == :canceled {
     <div class="empty">
       <h2>"Meeting was canceled"</h2>

@@ -40,14 +40,10 @@ pub fn tick(friend: Friend, week: Int) -> Tick {
   }
 }
 
-// Returns the year of Sundays that ends with `now`, oldest first.
-pub fn past_year(now: Week) -> List<Week> {
-  first = max(0, now - calendar.weeks_in_year + 1)
-  List.filled_by(now - first + 1, at => first + at)
-}
+pub fn past_year(now: Week) -> List<Week> { calendar.weeks_ending(now, calendar.weeks_in_year) }
 
 pub fn sundays_in(year: time.Year) -> List<Week> {
   first = calendar.week_of(time.Date { year, month: 1, day: 7 })
   last = calendar.week_of(time.Date { year, month: 12, day: 31 })
-  List.filled_by(last - first + 1, at => first + at)
+  calendar.weeks_ending(last, last - first + 1)
 }
