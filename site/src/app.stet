@@ -5,11 +5,13 @@ import router
 import widgets/dialog
 import widgets/toasts
 import widgets/tooltips
+import ./beginning { SampleNotice }
 import ./calls_screen
 import ./friend_screen
 import ./friends_screen
 import ./missed_screen
 import ./roll_screen
+import ./state
 
 pub view Layout(children: view()) {
   <div class="shell">
@@ -24,7 +26,10 @@ pub view Layout(children: view()) {
         <a href="/calls" aria-current={current("calls")}><Icon name={icons.phone}/>"Calls"</a>
       </nav>
     </header>
-    <main class="page">children()</main>
+    <main class="page">
+      if state.is_sample { <SampleNotice/> }
+      children()
+    </main>
     <dialog.ConfirmDialog/>
     <toasts.ToastList/>
     <tooltips.Tooltips/>

@@ -40,3 +40,6 @@ pub fn friend(id: PersonId) -> Friend? { @review.friends.first_where(it => it.pe
 pub fn change<R: Owned>(make_change: pure fn(edit Book) -> R) -> R {
   @saved.change(it => make_change(edit it.book))
 }
+
+// Puts another book in place of the one that's open.
+pub fn open(other: Book) { @saved.set(Saved { book: other, is_sample: false }) }
