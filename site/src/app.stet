@@ -6,6 +6,7 @@ import widgets/dialog
 import widgets/toasts
 import widgets/tooltips
 import ./beginning { SampleNotice }
+import ./book_screen { UnreadableNotice }
 import ./calls_screen
 import ./friend_screen
 import ./friends_screen
@@ -24,10 +25,11 @@ pub view Layout(children: view()) {
         </a>
         <a href="/friends" aria-current={current("friends")}><Icon name={icons.users}/>"Friends"</a>
         <a href="/calls" aria-current={current("calls")}><Icon name={icons.phone}/>"Calls"</a>
+        <a href="/book" aria-current={current("book")}><Icon name={icons.book_open}/>"The book"</a>
       </nav>
     </header>
     <main class="page">
-      if state.is_sample { <SampleNotice/> }
+      if state.is_unreadable { <UnreadableNotice/> } else if state.is_sample { <SampleNotice/> }
       children()
     </main>
     <dialog.ConfirmDialog/>

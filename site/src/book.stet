@@ -58,7 +58,7 @@ pub type Book {
   // An id is never used twice, so a newcomer can't inherit someone else's record.
   claim every id, person in @people { person.id == id and Int(id) < @next_id }
 
-pub Book is Json
+pub Book is Json { is_saved = true }
 
 pub fn Book.new(title: Str) -> Book {
   Book { title, people: Map(), sheets: Map(), calls: Map(), next_id: 1 }
@@ -116,6 +116,20 @@ pub fn Book.set_no_contact(edit self, id: PersonId, wants_no_contact: Bool) {
   claim if @people.get(id) is some(person) { person.wants_no_contact == wants_no_contact }
 
   if edit @people.get(id) is some(person) { person.wants_no_contact = wants_no_contact }
+}
+
+// A copy may be older than someone's request not to be contacted, and opening it mustn't undo that.
+// People are matched by name, since the two books' ids may have nothing to do with each other.
+pub fn Book.with_requests_from(self, newer: Book) -> Book {
+  asked = newer.people.values()
+    .filter(it => it.wants_no_contact)
+    .map(it => unicode.name_key(it.details.name))
+  var kept = copy self
+  for id, person in @people {
+    if asked.has(unicode.name_key(person.details.name)) { kept.set_no_contact(id, true) }
+  }
+
+  kept
 }
 
 pub fn Book.add_trip(edit self, id: PersonId, trip: Trip) {

@@ -31,6 +31,7 @@ live saved =
 
 pub live book = @saved.value.book
 pub live is_sample = @saved.value.is_sample
+pub live is_unreadable = @saved.is_unreadable
 pub live this_week = calendar.week_of(@today)
 pub live review = care.review(@book, @today)
 
@@ -43,3 +44,9 @@ pub fn change<R: Owned>(make_change: pure fn(edit Book) -> R) -> R {
 
 // Puts another book in place of the one that's open.
 pub fn open(other: Book) { @saved.set(Saved { book: other, is_sample: false }) }
+
+pub fn restore(found: Book) {
+  @saved.change(it => it = Saved { book: found.with_requests_from(it.book), is_sample: false })
+}
+
+pub fn saved_text() -> Text { Storage.get(:unsent, "book") else "" }

@@ -1,0 +1,98 @@
+// Looking after the book itself: its name, its copies, and how it decides.
+import browser
+import icons { Icon }
+import json
+import unicode
+import uploads
+import widgets/dialog
+import widgets/toasts
+import ./app { Layout }
+import ./beginning { NewBookButton }
+import ./book { Book }
+import ./explanation { Explanation }
+import ./state
+
+pub view BookScreen() at "/book" in Layout {
+  <title>"The book"</title>
+  <hgroup>
+    <h1>"The book"</h1>
+    <p>"It’s kept in this browser, on this device. Nothing is sent anywhere."</p>
+  </hgroup>
+  <div class="panels">
+    <section class="card panel">
+      <h2>"Keep a copy"</h2>
+      <p>
+        "Clearing the browser’s data erases the book, so download a copy now and then. A copy can also be opened on another device. It has names and notes in it, so keep it with care."
+      </p>
+      <div class="row">
+        <button class="primary" on.click={download()}>
+          <Icon name={icons.download}/>"Download a copy"
+        </button>
+        <OpenCopyButton/>
+      </div>
+    </section>
+    <section class="card panel">
+      <h2>"The meeting"</h2>
+      <label>"Name" <input value={state.book.title} on.change={rename(value)}/></label>
+      <div><NewBookButton label="Start a new book"/></div>
+    </section>
+  </div>
+  <Explanation/>
+}
+
+fn rename(typed: Str) {
+  title = unicode.trim(typed)
+  if not title.is_empty() { state.change(book => book.rename(title)) }
+}
+
+fn download() {
+  Files.download(File([json.encode(state.book)], "friends-we-have-missed-{state.today}.json"))
+}
+
+view OpenCopyButton() {
+  var found: Book? = none
+
+  action read(file: File) {
+    restart if running
+
+    text = await Files.read_text(file) else ""
+    @found = json.try_decode<Book>(text)
+    if @found is none {
+      toasts.show("That file isn’t a copy of a book. Nothing was changed.", kind: :error)
+    }
+  }
+
+  fn accept() {
+    state.restore(@found.take() else return)
+    toasts.show("The copy is open.", kind: :success)
+  }
+
+  <uploads.FileButton accept=".json" multiple={false} on.files={for file in value { read(file) }}>
+    "Open a copy"
+  </uploads.FileButton>
+  if @found is some(other) {
+    <dialog.AlertDialog aria-label="Open a copy" on.close={@found = none}>
+      <form on.submit={accept()}>
+        <h2>"Open this copy of {other.title}?"</h2>
+        <p>
+          "It lists {other.people.size.with_noun("friend", "friends")}, and will replace the book that’s here. Anyone in it who has since asked not to be contacted will stay that way."
+        </p>
+        <footer>
+          <button type="button" on.click={@found = none}>"Cancel"</button>
+          <button class="danger">"Replace the book"</button>
+        </footer>
+      </form>
+    </dialog.AlertDialog>
+  }
+}
+
+pub view UnreadableNotice() {
+  <div class="alert danger" role="alert">
+    <p>
+      "The book that was saved in this browser can’t be read, so the sample is showing instead. Download what was saved before you change anything."
+    </p>
+    <button on.click={Files.download(File([state.saved_text()], "unreadable-book.json"))}>
+      "Download what was saved"
+    </button>
+  </div>
+}

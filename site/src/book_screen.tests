@@ -1,0 +1,72 @@
+import test_tabs { BrowserTab, css, open_tab }
+import ./helpers { open_book, small_meeting, visit_friend }
+
+with test_tabs
+
+fn download_copy(tab: BrowserTab) -> List<u8> {
+  tab.visit("/book")
+  tab.click("Download a copy")
+  file = tab.downloads().last() else panic("nothing was downloaded")
+  expect file.name == "friends-we-have-missed-2027-03-01.json"
+  file.body
+}
+
+fn choose_file(tab: BrowserTab, contents: [u8]) {
+  tab.visit("/book")
+  tab.add_file("copy.json", "application/json", contents)
+  tab.type(css("input[type=file]"), "copy.json")
+}
+
+test "a copy opens on another device as the same book" {
+  saved = download_copy(open_tab("/"))
+  phone = open_tab("/", browser: "phone")
+  choose_file(phone, saved)
+  expect phone.has_text(css("dialog"), "It lists 32 friends")
+  phone.click("Replace the book")
+  expect phone.count(css(".sample")) == 0 and download_copy(phone) == saved
+}
+
+test "an older copy doesn't undo a request for no contact" {
+  tab = open_tab("/")
+  saved = download_copy(tab)
+  visit_friend(tab, "Theo Okafor")
+  tab.click("Has asked not to be contacted")
+  choose_file(tab, saved)
+  tab.click("Replace the book")
+  tab.click("Missed")
+  expect tab.texts(css(".suggestion h2")) == ["Ruth and Amos Pemberton", "June Satterthwaite"]
+}
+
+test "a file that isn't a book, or a copy that's declined, changes nothing" {
+  other = download_copy(open_tab("/", browser: "phone"))
+  tab = open_book(small_meeting())
+  for contents in ["", `{}`, "name,date"] {
+    choose_file(tab, contents.bytes)
+    expect tab.is_visible("That file isn’t a copy of a book. Nothing was changed.")
+  }
+
+  choose_file(tab, other)
+  tab.click("Cancel")
+  expect tab.value("Name") == "Test Meeting"
+}
+
+test "the meeting can be renamed, but not to nothing" {
+  tab = open_book(small_meeting(), address: "/book")
+  for name in ["Elk Meeting", " "] {
+    tab.type("Name", name)
+    tab.press("enter")
+  }
+
+  tab.reload()
+  expect tab.value("Name") == "Elk Meeting"
+  tab.click("Start a new book")
+  expect tab.has_text(css("dialog"), "This erases the book of Elk Meeting.")
+}
+
+test "a saved book that can't be read is owned up to, and can be rescued" {
+  tab = open_tab("/")
+  tab.store(:unsent, "book", `{"book":`)
+  tab.reload()
+  tab.click("Download what was saved")
+  expect tab.downloads().map(file => file.text()) == [`{"book":`]
+}
