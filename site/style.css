@@ -57,3 +57,8 @@ hgroup { display: grid; gap: 0.5rem; }
 
 dialog h2 { font-size: 1.45rem; }
 dialog label + .hint { margin-top: -0.6rem; }
+dialog:has(form) { width: min(32rem, 100vw - 2rem); max-width: none; }
+
+@media (max-width: 40rem) {
+  .page { gap: 1.1rem; padding-top: 1rem; }
+}

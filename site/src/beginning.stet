@@ -9,7 +9,10 @@ import ./state
 
 pub view SampleNotice() {
   <aside class="sample" aria-label="About the sample">
-    <p>"This is a sample meeting, and its people are invented. Try anything you like."</p>
+    <p>
+      "This is a sample meeting, and its people are invented."
+      <span class="wide-only">" Try anything you like."</span>
+    </p>
     <NewBookButton label="Start your own book"/>
   </aside>
 }

@@ -51,6 +51,7 @@ view Heading(friend: Friend) {
             for at, other in @housemates {
               if at > 0 { ", " }
               <FriendLink person={other}/>
+              if other.wants_no_contact { " (asked for no contact)" }
             }
           </span>
         }
@@ -100,7 +101,7 @@ view Wishes(person: Person) {
       "Has asked not to be contacted"
     </label>
     <p class="hint">"While this is on they are never suggested, however long they are away."</p>
-    <button class="danger" on.click={remove(person)}>"Remove from the book"</button>
+    <button on.click={remove(person)}><Icon name={icons.user_minus}/>"Remove from the book"</button>
   </section>
 }
 

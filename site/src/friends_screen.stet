@@ -30,7 +30,7 @@ pub view FriendsScreen() at "/friends" in Layout {
     data_table.column("name", "Name", also_shows: ["pace"]),
     data_table.column("year", "The past year", has_data: false),
     data_table.column("last_seen", "Last with us"),
-    data_table.column("standing", "Today", filter: true),
+    data_table.column("standing", "Status", filter: true),
   ]
   live rows = state.review.friends.map(row_for)
   live table = data_table.table(@rows, row => "{row.id}", @columns, default_sort: "name")
@@ -44,13 +44,15 @@ pub view FriendsScreen() at "/friends" in Layout {
     </hgroup>
     <AddFriendButton is_primary={true}/>
   </header>
-  <DataTable table={@table} label="Friends" empty="Nobody is listed yet.">
-    view cell(row, field) {
-      if state.friend(PersonId(row.id)) is some(friend) {
-        <Cell friend={friend} row={row} field={field}/>
+  <section class="card directory">
+    <DataTable table={@table} label="Friends" empty="Nobody is listed yet.">
+      view cell(row, field) {
+        if state.friend(PersonId(row.id)) is some(friend) {
+          <Cell friend={friend} row={row} field={field}/>
+        }
       }
-    }
-  </DataTable>
+    </DataTable>
+  </section>
   <Legend/>
 }
 

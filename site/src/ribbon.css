@@ -31,3 +31,7 @@
 
 .legend li { display: flex; gap: 0.4rem; align-items: center; margin: 0; }
 .legend .tick { width: 0.55rem; height: 1.1rem; }
+
+@media (max-width: 40rem) {
+  .months { font-size: 0.58rem; }
+}

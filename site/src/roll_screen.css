@@ -32,17 +32,17 @@
   gap: 1rem;
   align-items: center;
   padding: 0.75rem 1.1rem;
-  border: 1px solid var(--border);
   border-radius: var(--radius);
-  background: var(--card);
-  box-shadow: 0 6px 24px rgb(0 0 0 / 0.12);
+  background: var(--pine);
+  box-shadow: 0 0 0 0.5rem var(--plaster), 0 1rem 0 0.5rem var(--plaster);
 }
 
 .progress p { display: grid; flex: 1; }
-.progress small { color: var(--muted-foreground); }
-.finished { border-color: var(--present); }
+.progress a { background: var(--card); }
 
 /* On a phone the navigation is along the bottom, and this has to stay above it. */
 @media (max-width: 48rem) {
-  .progress { bottom: 4.5rem; }
+  .progress { bottom: 4rem; padding: 0.5rem 0.8rem; }
+  .progress small { font-size: 0.78rem; line-height: 1.25; }
+  h1 { font-size: 1.35rem; }
 }

@@ -20,7 +20,7 @@ pub view RollScreen(sunday: Date? = none) at "/attendance" in Layout {
   <header class="heading">
     <hgroup>
       <h1>{locale.date(calendar.sunday(@week), :full)}</h1>
-      <p>"Tick off the friends who were at worship."</p>
+      <p class="wide-only">"Tick off the friends who were at worship."</p>
     </hgroup>
     <div class="row">
       <button
@@ -51,6 +51,7 @@ pub view RollScreen(sunday: Date? = none) at "/attendance" in Layout {
   } else {
     <Roll key={@week} week={@week} sheet={@sheet}/>
     <Progress week={@week} sheet={@sheet}/>
+    <Corrections week={@week} sheet={@sheet}/>
   }
 }
 
@@ -66,14 +67,6 @@ view Roll(week: Week, sheet: Sheet) {
   <div class="tools">
     <input type="search" aria-label="Find a name" placeholder="Find a name" value={edit @search}/>
     <AddFriendButton/>
-    <button class="ghost" on.click={set_status(week, :canceled)}>
-      <Icon name={icons.calendar_off}/>"Mark as canceled"
-    </button>
-    if sheet.status == :finished {
-      <button class="ghost" on.click={set_status(week, :open)}>
-        <Icon name={icons.undo_2}/>"Mark as unfinished"
-      </button>
-    }
   </div>
   if @found.is_empty() {
     <p class="empty">
@@ -105,7 +98,7 @@ view Name(person: Person, week: Week, is_present: Bool) {
 view Progress(week: Week, sheet: Sheet) {
   is_finished = sheet.status == :finished
 
-  <footer class="progress" class.finished={is_finished}>
+  <footer class="progress">
     <p role="status">
       <strong>"{sheet.present.size} present"</strong>
       <small>
@@ -128,4 +121,17 @@ view Progress(week: Week, sheet: Sheet) {
       </button>
     }
   </footer>
+}
+
+view Corrections(week: Week, sheet: Sheet) {
+  <div class="tools">
+    <button class="ghost" on.click={set_status(week, :canceled)}>
+      <Icon name={icons.calendar_off}/>"Mark as canceled"
+    </button>
+    if sheet.status == :finished {
+      <button class="ghost" on.click={set_status(week, :open)}>
+        <Icon name={icons.undo_2}/>"Mark as unfinished"
+      </button>
+    }
+  </div>
 }
