@@ -75,7 +75,7 @@ view OpenCopyButton() {
       <form on.submit={accept()}>
         <h2>"Open this copy of {other.title}?"</h2>
         <p>
-          "It lists {other.people.size.with_noun("friend", "friends")}, and will replace the book that’s here. Anyone in it who has since asked not to be contacted will stay that way."
+          "It lists {other.people.size.with_noun("friend", "friends")}, and will replace the book that’s here. Requests not to be contacted will be carried over to anyone in it who has the same name."
         </p>
         <footer>
           <button type="button" on.click={@found = none}>"Cancel"</button>

@@ -17,6 +17,7 @@ pub view CallDialog(people: [Person], suggested: PersonId? = none, on.close) {
   var problem = ""
 
   live committee = state.book.people.values().filter(it => it.details.is_on_committee)
+  live rest = (@kind.rest_days / 7).with_noun("week", "weeks")
 
   fn save() {
     called_on = @day else {
@@ -54,9 +55,7 @@ pub view CallDialog(people: [Person], suggested: PersonId? = none, on.close) {
           for choice in CallKind.all { <option value={choice.name}>{choice.label}</option> }
         </select>
       </label>
-      <p class="hint">
-        "They’ll stay off the list for {(@kind.rest_days / 7).with_noun("week", "weeks")} from that day."
-      </p>
+      <p class="hint">"If they stay away, they won’t be suggested for {@rest} from that day."</p>
       <label>
         "Note"
         <textarea

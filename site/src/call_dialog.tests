@@ -9,7 +9,7 @@ fn listed(tab: BrowserTab) -> List<Text> { tab.texts(css(".suggestion h2")) }
 test "a call takes a household off the list, and Undo puts it back" {
   tab = open_tab("/")
   tab.click("Record a call to {pembertons}")
-  expect tab.is_visible("They’ll stay off the list for 6 weeks from that day.")
+  expect tab.is_visible("If they stay away, they won’t be suggested for 6 weeks from that day.")
   tab.click("Save the call")
   expect listed(tab) == ["Theo Okafor", "June Satterthwaite"]
   tab.click("Undo")
@@ -22,7 +22,7 @@ test "after a message, they come back in a week, at the end, with whoever left i
   tab.type("Who called", "Lucía Ferrer")
   tab.type("When", "2027-02-23")
   tab.type("What happened", "Left a message")
-  expect tab.is_visible("They’ll stay off the list for 1 week from that day.")
+  expect tab.is_visible("If they stay away, they won’t be suggested for 1 week from that day.")
   tab.click("Save the call")
   expect not listed(tab).has(pembertons)
 

@@ -41,6 +41,6 @@ test "someone who doesn't come back from their season is missed only after it" {
   tab = open_book(book)
   expect drawn(tab) == "x".repeat(31) + "s".repeat(18) + "!!!"
   expect tab.texts(css(".reason")) == [
-    "Usually comes nearly every week, and is away every winter, from about October to January. Last with us on October 4, and has missed 3 meetings since.",
+    "Usually comes nearly every week, and is away every winter, from about October to January. Last with us on October 4, and has missed 3 meetings since, outside their season away.",
   ]
 }

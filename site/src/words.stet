@@ -61,15 +61,19 @@ table season_name(month: Int) -> Str {
 pub fn absence(friend: Friend, today: Date) -> Text {
   seen = "Last with us on {day(friend.last_seen() else return "Not ticked off yet.", today)}"
   if friend.missed.is_empty() { return "{seen}." }
-  "{seen}, and has missed {friend.missed.size.with_noun("meeting", "meetings")} since."
+  meetings = friend.missed.size.with_noun("meeting", "meetings")
+  "{seen}, and has missed {meetings} since{apart_from_season(friend)}."
+}
+
+fn apart_from_season(friend: Friend) -> Str {
+  if friend.rhythm?.season is none { "" } else { ", outside their season away" }
 }
 
 // Says what it would take for someone to be suggested.
 pub fn outlook(friend: Friend) -> Text {
   if friend.standing == :no_contact { return "They won’t be suggested for a call." }
   learned = friend.rhythm else return "A rhythm takes {rhythm.least_visits} visits to learn."
-  season = if learned.season is none { "" } else { ", outside their season away" }
-  "For them, it’s unusual to miss {learned.unusual_after()} in a row{season}."
+  "For them, it’s unusual to miss {learned.unusual_after()} in a row{apart_from_season(friend)}."
 }
 
 // Says in a few words why someone isn't on the list.
