@@ -6,6 +6,7 @@ import widgets/dialog
 import widgets/toasts
 import widgets/tooltips
 import ./beginning { SampleNotice }
+import ./book
 import ./book_screen { UnreadableNotice }
 import ./calls_screen
 import ./friend_screen
@@ -13,6 +14,9 @@ import ./friends_screen
 import ./missed_screen
 import ./roll_screen
 import ./state
+
+// Erasing a friend's record can't be undone, so no screen may do it without asking.
+claim before book.Book.remove_person(_, _) { dialog.confirm returned true }
 
 pub view Layout(children: view()) {
   <div class="shell">
@@ -42,7 +46,7 @@ fn current(section: Str) -> Literal? {
   if (router.segments().first() else "") == section { "page" } else { none }
 }
 
-view NoSuchScreen(error: CallError) at else in Layout { <NotFound/> }
+view NoSuchScreen(_: CallError) at else in Layout { <NotFound/> }
 
 pub view NotFound() {
   <title>"Not found"</title>

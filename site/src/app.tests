@@ -1,4 +1,4 @@
-import test_tabs { css, open_tab }
+import test_tabs { css, open_blank_tab, open_tab }
 
 with test_tabs
 
@@ -14,5 +14,19 @@ test "every screen fits a phone" {
   for address in ["/", "/attendance", "/friends", "/friends/1", "/calls", "/book"] {
     tab.visit(address)
     expect not tab.overflows_horizontally(css("html"))
+  }
+}
+
+test "today is the reader's own day, and not the day in UTC" {
+  tab = open_blank_tab()
+  tab.set_time_zone("Pacific/Honolulu")
+  tab.visit("/")
+  expect tab.texts(css(".eyebrow")) == ["Willow Run Friends Meeting · February 28, 2027"]
+}
+
+test "clicking and typing at random breaks nothing" {
+  set_time_limit(120s)
+  for address in ["/", "/attendance", "/friends/1", "/book"] {
+    open_tab(address, browser: address).run_random_steps(40)
   }
 }

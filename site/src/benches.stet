@@ -47,8 +47,10 @@ pub view Benches(week: Week) {
   </figure>
 }
 
+// A click is only a shortcut, since the Friends screen has a link to each person.
 view Place(friend: Friend, seat: Seat, at: Point) {
   <g
+    role="presentation"
     class="seat seat-{seat.name}"
     data-tip="{friend.name()}: {seat.label}"
     on.click={router.push("/friends/{friend.person.id}")}

@@ -121,12 +121,19 @@ pub fn Book.set_no_contact(edit self, id: PersonId, wants_no_contact: Bool) {
 // A copy may be older than someone's request not to be contacted, and opening it mustn't undo that.
 // People are matched by name, since the two books' ids may have nothing to do with each other.
 pub fn Book.with_requests_from(self, newer: Book) -> Book {
-  asked = newer.people.values()
-    .filter(it => it.wants_no_contact)
-    .map(it => unicode.name_key(it.details.name))
+  claim every _, asker in newer.people {
+    every _, person in result.people {
+      if asker.wants_no_contact and asker.details.name == person.details.name {
+        person.wants_no_contact
+      }
+    }
+  }
+
   var kept = copy self
-  for id, person in @people {
-    if asked.has(unicode.name_key(person.details.name)) { kept.set_no_contact(id, true) }
+  for _, edit person in kept.people {
+    if newer.people.any((_, it) => it.wants_no_contact and it.details.name == person.details.name) {
+      person.wants_no_contact = true
+    }
   }
 
   kept

@@ -45,6 +45,13 @@ pub fn Friend.new(book: Book, person: Person, today: Date) -> Friend {
       and are_real_absences(result.missed, book, person, calendar.week_of(today))
   }
 
+  // Nobody is missed unless the absence is unusual for them, or while a call's rest lasts.
+  claim if result.standing == :missed {
+    result.rhythm is some(learned)
+      and result.missed.size >= 2 * learned.usual_gap + 3
+      and not (result.rests_until is some(day) and today < day)
+  }
+
   // A broken rhythm is passed over only for one of these reasons.
   claim if result.rhythm is some(learned) and learned.is_broken() and result.standing != :missed {
     person.wants_no_contact

@@ -15,7 +15,9 @@ pub const longest_season = 44
 // The season comes round every 52 weeks from `start`, which is a position in a list of marks.
 pub data Season { start: Int, weeks: Int } where 1 <= weeks <= longest_season
 
-pub fn Season.has(self, at: Int) -> Bool { (at - @start).floor_mod(weeks_in_year) < @weeks }
+pub fn Season.has(self, at: Int) -> Bool {
+  (at % weeks_in_year - @start % weeks_in_year).floor_mod(weeks_in_year) < @weeks
+}
 
 // Returns the middle of the season, and the ends that were seen before any grace was added.
 pub fn Season.middle(self) -> Int { @start + @weeks / 2 }
