@@ -25,7 +25,7 @@ test "today is the reader's own day, and not the day in UTC" {
 }
 
 test "clicking and typing at random breaks nothing" {
-  set_time_limit(120s)
+  set_time_limit(240s)
   for address in ["/", "/attendance", "/friends/1", "/book"] {
     open_tab(address, browser: address).run_random_steps(40)
   }

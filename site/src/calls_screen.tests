@@ -45,3 +45,12 @@ test "a book with no calls says how to record one" {
   tab = open_book(small_meeting(), address: "/calls")
   expect tab.is_visible("No calls yet. Record one from the list, or from a friend’s page.")
 }
+
+test "a call from the list is the suggested caller's, and is on the page of everyone it was for" {
+  tab = open_tab("/")
+  tab.click("Record a call to Ruth and Amos Pemberton")
+  tab.click("Save the call")
+  visit_friend(tab, "Amos Pemberton")
+  expect tab.texts(css(".call small"))
+    == ["Mar 1, 2027 · Hannah Yarnall · Spoke with them", "Apr 29, 2026 · Hannah Yarnall · Visited"]
+}

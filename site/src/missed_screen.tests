@@ -52,3 +52,13 @@ test "a housemate who asked for no contact isn't named, and the caller is warned
 test "a meeting where everyone keeps their rhythm has nobody to call" {
   expect open_book(small_meeting()).texts(css("h1")) == ["There’s nobody to call just now"]
 }
+
+test "a number that's typed in can be dialed from the list" {
+  var book = small_meeting()
+  ann = add(edit book, "Ann Lee", "xxxx...")
+  tab = open_book(book, address: "/friends/{ann}")
+  tab.click("Change details")
+  tab.type("Phone", "610-555-0199")
+  for step in ["Save", "Missed"] { tab.click(step) }
+  expect tab.attribute("610-555-0199", "href") == "tel:610-555-0199"
+}

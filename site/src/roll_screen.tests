@@ -73,3 +73,10 @@ test "two tabs can tick off the same Sunday" {
   first.click("Zoë Young")
   expect first.is_visible("3 present") and second.is_visible("3 present")
 }
+
+test "a sheet shows who was traveling on its own Sunday" {
+  tab = open_tab("/attendance?sunday=2027-01-31")
+  expect tab.texts(css(".roll label:has(small) span")) == ["Priya Raman"]
+  tab.click("Earlier Sunday")
+  expect tab.count(css(".roll small")) == 0
+}

@@ -39,3 +39,13 @@ test "removing travel makes its Sundays count, until that's undone" {
   tab.click("Undo")
   expect tab.texts(css(".facts .badge")) == ["Traveling"]
 }
+
+test "a housemate who stays home is still missed" {
+  tab = open_tab("/")
+  visit_friend(tab, "Ruth Pemberton")
+  tab.click("Add travel")
+  tab.type("Last day", "2027-03-10")
+  tab.click("Save the travel")
+  tab.visit("/")
+  expect tab.texts(css(".suggestion h2")).first() == "Amos Pemberton"
+}
