@@ -1,4 +1,5 @@
 import test_tabs { BrowserTab, css, open_tab }
+import ./book { Book }
 import ./helpers { add, open_book, small_meeting, visit_friend }
 
 with test_tabs
@@ -25,6 +26,29 @@ test "a friend's page says what's unusual for them, and draws each year since th
   expect tab.attribute(css(".years > :nth-child(4) > :first-child"), "data-tip")
     == "Jan 3, 2027: Present"
   expect tab.count(css(".years > :nth-child(4) .tick-present")) == 4
+}
+
+test "a newcomer who came back after a year, and then stopped, is listed after three meetings" {
+  for (missed, expected) in [(2, List<Text>()), (3, ["Nan"]), (60, ["Nan"])] {
+    var book = Book("Test")
+    _ = add(edit book, "Cora", "x".repeat(120))
+    nan = add(edit book, "Nan", "x" + ".".repeat(52) + "xxxxxxx" + ".".repeat(missed))
+    tab = open_book(book)
+    expect listed(tab) == expected
+
+    tab.visit("/friends/{nan}")
+    expect tab.has_text(css(".facts"), if missed < 3 { "In their rhythm" } else { "Missed" })
+    expect tab.texts(css(".history h2")) == ["Usually comes nearly every week."]
+    expect tab.has_text(css(".reason"), "For them, it’s unusual to miss 3 in a row.")
+
+    // Her year away is still drawn as Sundays when she wasn't there.
+    expect tab.count(css(".years .tick-absent")) == (if missed < 3 { 52 + missed } else { 52 })
+    expect tab.count(css(".years .tick-missed")) == (if missed < 3 { 0 } else { missed })
+
+    tab.click(no_contact)
+    expect listed(tab).is_empty()
+    tab.close()
+  }
 }
 
 test "a request for no contact hides their number, and is taken back only on purpose" {

@@ -13,6 +13,14 @@ fn absences_until_noticed(history: Str) -> Int {
   panic("they were never missed")
 }
 
+// Writes the Sundays of someone who missed this many meetings between each visit and the next.
+fn with_gaps(gaps: [Size]) -> Text { "x" + gaps.map(gap => ".".repeat(gap) + "x").join("") }
+
+// Returns when they'd be noticed after these gaps, and how often they're said to come.
+fn habit_after(gaps: [Size]) -> (Int, Pace) {
+  (absences_until_noticed(with_gaps(gaps)), rhythm_of(with_gaps(gaps)).pace)
+}
+
 test "each rhythm has its own idea of a long absence" {
   habits = ["x", "..xxxx", ".x", "...x", "....x...x...x", "............x"]
   expect habits.map(habit => absences_until_noticed(habit.repeat(10))) == [3, 7, 5, 9, 11, 27]
@@ -28,6 +36,31 @@ test "there's no rhythm until the third visit" {
 
 test "one illness doesn't make a long absence usual" {
   expect absences_until_noticed("xxxxxxxx .......... xx") == 3
+}
+
+test "a newcomer's one long absence is left out of their usual gap and their pace" {
+  expect habit_after([52, 0, 0, 0, 0, 0, 0]) == (3, Pace.weekly)
+  expect habit_after([20, 3, 3, 3]) == (9, Pace.monthly)
+  expect habit_after([52, 0]) == (3, Pace.weekly)
+}
+
+test "a newcomer's gap is set aside from twice their next longest, plus three" {
+  expect habit_after([1, 1, 5]) == (5, Pace.every_other_week)
+  expect habit_after([1, 1, 4]) == (11, Pace.monthly)
+}
+
+test "a newcomer's gap is measured in meetings missed, and not in weeks" {
+  expect absences_until_noticed("x.x.x ..c.?. x") == 11
+  expect absences_until_noticed("x.x.x ..t.t. x") == 11
+}
+
+test "only one of a newcomer's gaps is set aside, and neither of two that tie" {
+  expect absences_until_noticed(with_gaps([30, 10, 0, 0])) == 23
+  expect absences_until_noticed(with_gaps([10, 10, 0, 0])) == 23
+}
+
+test "from eight gaps on, just the longest eighth are set aside" {
+  expect absences_until_noticed(with_gaps([20, 5, 0, 0, 0, 0, 0, 0])) == 13
 }
 
 test "a new habit replaces an old one" {
