@@ -42,14 +42,14 @@ pub fn learn(marks: [Mark]) -> Rhythm? {
       and are_absences(rhythm.missed, marks, rhythm.season, rhythm.last_seen + 1, marks.size)
   }
 
+  claim if result is some(rhythm) {
+    is_usual_gap(rhythm.usual_gap, gap_lengths(marks, rhythm.season))
+  }
+
   if marks.count(mark => mark == :present) < least_visits { return none }
   last_seen = try marks.find_last_where(mark => mark == :present)
   away = season.find(marks)
-  gaps = attendance.gaps(marks)
-  lengths: List<Size> = gaps[max(0, gaps.size - gaps_remembered)..].map(
-    gap => absences(marks, away, gap.from, gap.to).size
-  )
-  ordinary = without_outliers(lengths)
+  ordinary = without_outliers(gap_lengths(marks, away))
 
   Rhythm {
     pace: pace_of(ordinary),
@@ -58,6 +58,18 @@ pub fn learn(marks: [Mark]) -> Rhythm? {
     last_seen,
     missed: absences(marks, away, last_seen + 1, marks.size),
   }
+}
+
+// `usual` is a fair measure of someone whose gaps were `lengths`.
+spec fn is_usual_gap(usual: Int, lengths: [Size]) -> Bool {
+  longer = lengths.count(gap => gap > usual)
+
+  // One unusually long absence never becomes a habit, since it takes two gaps to make one usual.
+  (lengths.size < 2 or lengths.count(gap => usual < 2 * gap + 3) >= 2)
+    // Nobody waits longer to be noticed than they would with just the longest eighth set aside.
+    and (lengths.is_empty() or lengths.count(gap => gap >= usual) > lengths.size / 8)
+    // Nor is anyone hurried: beyond that eighth, only a lone, unusually long gap is set aside.
+    and (longer <= lengths.size / 8 or (longer == 1 and lengths.any(gap => gap >= 2 * usual + 3)))
 }
 
 // `found` has every absence in `from..to` that's out of season, once each, and nothing else.
@@ -80,6 +92,14 @@ fn absences(marks: [Mark], away: Season?, from: Size, to: Size) -> List<Size> {
   }
 
   found
+}
+
+// Returns how many meetings were missed in each of the latest gaps between visits.
+fn gap_lengths(marks: [Mark], away: Season?) -> List<Size> {
+  gaps = attendance.gaps(marks)
+  gaps[max(0, gaps.size - gaps_remembered)..].map(
+    gap => absences(marks, away, gap.from, gap.to).size
+  )
 }
 
 // Sorts the gaps and sets the longest eighth aside, so that one illness doesn't become a habit.

@@ -63,6 +63,25 @@ test "from eight gaps on, just the longest eighth are set aside" {
   expect absences_until_noticed(with_gaps([20, 5, 0, 0, 0, 0, 0, 0])) == 13
 }
 
+// These are too short to be part of a season.
+type ShortGap = Int where 0 <= it <= 5
+
+test "one unusually long absence, wherever it falls, teaches nothing about a newcomer" (
+  first: ShortGap,
+  more: List<ShortGap>,
+  extra: u8,
+) {
+  var steady: List<Size> = [first]
+  for gap in more[..min(more.size, 5)] { steady.push(gap) }
+  longest = steady.max() else panic("there's always a first gap")
+  expected = (2 * longest + 3, pace_for(100 * steady.size / (steady.size + steady.sum())))
+  for at in 0..=steady.size {
+    var gaps = copy steady
+    gaps.insert(at, 2 * longest + 3 + extra)
+    expect habit_after(gaps) == expected
+  }
+}
+
 test "a new habit replaces an old one" {
   expect absences_until_noticed("...x".repeat(30) + "x".repeat(24)) == 3
   expect absences_until_noticed("x".repeat(100) + "...x".repeat(4)) == 9
