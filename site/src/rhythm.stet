@@ -103,10 +103,35 @@ fn gap_lengths(marks: [Mark], away: Season?) -> List<Size> {
 }
 
 // Sorts the gaps and sets the longest eighth aside, so that one illness doesn't become a habit.
+// A newcomer has too few for that, so their longest is set aside if it's far beyond the next.
 fn without_outliers(lengths: [Size]) -> List<Size> {
+  claim is_usual_gap(result.last() else 0, lengths)
+
   var kept = lengths.sorted()
-  kept.truncate(kept.size - kept.size / 8)
+  spec sorted = kept
+  count = kept.size
+  if count >= 8 {
+    kept.truncate(count - count / 8)
+  } else if count >= 2 and kept[count - 1] >= 2 * kept[count - 2] + 3 {
+    kept.truncate(count - 1)
+  }
+
+  proof if not kept.is_empty() { counts_around(sorted, kept.size - 1) }
   kept
+}
+
+// In a sorted list, an item's position says how many can be longer, and how many are as long.
+proof fn counts_around(sorted: [Size], at: Int) {
+  require 0 <= at < sorted.size
+  require every later in 0..sorted.size {
+    every earlier in 0..later { sorted[earlier] <= sorted[later] }
+  }
+
+  claim sorted.count(gap => gap >= sorted[at]) >= sorted.size - at
+  claim sorted.count(gap => gap > sorted[at]) < sorted.size - at
+
+  prove sorted[at..].count(gap => gap >= sorted[at]) == sorted.size - at
+  prove sorted[..at + 1].count(gap => gap > sorted[at]) == 0
 }
 
 fn pace_of(lengths: [Size]) -> Pace {

@@ -54,6 +54,12 @@ test "a newcomer's gap is measured in meetings missed, and not in weeks" {
   expect absences_until_noticed("x.x.x ..t.t. x") == 11
 }
 
+test "a newcomer's season away doesn't hide a long gap outside it" {
+  winter = "x" + ".".repeat(20) + "x"
+  rhythm = rhythm_of(winter + "?".repeat(30) + winter + "x??x....x")
+  expect rhythm.season is not none and rhythm.usual_gap == 0
+}
+
 test "only one of a newcomer's gaps is set aside, and neither of two that tie" {
   expect absences_until_noticed(with_gaps([30, 10, 0, 0])) == 23
   expect absences_until_noticed(with_gaps([10, 10, 0, 0])) == 23
