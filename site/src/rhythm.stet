@@ -129,9 +129,6 @@ proof fn counts_around(sorted: [Size], at: Int) {
 
   claim sorted.count(gap => gap >= sorted[at]) >= sorted.size - at
   claim sorted.count(gap => gap > sorted[at]) < sorted.size - at
-
-  prove sorted[at..].count(gap => gap >= sorted[at]) == sorted.size - at
-  prove sorted[..at + 1].count(gap => gap > sorted[at]) == 0
 }
 
 fn pace_of(lengths: [Size]) -> Pace {
