@@ -70,3 +70,15 @@ test "a saved book that can't be read is owned up to, and can be rescued" {
   tab.click("Download what was saved")
   expect tab.downloads().map(file => file.text()) == [`{"book":`]
 }
+
+test "the page explains the rule for a newcomer's long absence, and its limits" {
+  tab = open_tab("/book")
+  for phrase in [
+    "fewer than eight gaps",
+    "at least twice their next longest, plus three",
+    "slow to notice",
+    "suggested early",
+  ] {
+    expect tab.has_text(css(".explanation"), phrase)
+  }
+}

@@ -10,6 +10,9 @@ pub view Explanation() {
       <Point title="What’s unusual">
         "After three visits, the book knows how long someone usually leaves between them. They’re missed once their turn has gone by twice, and one meeting more. That’s three meetings for a friend who comes every week, and nine for one who comes every fourth."
       </Point>
+      <Point title="One long absence">
+        "While someone has fewer than eight gaps between visits, their longest is set aside if it’s at least twice their next longest, plus three meetings. Only that one is. So two long gaps among a few visits still make the book slow to notice, and a newcomer may be suggested early."
+      </Point>
       <Point title="Seasons away">
         "A long spell away at the same time in two years running becomes a season, with two weeks’ grace at each end. Until the book has seen both years, enter it as travel."
       </Point>
