@@ -18,6 +18,9 @@ import ./state
 // Erasing a friend's record can't be undone, so no screen may do it without asking.
 claim before book.Book.remove_person(_, _) { dialog.confirm returned true }
 
+// A request for no contact is taken back only on purpose.
+claim before book.Book.set_no_contact(_, _, is_wanted) { is_wanted or dialog.confirm returned true }
+
 pub view Layout(children: view()) {
   <div class="shell">
     <header>

@@ -57,8 +57,18 @@ pub type Book {
 }
   // An id is never used twice, so a newcomer can't inherit someone else's record.
   claim every id, person in @people { person.id == id and Int(id) < @next_id }
+  // A request for no contact outlasts every other change, including any that's added later. The
+  // two exceptions each claim that they touch one person's only, and the page asks before either.
+  claim every method except [set_no_contact, remove_person] { keeps_requests(old self, self) }
 
 pub Book is Json { is_saved = true }
+
+// Everyone who had asked not to be contacted is still in the book, and so is their request.
+pub spec fn keeps_requests(was: Book, now: Book) -> Bool {
+  every id, person in was.people {
+    if person.wants_no_contact { now.people.get(id)?.wants_no_contact == true }
+  }
+}
 
 pub fn Book.new(title: Str) -> Book {
   Book { title, people: Map(), sheets: Map(), calls: Map(), next_id: 1 }
@@ -114,6 +124,9 @@ pub fn Book.change_person(edit self, id: PersonId, details: Details, household: 
 
 pub fn Book.set_no_contact(edit self, id: PersonId, wants_no_contact: Bool) {
   claim if @people.get(id) is some(person) { person.wants_no_contact == wants_no_contact }
+  claim every other, person in old @people {
+    @people.get(other) == if other == id { Person { ..person, wants_no_contact } } else { person }
+  }
 
   if edit @people.get(id) is some(person) { person.wants_no_contact = wants_no_contact }
 }
@@ -151,6 +164,7 @@ pub fn Book.remove_trip(edit self, id: PersonId, trip: Trip) {
 // for them go too, and the calls that they made no longer name them.
 pub fn Book.remove_person(edit self, id: PersonId) {
   claim not @people.has(id)
+  claim every other, person in old @people { other == id or @people.get(other) == person }
   claim every _, sheet in @sheets { not sheet.present.has(id) }
   claim every _, call in @calls { call.caller != id and not call.reached.has(id) }
 
