@@ -21,6 +21,15 @@ claim before book.Book.remove_person(_, _) { dialog.confirm returned true }
 // A request for no contact is taken back only on purpose.
 claim before book.Book.set_no_contact(_, _, is_wanted) { is_wanted or dialog.confirm returned true }
 
+// Nor can a screen lose one in another way, such as by putting back a book that it kept for Undo.
+claim before state.note_change(was, now) {
+  book.keeps_requests(was, now) or dialog.confirm returned true
+}
+
+// Starting a new book and opening a copy don't go through that, so each has just one way in.
+claim never uses state.open except [beginning.NewBookDialog]
+claim never uses state.restore except [book_screen.OpenCopyButton]
+
 pub view Layout(children: view()) {
   <div class="shell">
     <header>

@@ -131,6 +131,17 @@ pub fn Book.set_no_contact(edit self, id: PersonId, wants_no_contact: Bool) {
   if edit @people.get(id) is some(person) { person.wants_no_contact = wants_no_contact }
 }
 
+// Writes down that each of these people has asked not to be contacted.
+pub fn Book.add_requests(edit self, askers: [PersonId]) {
+  claim every id, person in old @people {
+    @people.get(id)?.wants_no_contact == (person.wants_no_contact or askers.has(id))
+  }
+
+  for _, edit person in @people {
+    if askers.has(person.id) { person.wants_no_contact = true }
+  }
+}
+
 // A copy may be older than someone's request not to be contacted, and opening it mustn't undo that.
 // People are matched by name, since the two books' ids may have nothing to do with each other.
 pub fn Book.with_requests_from(self, newer: Book) -> Book {

@@ -82,7 +82,7 @@ action record(call: Call, wanting_no_contact: List<PersonId>) {
   overlap if running
 
   recorded = state.change(book => {
-    for id in wanting_no_contact { book.set_no_contact(id, true) }
+    book.add_requests(wanting_no_contact)
     book.record_call(call)
   })
 

@@ -39,8 +39,18 @@ pub fn friend(id: PersonId) -> Friend? { @review.friends.first_where(it => it.pe
 
 // Changes the newest saved book, so that nothing done in another tab is lost.
 pub fn change<R: Owned>(make_change: pure fn(edit Book) -> R) -> R {
-  @saved.change(it => make_change(edit it.book))
+  @saved.change(it => apply(edit it.book, make_change))
 }
+
+fn apply<R: Owned>(edit book: Book, make_change: pure fn(edit Book) -> R) -> R {
+  was: ProofOnly<Book> = proof_only(book)
+  answer = make_change(edit book)
+  note_change(was, proof_only(book))
+  answer
+}
+
+// This does nothing. It shows each change to the claim about requests in app.stet.
+pub fn note_change(_was: ProofOnly<Book>, _now: ProofOnly<Book>) {}
 
 // Puts another book in place of the one that's open.
 pub fn open(other: Book) { @saved.set(Saved { book: other, is_sample: false }) }
