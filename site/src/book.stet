@@ -147,20 +147,52 @@ pub fn Book.add_requests(edit self, askers: [PersonId]) {
 pub fn Book.with_requests_from(self, newer: Book) -> Book {
   claim every _, asker in newer.people {
     every _, person in result.people {
-      if asker.wants_no_contact and asker.details.name == person.details.name {
-        person.wants_no_contact
+      if asker.wants_no_contact and have_same_name(asker, person) { person.wants_no_contact }
+    }
+  }
+
+  // The copy keeps its own requests, and nothing else in it changes.
+  claim identical(result, Book { ..self, people: result.people })
+  claim result.people.size == @people.size
+  claim every id, person in @people {
+    spec has_asked = any _, asker in newer.people {
+      asker.wants_no_contact and have_same_name(asker, person)
+    }
+
+    result.people.get(id)
+      == Person { ..person, wants_no_contact: person.wants_no_contact or has_asked }
+  }
+
+  asked = newer.people.values()
+    .filter(it => it.wants_no_contact)
+    .map(it => unicode.name_key(it.details.name))
+  var kept = copy self
+  for _, edit person in kept.people {
+    if asked.has(unicode.name_key(person.details.name)) { person.wants_no_contact = true }
+  }
+
+  kept
+}
+
+// Returns the people whose request `other` has nobody to carry over to, as after a change of name.
+pub fn Book.requests_left_out_of(self, other: Book) -> List<Person> {
+  // Opening a copy loses no request in silence: each is either carried over or named here.
+  claim every _, asker in @people {
+    if asker.wants_no_contact and not result.has(asker) {
+      any _, person in other.with_requests_from(self).people {
+        have_same_name(asker, person) and person.wants_no_contact
       }
     }
   }
 
-  var kept = copy self
-  for _, edit person in kept.people {
-    if newer.people.any((_, it) => it.wants_no_contact and it.details.name == person.details.name) {
-      person.wants_no_contact = true
-    }
-  }
+  names = other.people.values().map(it => unicode.name_key(it.details.name))
+  @people.values()
+    .filter(it => it.wants_no_contact and not names.has(unicode.name_key(it.details.name)))
+}
 
-  kept
+// Names that differ only in their capitals are the same, as they are when someone is added.
+spec fn have_same_name(a: Person, b: Person) -> Bool {
+  unicode.name_key(a.details.name) == unicode.name_key(b.details.name)
 }
 
 pub fn Book.add_trip(edit self, id: PersonId, trip: Trip) {

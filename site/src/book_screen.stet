@@ -77,12 +77,21 @@ view OpenCopyButton() {
         <p>
           "It lists {other.people.size.with_noun("friend", "friends")}, and will replace the book that’s here. Requests not to be contacted will be carried over to anyone in it who has the same name."
         </p>
+        if not state.is_sample { <RequestsLeftOut other={other}/> }
         <footer>
           <button type="button" on.click={@found = none}>"Cancel"</button>
           <button class="danger">"Replace the book"</button>
         </footer>
       </form>
     </dialog.AlertDialog>
+  }
+}
+
+view RequestsLeftOut(other: Book) {
+  for asker in state.book.requests_left_out_of(other) {
+    <p class="alert warning">
+      "{asker.details.name} asked not to be contacted, but this copy has nobody by that name. If they’re in it under another, mark their request again on their page."
+    </p>
   }
 }
 

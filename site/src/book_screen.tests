@@ -1,5 +1,5 @@
 import test_tabs { BrowserTab, css, open_tab }
-import ./helpers { open_book, small_meeting, visit_friend }
+import ./helpers { add, open_book, small_meeting, visit_friend }
 
 with test_tabs
 
@@ -35,6 +35,49 @@ test "an older copy doesn't undo a request for no contact" {
   tab.click("Replace the book")
   tab.click("Missed")
   expect tab.texts(css(".suggestion h2")) == ["Ruth and Amos Pemberton", "June Satterthwaite"]
+}
+
+// Takes a copy, and then has Theo ask for no contact under this name. Returns with the copy chosen.
+fn choose_copy_from_before(new_name: Str) -> BrowserTab {
+  var book = small_meeting()
+  theo = add(edit book, "theo okafor", "xxxxxx....")
+  tab = open_book(book)
+  saved = download_copy(tab)
+  tab.visit("/friends/{theo}")
+  tab.click("Change details")
+  tab.type("Name", new_name)
+  tab.click("Save")
+  tab.click("Has asked not to be contacted")
+  choose_file(tab, saved)
+  tab
+}
+
+test "a request is carried over to a name whose capitals have since been corrected" {
+  tab = choose_copy_from_before("Theo Okafor")
+  expect tab.count(css("dialog .alert")) == 0
+  tab.click("Replace the book")
+  tab.click("Missed")
+  expect tab.texts(css("h1")) == ["There’s nobody to call just now"]
+}
+
+test "a request that a copy would lose is named before the book is replaced" {
+  tab = choose_copy_from_before("Theodore Okafor")
+  expect tab.texts(css("dialog .alert")) == [
+    "Theodore Okafor asked not to be contacted, but this copy has nobody by that name. If they’re in it under another, mark their request again on their page.",
+  ]
+}
+
+test "a copy keeps its own requests, and the sample's aren't warned about" {
+  var book = small_meeting()
+  ann = add(edit book, "Ann", "xxxxxx....")
+  book.set_no_contact(ann, true)
+  saved = download_copy(open_book(book))
+  phone = open_tab("/", browser: "phone")
+  choose_file(phone, saved)
+  expect phone.count(css("dialog .alert")) == 0
+  phone.click("Replace the book")
+  phone.visit("/friends/{ann}")
+  expect phone.is_checked("Has asked not to be contacted")
 }
 
 test "a file that isn't a book, or a copy that's declined, changes nothing" {
