@@ -2,7 +2,7 @@
 import ./attendance { Gap, Mark }
 import ./calendar { weeks_in_year }
 
-// Two years' spells away have to share this many weeks to make a season.
+// A season takes this many weeks that they were away in both of two years running.
 const least_overlap = 6
 
 // People don't leave and return on the same day each year, so a season gets this many more weeks
@@ -30,7 +30,10 @@ pub fn find(marks: [Mark]) -> Season? {
   last_visit = try marks.find_last_where(mark => mark == :present)
   spells = long_spells(marks)
   recent = spells.filter(spell => spell.to + weeks_in_year > last_visit)
-  seasons = recent.flat_map(later => spells.filter_map(earlier => shared_weeks(earlier, later)))
+  seasons = recent
+    .flat_map(later => spells.filter_map(earlier => shared_weeks(earlier, later)))
+    .filter(season => weeks_away_in_both_years(marks, season) >= least_overlap)
+
   seasons.max_by(season => season.weeks)
 }
 
@@ -45,6 +48,18 @@ fn long_spells(marks: [Mark]) -> List<Gap> {
 
 fn weeks_away(marks: [Mark], gap: Gap) -> Int {
   marks[gap.from..gap.to].count(mark => mark is :absent | :traveling)
+}
+
+// Two spells can share weeks in which no meeting was held or recorded, and those show nothing.
+fn weeks_away_in_both_years(marks: [Mark], season: Season) -> Int {
+  var count = 0
+  for at in season.first_away()..=season.last_away() {
+    if marks[at] is :absent | :traveling and marks[at - weeks_in_year] is :absent | :traveling {
+      count += 1
+    }
+  }
+
+  count
 }
 
 fn shared_weeks(earlier: Gap, later: Gap) -> Season? {

@@ -17,6 +17,28 @@ test "announced travel shows a season too, but weeks that nobody recorded don't"
   expect find(read_marks((here(36) + "c".repeat(16)).repeat(2) + "x")) is none
 }
 
+test "two spells that share only canceled or unrecorded weeks aren't a season" {
+  // They missed the six weeks before the summer's break one year, and the six after it the next.
+  for letter in ["c", "?"] {
+    summer = letter.repeat(8)
+    expect find(read_marks(here(10) + gone(6) + summer + here(44) + summer + gone(6) + "x")) is none
+  }
+}
+
+test "a season takes six weeks that they were really away in both years" {
+  for (first, second, is_season) in [
+    ("......x", "......x", true),
+    ("..c....", ".......", true),
+    ("..c....", "..?.t..", true),
+    ("..c....", "....?..", false),
+    ("..c....", "......x", false),
+    ("......x", "..c....", false),
+  ] {
+    marks = read_marks(here(10) + first + here(45) + second + here(3))
+    expect (find(marks) is not none) == is_season
+  }
+}
+
 test "one long spell isn't a season, and nor are two at different times of year" {
   expect find(read_marks(here(60) + gone(16) + here(30))) is none
   expect find(read_marks(here(10) + gone(80) + here(10))) is none
