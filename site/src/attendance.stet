@@ -18,9 +18,23 @@ pub spec fn was_present(book: Book, person: Person, week: Week) -> Bool {
   sheet.status != :canceled and sheet.present.has(person.id)
 }
 
+// They had announced travel and didn't come, and the meeting wasn't canceled.
+spec fn was_traveling(book: Book, person: Person, week: Week) -> Bool {
+  book.sheets.get(week)?.status != :canceled
+    and not was_present(book, person, week)
+    and (any trip in person.trips { trip.from <= calendar.sunday(week) <= trip.to })
+}
+
+// `found` is what the book says of that Sunday.
+pub spec fn is_mark_of(found: Mark, book: Book, person: Person, week: Week) -> Bool {
+  (found == :absent) == was_absent(book, person, week)
+    and (found == :present) == was_present(book, person, week)
+    and (found == :traveling) == was_traveling(book, person, week)
+    and (found == :canceled) == (book.sheets.get(week)?.status == :canceled)
+}
+
 pub fn mark(book: Book, person: Person, week: Week) -> Mark {
-  claim (result == :absent) == was_absent(book, person, week)
-  claim (result == :present) == was_present(book, person, week)
+  claim is_mark_of(result, book, person, week)
 
   is_away = person.is_traveling(calendar.sunday(week))
   sheet = book.sheets.get(week) else return if is_away { :traveling } else { :unrecorded }
@@ -44,8 +58,7 @@ pub fn first_week(book: Book, now: Week) -> Week {
 pub fn marks(book: Book, person: Person, first: Week, now: Week) -> List<Mark> {
   require first <= now
   claim result.size == now - first + 1
-  claim every at, found in result { (found == :absent) == was_absent(book, person, first + at) }
-  claim every at, found in result { (found == :present) == was_present(book, person, first + at) }
+  claim every at, found in result { is_mark_of(found, book, person, first + at) }
 
   List.filled_by(now - first + 1, at => mark(book, person, first + at))
 }
@@ -54,9 +67,34 @@ pub fn marks(book: Book, person: Person, first: Week, now: Week) -> List<Mark> {
 // visit, so a gap is empty if they came two weeks running.
 pub data Gap { from: Size, to: Size } where from <= to
 
+// There's a visit just before `gap` and at its end, and none in it.
+pub spec fn is_gap(gap: Gap, marks: [Mark]) -> Bool {
+  marks.get(gap.from - 1) == :present
+    and marks.get(gap.to) == :present
+    and (every at in gap.from..gap.to { marks.get(at) != :present })
+}
+
 pub fn gaps(marks: [Mark]) -> List<Gap> {
+  // These are all the gaps, in order, and nothing else.
+  claim every gap in result { is_gap(gap, marks) }
+  claim every i in 1..result.size { result[i].from == result[i - 1].to + 1 }
+  claim result.size == max(0, marks.count(mark => mark == :present) - 1)
+
   var found = List<Gap>(), last_visit: Size? = none
   for at, mark in marks {
+    spec visits = marks[..at].count(it => it == :present)
+
+    invariant every gap in found { is_gap(gap, marks) }
+    invariant if last_visit is some(visit) {
+      marks.get(visit) == :present
+        and visit < at
+        and (every later in visit + 1..at { marks[later] != :present })
+        and (found.is_empty() or found[found.size - 1].to == visit)
+        and found.size == visits - 1
+    } else {
+      found.is_empty() and visits == 0
+    }
+
     if mark != :present { continue }
     if last_visit is some(visit) { found.push(Gap { from: visit + 1, to: at }) }
     last_visit = at

@@ -32,19 +32,14 @@ pub fn Rhythm.unusual_after(self) -> Int { 2 * (@usual_gap + 1) + 1 }
 
 pub fn Rhythm.is_broken(self) -> Bool { @missed.size >= @unusual_after() }
 
-pub fn is_in_season(season: Season?, at: Int) -> Bool { season is some(away) and away.has(at) }
+pub fn is_in_season(season: Season?, at: Int) -> Bool {
+  claim result == (season is some(away) and (at - away.start).floor_mod(52) < away.weeks)
+
+  season is some(away) and away.has(at)
+}
 
 pub fn learn(marks: [Mark]) -> Rhythm? {
-  claim (result is none) == (marks.count(mark => mark == :present) < least_visits)
-  claim if result is some(rhythm) {
-    marks.get(rhythm.last_seen) == :present
-      and (every at in rhythm.last_seen + 1..marks.size { marks[at] != :present })
-      and are_absences(rhythm.missed, marks, rhythm.season, rhythm.last_seen + 1, marks.size)
-  }
-
-  claim if result is some(rhythm) {
-    is_usual_gap(rhythm.usual_gap, gap_lengths(marks, rhythm.season))
-  }
+  claim is_rhythm_of(result, marks)
 
   if marks.count(mark => mark == :present) < least_visits { return none }
   last_seen = try marks.find_last_where(mark => mark == :present)
@@ -60,12 +55,26 @@ pub fn learn(marks: [Mark]) -> Rhythm? {
   }
 }
 
+// `found` is what there is to learn from `marks`, apart from the words for how often they come.
+pub spec fn is_rhythm_of(found: Rhythm?, marks: [Mark]) -> Bool {
+  visits = marks.count(mark => mark == :present)
+  rhythm = found else return visits < 3
+  visits >= 3
+    and marks.get(rhythm.last_seen) == :present
+    and (every at in rhythm.last_seen + 1..marks.size { marks[at] != :present })
+    and rhythm.season == season.find(marks)
+    and are_absences(rhythm.missed, marks, rhythm.season, rhythm.last_seen + 1, marks.size)
+    and is_usual_gap(rhythm.usual_gap, gap_lengths(marks, rhythm.season))
+}
+
 // `usual` is a fair measure of someone whose gaps were `lengths`.
 spec fn is_usual_gap(usual: Int, lengths: [Size]) -> Bool {
   longer = lengths.count(gap => gap > usual)
 
-  // One unusually long absence never becomes a habit, since it takes two gaps to make one usual.
-  (lengths.size < 2 or lengths.count(gap => usual < 2 * gap + 3) >= 2)
+  // It's one of their own gaps.
+  (lengths.is_empty() or lengths.has(usual))
+    // One unusually long absence never becomes a habit, since it takes two gaps to make one usual.
+    and (lengths.size < 2 or lengths.count(gap => usual < 2 * gap + 3) >= 2)
     // Nobody waits longer to be noticed than they would with just the longest eighth set aside.
     and (lengths.is_empty() or lengths.count(gap => gap >= usual) > lengths.size / 8)
     // Nor is anyone hurried: beyond that eighth, only a lone, unusually long gap is set aside.
@@ -83,8 +92,15 @@ pub spec fn are_absences(found: [Size], marks: [Mark], away: Season?, from: Int,
     })
 }
 
+// Only an absence counts, and only out of season. A canceled meeting, an unrecorded week or a week
+// of announced travel has another mark.
+spec fn meetings_missed(marks: [Mark], away: Season?, from: Int, to: Int) -> Int {
+  range_list(from, to).count(at => marks.get(at) == :absent and not is_in_season(away, at))
+}
+
 fn absences(marks: [Mark], away: Season?, from: Size, to: Size) -> List<Size> {
   claim are_absences(result, marks, away, from, to)
+  claim result.size == meetings_missed(marks, away, from, to)
 
   var found = List<Size>()
   for at in from..to {
@@ -96,6 +112,13 @@ fn absences(marks: [Mark], away: Season?, from: Size, to: Size) -> List<Size> {
 
 // Returns how many meetings were missed in each of the latest gaps between visits.
 fn gap_lengths(marks: [Mark], away: Season?) -> List<Size> {
+  spec all = attendance.gaps(marks)
+  claim result.size == min(all.size, 24)
+  claim every at, length in result {
+    gap = all[all.size - result.size + at]
+    length == meetings_missed(marks, away, gap.from, gap.to)
+  }
+
   gaps = attendance.gaps(marks)
   gaps[max(0, gaps.size - gaps_remembered)..].map(
     gap => absences(marks, away, gap.from, gap.to).size
