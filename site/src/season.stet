@@ -1,6 +1,7 @@
 // Finds the time of year when someone is usually away, such as every winter.
 import ./attendance { Gap, Mark }
 import ./calendar { weeks_in_year }
+import ./counting { counts_around }
 
 // A season takes this many weeks that they were away in both of two years running.
 const least_overlap = 6
@@ -27,33 +28,98 @@ pub fn Season.last_away(self) -> Int { @start + @weeks - grace_weeks - 1 }
 // A season takes two long spells away, a year apart, and they have to have come back from both.
 // It's forgotten once they have gone on coming through the whole of it.
 pub fn find(marks: [Mark]) -> Season? {
+  // Canceled meetings and unrecorded weeks don't help to make a season.
+  claim if result is some(season) { weeks_that_show(marks, season) >= 6 }
+
+  // Nor does it excuse more than the weeks that two long spells shared, and two at each end.
+  claim if result is some(season) {
+    (any spell in attendance.gaps(marks) {
+      is_long_spell(marks, spell) and lies_in(season, spell, 0)
+    })
+      and (any spell in attendance.gaps(marks) {
+        is_long_spell(marks, spell) and lies_in(season, spell, 1)
+      })
+  }
+
   last_visit = try marks.find_last_where(mark => mark == :present)
   spells = long_spells(marks)
   recent = spells.filter(spell => spell.to + weeks_in_year > last_visit)
-  seasons = recent
-    .flat_map(later => spells.filter_map(earlier => shared_weeks(earlier, later)))
-    .filter(season => weeks_away_in_both_years(marks, season) >= least_overlap)
+  shared = recent.flat_map(later => spells.filter_map(earlier => shared_weeks(earlier, later)))
+  prove every season in shared {
+    any spell in spells { lies_in(season, spell, 0) }
+  }
 
+  prove every season in shared {
+    any spell in spells { lies_in(season, spell, 1) }
+  }
+
+  seasons = shared.filter(season => weeks_away_in_both_years(marks, season) >= least_overlap)
   seasons.max_by(season => season.weeks)
+}
+
+spec fn was_away(marks: [Mark], at: Int) -> Bool {
+  marks.get(at) == :absent or marks.get(at) == :traveling
+}
+
+// Counts the weeks of a season, without its grace, that they were away in and a year before too.
+spec fn weeks_that_show(marks: [Mark], season: Season) -> Int {
+  range_list(season.start + 2, season.start + season.weeks - 2)
+    .count(at => was_away(marks, at) and was_away(marks, at - 52))
+}
+
+spec fn time_away(marks: [Mark], gap: Gap) -> Int {
+  range_list(gap.from, gap.to).count(at => was_away(marks, at))
+}
+
+// They were away in `spell` for at least twice as long as in most of their gaps, plus six weeks.
+spec fn is_long_spell(marks: [Mark], spell: Gap) -> Bool {
+  gaps = attendance.gaps(marks)
+  attendance.is_gap(spell, marks)
+    and gaps.count(gap => 2 * time_away(marks, gap) + 6 <= time_away(marks, spell)) > gaps.size / 2
+}
+
+// Without its grace, `season` is inside `spell`, once it's moved back by this many years.
+spec fn lies_in(season: Season, spell: Gap, years: Int) -> Bool {
+  start = season.start - 52 * years
+  spell.from <= start + 2 and start + season.weeks - 2 <= spell.to
 }
 
 // A spell is long by the person's own measure, or each gap of a rare visitor would be one. A week
 // that wasn't recorded says nothing about where they were.
 fn long_spells(marks: [Mark]) -> List<Gap> {
+  claim every spell in result {
+    attendance.gaps(marks).has(spell) and is_long_spell(marks, spell)
+  }
+
   gaps = attendance.gaps(marks)
   lengths = gaps.map(gap => weeks_away(marks, gap)).sorted()
   typical = lengths.get(lengths.size / 2) else return []
+  proof counts_around(lengths, lengths.size / 2)
+  prove lengths.count(length => length <= typical) > gaps.size / 2
+  prove gaps.map(gap => time_away(marks, gap)).count(length => length <= typical) > gaps.size / 2
+  prove gaps.count(gap => time_away(marks, gap) <= typical) > gaps.size / 2
+  prove every spell in gaps {
+    if time_away(marks, spell) >= 2 * typical + 6 { is_long_spell(marks, spell) }
+  } by {
+    prove gaps.count(gap => 2 * time_away(marks, gap) + 6 <= time_away(marks, spell))
+      >= gaps.count(gap => time_away(marks, gap) <= typical)
+  }
+
   gaps.filter(gap => weeks_away(marks, gap) >= 2 * typical + least_overlap)
 }
 
-fn weeks_away(marks: [Mark], gap: Gap) -> Int {
+fn weeks_away(marks: [Mark], gap: Gap) -> Size {
+  claim result == time_away(marks, gap)
+
   marks[gap.from..gap.to].count(mark => mark is :absent | :traveling)
 }
 
 // Two spells can share weeks in which no meeting was held or recorded, and those show nothing.
 fn weeks_away_in_both_years(marks: [Mark], season: Season) -> Int {
+  claim result == weeks_that_show(marks, season)
+
   var count = 0
-  for at in season.first_away()..=season.last_away() {
+  for at in season.first_away()..season.last_away() + 1 {
     if marks[at] is :absent | :traveling and marks[at - weeks_in_year] is :absent | :traveling {
       count += 1
     }
@@ -63,6 +129,8 @@ fn weeks_away_in_both_years(marks: [Mark], season: Season) -> Int {
 }
 
 fn shared_weeks(earlier: Gap, later: Gap) -> Season? {
+  claim if result is some(season) { lies_in(season, later, 0) and lies_in(season, earlier, 1) }
+
   if earlier.to > later.from { return none }
   from = max(earlier.from + weeks_in_year, later.from)
   to = min(earlier.to + weeks_in_year, later.to)
