@@ -26,7 +26,7 @@ spec fn was_traveling(book: Book, person: Person, week: Week) -> Bool {
 }
 
 // `found` is what the book says of that Sunday.
-pub spec fn is_mark_of(found: Mark, book: Book, person: Person, week: Week) -> Bool {
+spec fn is_mark_of(found: Mark, book: Book, person: Person, week: Week) -> Bool {
   (found == :absent) == was_absent(book, person, week)
     and (found == :present) == was_present(book, person, week)
     and (found == :traveling) == was_traveling(book, person, week)
@@ -45,6 +45,20 @@ pub fn mark(book: Book, person: Person, week: Week) -> Mark {
     :open => :unrecorded
     :finished => :absent
   }
+}
+
+// `marks` are what the book says of each week from `first` to `now`, and no sheet is older.
+pub spec fn are_marks_of(
+  marks: [Mark],
+  first: Week,
+  book: Book,
+  person: Person,
+  now: Week,
+) -> Bool {
+  first <= now
+    and marks.size == now - first + 1
+    and (every week, _ in book.sheets { first <= week })
+    and (every at, found in marks { is_mark_of(found, book, person, first + at) })
 }
 
 // Returns the week of the book's earliest sheet, or `now` if there's none before that.

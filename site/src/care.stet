@@ -13,6 +13,7 @@ pub data Review { friends: List<Friend>, suggestions: List<Suggestion> }
 // Everything that the page says about people comes from here.
 pub fn review(book: Book, today: Date) -> Review {
   claim result.friends.map(it => it.person) == book.people.values()
+  claim every it in result.friends { friend.is_true_to_book(it, book, today) }
   claim is_fair_list(result.suggestions, book, result.friends)
 
   // Someone who has asked not to be contacted is never suggested, to be called or to call.
@@ -60,6 +61,7 @@ spec fn is_fair(suggestion: Suggestion, book: Book, friends: [Friend]) -> Bool {
 
 fn everyone(book: Book, today: Date) -> List<Friend> {
   claim result.map(it => it.person) == book.people.values()
+  claim every it in result { friend.is_true_to_book(it, book, today) }
   claim every it in result {
     if it.standing == :missed { is_really_missed(it, book, today) }
   }

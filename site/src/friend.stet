@@ -1,7 +1,7 @@
 // How things stand with one person today.
 import time { Date }
 import ./attendance { Mark }
-import ./book { Book, Person }
+import ./book { Book, Call, Person }
 import ./calendar { Week }
 import ./rhythm { Rhythm }
 
@@ -37,8 +37,39 @@ pub spec fn are_real_absences(weeks: [Week], book: Book, person: Person, now: We
     and (every week in weeks[0]..=now { not attendance.was_present(book, person, week) })
 }
 
+// All that's said of a friend follows from the book: their marks from its sheets, their rhythm from
+// those marks, their rest from its calls, and their standing from the rhythm and the rest.
+pub spec fn is_true_to_book(it: Friend, book: Book, today: Date) -> Bool {
+  attendance.are_marks_of(it.marks, it.first, book, it.person, calendar.week_of(today))
+    and rhythm.is_rhythm_of(it.rhythm, it.marks)
+    and (if it.rhythm is some(learned) {
+      it.missed.size == learned.missed.size
+        and (every i, week in it.missed { week == it.first + learned.missed[i] })
+        and is_end_of_rest(it.rests_until, book, it.person, it.first + learned.last_seen, today)
+    } else {
+      it.missed.is_empty() and it.rests_until is none
+    })
+    and has_right_standing(it, today)
+}
+
+// This leaves open only whether someone who isn't overdue is in their rhythm or in their season.
+spec fn has_right_standing(it: Friend, today: Date) -> Bool {
+  if it.person.wants_no_contact { return it.standing == :no_contact }
+  if any trip in it.person.trips { trip.from <= today <= trip.to } {
+    return it.standing == :traveling
+  }
+
+  learned = it.rhythm else return it.standing == :learning
+  if learned.missed.size < 2 * learned.usual_gap + 3 {
+    return it.standing is :in_rhythm | :in_season
+  }
+
+  it.standing == if it.rests_until is some(day) and today < day { Standing.called } else { :missed }
+}
+
 pub fn Friend.new(book: Book, person: Person, today: Date) -> Friend {
   claim result.person == person
+  claim is_true_to_book(result, book, today)
   claim if result.standing == :missed {
     not person.wants_no_contact
       and not person.is_traveling(today)
@@ -50,6 +81,11 @@ pub fn Friend.new(book: Book, person: Person, today: Date) -> Friend {
     result.rhythm is some(learned)
       and result.missed.size >= 2 * learned.usual_gap + 3
       and not (result.rests_until is some(day) and today < day)
+  }
+
+  // Nobody is kept off the list by a call that's six weeks old, or that hasn't been made yet.
+  claim if result.standing == :called {
+    any call in book.calls.values() { 0 <= today.day_number() - call.day.day_number() < 42 }
   }
 
   // A broken rhythm is passed over only for one of these reasons.
@@ -78,12 +114,56 @@ pub fn Friend.new(book: Book, person: Person, today: Date) -> Friend {
   Friend { person, standing, first, marks, rhythm: found, missed, rests_until }
 }
 
+// Returns the day that a call's rest ends, or none if it gives this person no rest.
+spec fn rest_from(call: Call, book: Book, person: Person, last_seen: Int, today: Date) -> Date? {
+  is_for_home = any id in call.reached { book.people.get(id)?.household == person.household }
+  week = try Week.of(last_seen)
+  if not is_for_home or call.day <= calendar.sunday(week) or today < call.day { return none }
+  call.day.plus_days(match call.kind {
+    :spoke | :visited => 42
+    :wrote => 21
+    :left_message => 7
+  })
+}
+
+// `end` is the latest day that any call's rest ends.
+spec fn is_end_of_rest(
+  end: Date?,
+  book: Book,
+  person: Person,
+  last_seen: Int,
+  today: Date,
+) -> Bool {
+  (end is none
+      or any call in book.calls.values() { rest_from(call, book, person, last_seen, today) == end })
+    and (every _, call in book.calls {
+      if rest_from(call, book, person, last_seen, today) is some(day) {
+        end is some(latest) and day <= latest
+      }
+    })
+}
+
 // A call to anyone in the household counts, so that a family isn't called once for each member.
 fn end_of_rest(book: Book, person: Person, last_seen: Week, today: Date) -> Date? {
-  book.calls_to(person.household)
-    .filter(call => calendar.sunday(last_seen) < call.day <= today)
-    .filter_map(call => call.day.plus_days(call.kind.rest_days))
-    .max()
+  claim is_end_of_rest(result, book, person, last_seen, today)
+
+  calls =
+    book.calls_to(person.household).filter(call => calendar.sunday(last_seen) < call.day <= today)
+  prove every call in calls {
+    rest_from(call, book, person, last_seen, today) == call.day.plus_days(call.kind.rest_days)
+  }
+
+  prove every call in calls { book.calls.values().has(call) }
+  ends = calls.filter_map(call => call.day.plus_days(call.kind.rest_days))
+  prove every end in ends {
+    any call in calls { rest_from(call, book, person, last_seen, today) == end }
+  }
+
+  prove every end in ends {
+    any call in book.calls.values() { rest_from(call, book, person, last_seen, today) == end }
+  }
+
+  ends.max()
 }
 
 fn is_away_for_season(learned: Rhythm, marks: [Mark]) -> Bool {
