@@ -60,6 +60,16 @@ pub type Book {
   // A request for no contact outlasts every other change, including any that's added later. The
   // two exceptions each claim that they touch one person's only, and the page asks before either.
   claim every method except [set_no_contact, remove_person] { keeps_requests(old self, self) }
+  // Nor can another kind of change make an absence, by losing a trip, a tick or a cancellation.
+  claim every method except [remove_trip, remove_person] {
+    every id, was in old @people {
+      @people.get(id) is some(now) and (every trip in was.trips { now.trips.has(trip) })
+    }
+  }
+  claim every method except [tick, set_status, remove_person] { identical(@sheets, old @sheets) }
+  claim every method except [record_call, remove_call, remove_person] {
+    identical(@calls, old @calls)
+  }
 
 pub Book is Json { is_saved = true }
 
@@ -196,10 +206,17 @@ spec fn have_same_name(a: Person, b: Person) -> Bool {
 }
 
 pub fn Book.add_trip(edit self, id: PersonId, trip: Trip) {
+  claim if @people.get(id) is some(person) { person.trips.has(trip) }
+
   if edit @people.get(id) is some(person) and not person.trips.has(trip) { person.trips.push(trip) }
 }
 
 pub fn Book.remove_trip(edit self, id: PersonId, trip: Trip) {
+  claim every other, was in old @people {
+    @people.get(other) is some(now)
+      and (every it in was.trips { now.trips.has(it) == (other != id or it != trip) })
+  }
+
   if edit @people.get(id) is some(person) { person.trips.retain(other => other != trip) }
 }
 
@@ -210,6 +227,13 @@ pub fn Book.remove_person(edit self, id: PersonId) {
   claim every other, person in old @people { other == id or @people.get(other) == person }
   claim every _, sheet in @sheets { not sheet.present.has(id) }
   claim every _, call in @calls { call.caller != id and not call.reached.has(id) }
+
+  // It makes nobody else absent.
+  claim every week, was in old @sheets {
+    @sheets.get(week) is some(now)
+      and now.status == was.status
+      and (every other in was.present { other == id or now.present.has(other) })
+  }
 
   @people.retain((other, _) => other != id)
   for _, edit sheet in @sheets { _ = sheet.present.swap_remove(id) }
@@ -229,6 +253,22 @@ pub fn Book.latest_finished(self, now: Week) -> Week? {
 
 // Only someone who is listed can be ticked off. Taking the last tick off a sheet opens it again.
 pub fn Book.tick(edit self, week: Week, id: PersonId, is_present: Bool) {
+  spec was = (old @sheets).get(week) else Sheet {}
+  claim every other: Week {
+    other == week or identical(@sheets.get(other), (old @sheets).get(other))
+  }
+
+  claim if @people.has(id) { @sheet(week).present.has(id) == is_present }
+  claim every other: PersonId {
+    other == id or @sheet(week).present.has(other) == was.present.has(other)
+  }
+
+  // A tick never finishes a sheet, or brings back a meeting that was canceled.
+  claim @sheet(week).status == was.status
+    or (was.status == :finished
+      and @sheet(week).status == :open
+      and @sheet(week).present.is_empty())
+
   if not @people.has(id) { return }
   edit sheet = @sheets.get_or_insert(week, Sheet {})
   if is_present { _ = sheet.present.add(id) } else { _ = sheet.present.swap_remove(id) }
@@ -237,12 +277,28 @@ pub fn Book.tick(edit self, week: Week, id: PersonId, is_present: Bool) {
 
 // A sheet with no ticks can't be finished, since that would make the whole meeting absent.
 pub fn Book.set_status(edit self, week: Week, status: Status) {
+  spec was = (old @sheets).get(week) else Sheet {}
+  claim every other: Week {
+    other == week or identical(@sheets.get(other), (old @sheets).get(other))
+  }
+
+  claim identical(@sheet(week).present, was.present)
+  claim @sheet(week).status
+    == if status == :finished and was.present.is_empty() { was.status } else { status }
+
   edit sheet = @sheets.get_or_insert(week, Sheet {})
   if status != :finished or not sheet.present.is_empty() { sheet.status = status }
 }
 
 // Anyone who was removed while the call was being written down is left out of it.
 pub fn Book.record_call(edit self, take call: Call) -> ignorable CallId? {
+  claim (result is not none) == call.reached.any(id => @people.has(id))
+  claim if result is some(id) {
+    @calls.get(id) is some(kept)
+      and (kept.day, kept.kind) == (call.day, call.kind)
+      and kept.reached == call.reached.filter(it => @people.has(it))
+  }
+
   call.reached.retain(id => @people.has(id))
   if call.caller is some(id) and not @people.has(id) { call.caller = none }
   if call.reached.is_empty() { return none }
@@ -251,7 +307,13 @@ pub fn Book.record_call(edit self, take call: Call) -> ignorable CallId? {
   id
 }
 
-pub fn Book.remove_call(edit self, id: CallId) { @calls.retain((other, _) => other != id) }
+pub fn Book.remove_call(edit self, id: CallId) {
+  claim every other, call in old @calls {
+    @calls.get(other) == if other == id { none } else { some(call) }
+  }
+
+  @calls.retain((other, _) => other != id)
+}
 
 pub fn Book.lives_in(self, id: PersonId, household: HouseholdId) -> Bool {
   @people.get(id)?.household == household

@@ -9,11 +9,18 @@ pub const weeks_in_year = 52
 
 pub type Week = Int where 0 <= it <= last_week
 
-pub fn sunday(week: Week) -> Date { Date.from_day_number(first_sunday + 7 * week) }
+pub fn sunday(week: Week) -> Date {
+  claim result.weekday() == 7
+
+  Date.from_day_number(first_sunday + 7 * week)
+}
 
 // Returns the week of the latest Sunday that's on or before `day`. A day that's outside the
 // calendar gets the nearest week that's in it.
 pub fn week_of(day: Date) -> Week {
+  spec days_since = day.day_number() - sunday(result).day_number()
+  claim (days_since >= 0 or result == 0) and (days_since < 7 or result == last_week)
+
   (day.day_number() - first_sunday).floor_div(7).clamp(0, last_week)
 }
 

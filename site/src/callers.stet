@@ -12,6 +12,13 @@ pub fn can_call(friend: Friend, household: HouseholdId) -> Bool {
     not friend.person.wants_no_contact and friend.person.household != household
   }
 
+  // Every other member of the committee is free to call, and nobody outside it is asked.
+  claim result
+    == (friend.person.details.is_on_committee
+      and not friend.person.wants_no_contact
+      and friend.person.household != household
+      and friend.standing is not :missed | :called | :traveling | :in_season | :no_contact)
+
   person = friend.person
   person.details.is_on_committee
     and not person.wants_no_contact
