@@ -1,6 +1,6 @@
 // Chooses the member of the care committee who might get in touch with a household.
 import time { Date }
-import ./book { Book, HouseholdId, Person, PersonId }
+import ./book { Book, Call, HouseholdId, Person, PersonId }
 import ./friend { Friend }
 
 // `last_in_touch` is the day of their latest call to the household.
@@ -33,7 +33,31 @@ pub spec fn has_been_in_touch(book: Book, caller: PersonId, household: Household
   }
 }
 
-// Whoever can call and has been in touch before is preferred to anyone who hasn't.
+spec fn is_call_by(caller: PersonId, call: Call, book: Book, household: HouseholdId) -> Bool {
+  call.caller == caller and (any id in call.reached { book.people.get(id)?.household == household })
+}
+
+// If there's a `day`, they did call the household on it.
+spec fn called_on(day: Date?, book: Book, caller: PersonId, household: HouseholdId) -> Bool {
+  day is none or any call in book.calls.values() {
+    is_call_by(caller, call, book, household) and call.day == day
+  }
+}
+
+// They haven't called the household after `day`, or at all if that's none.
+spec fn has_no_call_after(
+  day: Date?,
+  book: Book,
+  caller: PersonId,
+  household: HouseholdId,
+) -> Bool {
+  every call in book.calls.values() {
+    if is_call_by(caller, call, book, household) { day is some(latest) and call.day <= latest }
+  }
+}
+
+// Whoever can call and has been in touch before is preferred to anyone who hasn't, and nobody who
+// can call has been in touch more recently.
 pub spec fn is_good_choice(
   choice: Caller?,
   book: Book,
@@ -47,6 +71,12 @@ pub spec fn is_good_choice(
     and (every friend in friends {
       if can_call(friend, household) and has_been_in_touch(book, friend.person.id, household) {
         has_been_in_touch(book, caller.person.id, household)
+      }
+    })
+    and called_on(caller.last_in_touch, book, caller.person.id, household)
+    and (every friend in friends {
+      if can_call(friend, household) {
+        has_no_call_after(caller.last_in_touch, book, friend.person.id, household)
       }
     })
 }
@@ -76,6 +106,8 @@ pub fn choose(
 
 fn last_in_touch(book: Book, caller: PersonId, household: HouseholdId) -> Date? {
   claim (result is not none) == has_been_in_touch(book, caller, household)
+  claim called_on(result, book, caller, household)
+  claim has_no_call_after(result, book, caller, household)
 
   book.calls_to(household).filter(call => call.caller == caller).map(call => call.day).max()
 }

@@ -61,6 +61,18 @@ test "the caller is whoever was last in touch, as long as they're able to call" 
   expect listed(book) == ["Ann: New"]
 }
 
+test "a caller who has been in touch twice is judged by their latest call" {
+  var book = small_meeting()
+  ann = add(edit book, "Ann", gone)
+  once = add(edit book, "Once", always, is_on_committee: true)
+  twice = add(edit book, "Twice", always, is_on_committee: true)
+  for (caller, days) in [(twice, 100), (once, 200), (twice, 300)] {
+    call(edit book, ann, days, caller: caller)
+  }
+
+  expect listed(book) == ["Ann: Twice"]
+}
+
 test "households that nobody has called are shared out, starting with who has called least" {
   var book = small_meeting()
   busy = add(edit book, "Busy", always, is_on_committee: true)
