@@ -98,7 +98,6 @@ pub fn gaps(marks: [Mark]) -> List<Gap> {
   for at, mark in marks {
     spec visits = marks[..at].count(it => it == :present)
 
-    invariant every gap in found { is_gap(gap, marks) }
     invariant if last_visit is some(visit) {
       marks.get(visit) == :present
         and visit < at

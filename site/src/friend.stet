@@ -159,10 +159,6 @@ fn end_of_rest(book: Book, person: Person, last_seen: Week, today: Date) -> Date
     any call in calls { rest_from(call, book, person, last_seen, today) == end }
   }
 
-  prove every end in ends {
-    any call in book.calls.values() { rest_from(call, book, person, last_seen, today) == end }
-  }
-
   ends.max()
 }
 

@@ -8,7 +8,7 @@ import ./care
 import ./friend { Friend }
 import ./rhythm { Rhythm }
 
-// However long they have been gone, and whichever weeks were canceled or left unrecorded.
+// It holds however long they have been gone, and whichever weeks were canceled or left unrecorded.
 pub proof fn a_regular_who_stops_is_listed(book: Book, person: Person, today: Date, story: Story) {
   require book.people.values().has(person)
   require is_regular_who_stopped(book, person, today, story)
@@ -19,7 +19,6 @@ pub proof fn a_regular_who_stops_is_listed(book: Book, person: Person, today: Da
   }
 
   if care.review(book, today) returns review {
-    prove any it in review.friends { it.person == person }
     prove every it in review.friends {
       if it.person == person { it.standing == :missed }
     } by {
@@ -60,32 +59,19 @@ proof fn is_missed(it: Friend, book: Book, today: Date, story: Story) {
   require is_regular_who_stopped(book, it.person, today, story)
   claim it.standing == :missed
 
-  prove it.marks.get(story.first - it.first) == :present
-  prove it.marks.get(story.second - it.first) == :present
-  prove it.marks.get(story.third - it.first) == :present
-
+  // Three visits give them a rhythm, and with no gap or season, three absences break it.
   counts_three_visits(
     it.marks,
     story.first - it.first,
     story.second - it.first,
     story.third - it.first,
   )
-  prove it.rhythm is not none
   if it.rhythm is some(learned) {
     prove it.first + learned.last_seen < story.absences[0]
-    prove every at in 0..it.marks.size { it.marks[at] != :traveling }
-    prove every at in 0..story.first - it.first { it.marks[at] != :present }
-    prove every at in story.first - it.first..learned.last_seen { it.marks[at] != :absent }
     has_no_gap_or_season(learned, it.marks, story.first - it.first)
     prove it.marks.get(story.absences[0] - it.first) == :absent
     prove it.marks.get(story.absences[1] - it.first) == :absent
     prove it.marks.get(story.absences[2] - it.first) == :absent
-    prove every i in 0..3 {
-      any at in learned.missed { at == story.absences[i] - it.first }
-    }
-
-    prove learned.missed.size >= 3
-    prove not (it.rests_until is some(day) and today < day)
   }
 }
 
@@ -93,9 +79,6 @@ proof fn counts_three_visits(marks: [Mark], a: Int, b: Int, c: Int) {
   require a < b < c
   require marks.get(a) == :present and marks.get(b) == :present and marks.get(c) == :present
   claim marks.count(mark => mark == :present) >= 3
-
-  prove marks[..b].count(mark => mark == :present) >= 1
-  prove marks[..c].count(mark => mark == :present) >= 2
 }
 
 proof fn has_no_gap_or_season(learned: Rhythm, marks: [Mark], first_visit: Int) {

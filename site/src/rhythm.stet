@@ -1,6 +1,5 @@
 // Learns how often someone comes, and whether their present absence is unusual for them.
 import ./attendance { Mark }
-import ./counting { counts_around }
 import ./season { Season }
 
 // With fewer visits than this, there's no rhythm to break.
@@ -142,6 +141,17 @@ fn without_outliers(lengths: [Size]) -> List<Size> {
 
   proof if not kept.is_empty() { counts_around(sorted, kept.size - 1) }
   kept
+}
+
+// In a sorted list, an item's position says how many can be longer, and how many are as long.
+proof fn counts_around(sorted: [Size], at: Int) {
+  require 0 <= at < sorted.size
+  require every later in 0..sorted.size {
+    every earlier in 0..later { sorted[earlier] <= sorted[later] }
+  }
+
+  claim sorted.count(gap => gap >= sorted[at]) >= sorted.size - at
+  claim sorted.count(gap => gap > sorted[at]) < sorted.size - at
 }
 
 fn pace_of(lengths: [Size]) -> Pace {

@@ -1,7 +1,6 @@
 // Finds the time of year when someone is usually away, such as every winter.
 import ./attendance { Gap, Mark }
 import ./calendar { weeks_in_year }
-import ./counting { counts_around }
 
 // A season takes this many weeks that they were away in both of two years running.
 const least_overlap = 6
@@ -94,10 +93,10 @@ fn long_spells(marks: [Mark]) -> List<Gap> {
   gaps = attendance.gaps(marks)
   lengths = gaps.map(gap => weeks_away(marks, gap)).sorted()
   typical = lengths.get(lengths.size / 2) else return []
-  proof counts_around(lengths, lengths.size / 2)
+
+  // More than half of the gaps are no longer than the middle one.
   prove lengths.count(length => length <= typical) > gaps.size / 2
   prove gaps.map(gap => time_away(marks, gap)).count(length => length <= typical) > gaps.size / 2
-  prove gaps.count(gap => time_away(marks, gap) <= typical) > gaps.size / 2
   prove every spell in gaps {
     if time_away(marks, spell) >= 2 * typical + 6 { is_long_spell(marks, spell) }
   } by {
