@@ -52,6 +52,17 @@ test "a book reads back as it was saved, unless it would use an id twice" {
   expect json.try_decode<Book>(saved.replace(`"next_id":3`, `"next_id":1`)) is none
 }
 
+test "a book with a trip that ends before it begins isn't read" {
+  var book = Book("Test")
+  ann = book.add_person(Details { name: "Ann" })
+  book.add_trip(ann, Trip { from: calendar.sunday(5), to: calendar.sunday(6) })
+  saved = json.encode(book)
+  for (week, is_read) in [(5, true), (4, false)] {
+    changed = saved.replace("{calendar.sunday(6)}", "{calendar.sunday(week)}")
+    expect (json.try_decode<Book>(changed) is not none) == is_read
+  }
+}
+
 test "a call follows the person it was for when they move" {
   var book = Book("Test")
   ann = book.add_person(Details { name: "Ann" }, household: HouseholdId(100))
