@@ -78,3 +78,15 @@ pub fn visit_friend(tab: BrowserTab, name: Str) {
   tab.type(css("input[type=search]"), name)
   tab.click(name)
 }
+
+// Chooses this book as the copy to open, without reloading the page, which then asks about it.
+pub fn choose_copy(tab: BrowserTab, book: Book) {
+  tab.click("The book")
+  tab.add_file("copy.json", "application/json", json.encode(book).bytes)
+  tab.type(css("input[type=file]"), "copy.json")
+}
+
+pub fn open_copy(tab: BrowserTab, book: Book) {
+  choose_copy(tab, book)
+  tab.click("Replace the book")
+}
