@@ -1,4 +1,4 @@
-import test_tabs { css, open_tab }
+import test_tabs { BrowserTab, css, open_tab }
 import ./book { Trip }
 import ./helpers { add, call, days_ago, open_book, open_copy, small_meeting }
 
@@ -31,4 +31,60 @@ test "agreeing to remove someone doesn't erase a person in a book that's since b
   tab.click("Remove")
   tab.click("Missed")
   expect tab.texts(css(".suggestion h2")) == ["Ben"]
+}
+
+// Everything that's begun with one press and takes effect with a later one.
+table Begun    | last_press: Str {
+  undo_trip    | "Undo"
+  undo_call    | "Undo"
+  undo_removal | "Undo"
+  remove       | "Remove"
+  take_back    | "Yes, they have"
+  details      | "Save"
+  trip         | "Save the travel"
+  call         | "Save the call"
+  listed_call  | "Save the call"
+  housemate    | "Add to the book"
+}
+
+// Begins something about Ann, from her page.
+fn begin(tab: BrowserTab, begun: Begun) {
+  steps: List<Str> = match begun {
+    :undo_trip => ["Remove the travel from Jan 10, 2027 to Jan 10, 2027"]
+    :undo_call => ["Record a call", "Save the call"]
+    :undo_removal => ["Remove the call to Ann on Nov 21, 2026"]
+    :remove => ["Remove from the book"]
+    :take_back => ["Has asked not to be contacted", "Has asked not to be contacted"]
+    :details => ["Change details", "Serves on the care committee"]
+    :trip => ["Add travel"]
+    :call => ["Record a call"]
+    :listed_call => ["Missed", "Record a call to Ann"]
+    :housemate => ["Friends", "Add a friend", "Has agreed to be listed"]
+  }
+
+  for step in steps { tab.click(step) }
+  if begun == :trip { tab.type("Last day", "2027-04-01") }
+  if begun == :housemate {
+    tab.type("Name", "Cy")
+    tab.type("Lives with", "Ann")
+  }
+}
+
+test "what's begun in a book changes that book, and never one that has replaced it" {
+  begun = each(Begun.all)
+  is_replaced = each(false, true)
+  var (meeting, ann) = meeting_with("Ann")
+  meeting.add_trip(ann, Trip { from: days_ago(50), to: days_ago(50) })
+  tab = open_book(meeting, address: "/friends/{ann}")
+  begin(tab, begun)
+  if is_replaced {
+    var (other, ben) = meeting_with("Ben")
+    call(edit other, ben, 90)
+    other.set_no_contact(ben, begun == :take_back)
+    open_copy(open_tab("/"), other)
+  }
+
+  before = tab.stored(:unsent, "book")
+  if tab.is_visible(begun.last_press) { tab.click(begun.last_press) }
+  expect (tab.stored(:unsent, "book") == before) == is_replaced
 }
