@@ -35,6 +35,7 @@ hgroup { display: grid; gap: 0.5rem; }
   max-width: 74rem;
   margin-inline: auto;
   padding: 1.5rem clamp(1rem, 3vw, 2rem) 4rem;
+  outline: none;
 }
 
 .heading { display: flex; flex-wrap: wrap; gap: 1rem; align-items: center; justify-content: space-between; }

@@ -12,6 +12,7 @@ import ./calls_screen
 import ./friend_screen
 import ./friends_screen
 import ./missed_screen
+import ./questions
 import ./roll_screen
 import ./state
 
@@ -30,6 +31,10 @@ claim before state.note_change(was, now) {
 claim never uses state.open except [beginning.NewBookDialog]
 claim never uses state.restore except [book_screen.OpenCopyButton]
 
+// Every Undo and question is asked by code that sees whether the book was replaced meanwhile.
+claim never uses toasts.show_with_button except [questions.offer_undo]
+claim never uses dialog.confirm except [questions.confirm]
+
 pub view Layout(children: view()) {
   <div class="shell">
     <header>
@@ -44,15 +49,18 @@ pub view Layout(children: view()) {
         <a href="/book" aria-current={current("book")}><Icon name={icons.book_open}/>"The book"</a>
       </nav>
     </header>
-    <main class="page">
+    <main class="page" tabindex="-1">
       if state.is_unreadable { <UnreadableNotice/> } else if state.is_sample { <SampleNotice/> }
-      children()
+      <Screen key={state.edition}>children()</Screen>
     </main>
     <dialog.ConfirmDialog/>
     <toasts.ToastList/>
     <tooltips.Tooltips/>
   </div>
 }
+
+// This starts over with each book, so that no form stays open on the people of the last one.
+view Screen(children: view()) { children() }
 
 fn current(section: Str) -> Literal? {
   if (router.segments().first() else "") == section { "page" } else { none }

@@ -5,6 +5,7 @@ import widgets/dialog
 import widgets/toasts
 import ./book { Call, CallKind, Person, PersonId }
 import ./person_checkbox { PersonCheckbox }
+import ./questions
 import ./state
 import ./words
 
@@ -89,7 +90,7 @@ action record(call: Call, wanting_no_contact: List<PersonId>) {
   id = recorded else return
   if not wanting_no_contact.is_empty() {
     toasts.show("The call is recorded, and so is the request for no contact.")
-  } else if await toasts.show_with_button("The call is recorded. Thank you.", "Undo") {
+  } else if await questions.offer_undo("The call is recorded. Thank you.") {
     state.change(book => book.remove_call(id))
   }
 }

@@ -1,10 +1,10 @@
 // The calls that have been made, for the whole meeting and on each friend's page.
 import icons { Icon }
 import locale
-import widgets/toasts
 import ./app { Layout }
 import ./book { Call, CallId, Person }
 import ./call_dialog { CallDialog }
+import ./questions
 import ./state
 import ./words
 
@@ -88,7 +88,7 @@ action remove(id: CallId, call: Call) {
   overlap if running
 
   state.change(book => book.remove_call(id))
-  if await toasts.show_with_button("The call is removed.", "Undo") {
+  if await questions.offer_undo("The call is removed.") {
     _ = state.change(book => book.record_call(call))
   }
 }

@@ -1,7 +1,6 @@
 // One friend's page.
 import icons { Icon }
 import router
-import widgets/dialog
 import ./app { Layout, NotFound }
 import ./book { Person, PersonId }
 import ./calendar
@@ -9,6 +8,7 @@ import ./calls_screen { CallsTo }
 import ./friend { Friend }
 import ./friends_screen { StandingBadge }
 import ./person_dialog { PersonDialog }
+import ./questions
 import ./ribbon { Legend, Months, Ribbon }
 import ./state
 import ./ticks
@@ -109,7 +109,7 @@ action set_no_contact(person: Person, is_wanted: Bool) {
   skip if running
 
   question = "Has {person.details.name} said that a call would be welcome?"
-  if is_wanted or await dialog.confirm(question, accept: "Yes, they have") {
+  if is_wanted or await questions.confirm(question, "Yes, they have") {
     state.change(book => book.set_no_contact(person.id, is_wanted))
   }
 }
@@ -119,7 +119,7 @@ action remove(person: Person) {
 
   question = "Remove {person.details.name} from the book?"
   detail = "Their attendance, their travel and the calls that were only for them will be erased."
-  if await dialog.confirm(question, detail: detail, accept: "Remove", is_destructive: true) {
+  if await questions.confirm(question, "Remove", detail: detail, is_destructive: true) {
     router.replace("/friends")
     state.change(book => book.remove_person(person.id))
   }

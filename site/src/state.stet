@@ -9,7 +9,8 @@ import ./care
 import ./friend { Friend }
 import ./sample
 
-data Saved { book: Book, is_sample: Bool }
+// `edition` goes up each time that another book is put in place of the one that's open.
+data Saved { book: Book, is_sample: Bool, edition: Int = 0 }
 Saved is Json
 
 pub var today = local_today()
@@ -31,6 +32,7 @@ live saved =
 
 pub live book = @saved.value.book
 pub live is_sample = @saved.value.is_sample
+pub live edition = @saved.value.edition
 pub live is_unreadable = @saved.is_unreadable
 pub live this_week = calendar.week_of(@today)
 pub live review = care.review(@book, @today)
@@ -53,10 +55,14 @@ fn apply<R: Owned>(edit book: Book, make_change: pure fn(edit Book) -> R) -> R {
 pub fn note_change(_was: ProofOnly<Book>, _now: ProofOnly<Book>) {}
 
 // Puts another book in place of the one that's open.
-pub fn open(other: Book) { @saved.set(Saved { book: other, is_sample: false }) }
+pub fn open(other: Book) { @saved.change(it => it = it.replaced_by(other)) }
 
 pub fn restore(found: Book) {
-  @saved.change(it => it = Saved { book: found.with_requests_from(it.book), is_sample: false })
+  @saved.change(it => it = it.replaced_by(found.with_requests_from(it.book)))
+}
+
+fn Saved.replaced_by(self, other: Book) -> Saved {
+  Saved { book: other, is_sample: false, edition: @edition + 1 }
 }
 
 pub fn saved_text() -> Text { Storage.get(:unsent, "book") else "" }

@@ -88,3 +88,9 @@ test "what's begun in a book changes that book, and never one that has replaced 
   if tab.is_visible(begun.last_press) { tab.click(begun.last_press) }
   expect (tab.stored(:unsent, "book") == before) == is_replaced
 }
+
+test "the keyboard's place is kept on the page when a copy is opened" {
+  tab = open_book(small_meeting())
+  open_copy(tab, meeting_with("Ben").0)
+  expect tab.is_focused(css("main"))
+}

@@ -4,9 +4,9 @@ import locale
 import time { Date }
 import unicode
 import widgets/dialog
-import widgets/toasts
 import ./book { Person, PersonId, Trip }
 import ./person_checkbox { PersonCheckbox }
+import ./questions
 import ./state
 
 pub view Travel(person: Person) {
@@ -94,7 +94,7 @@ action remove(id: PersonId, trip: Trip) {
   overlap if running
 
   state.change(book => book.remove_trip(id, trip))
-  if await toasts.show_with_button("The travel is removed.", "Undo") {
+  if await questions.offer_undo("The travel is removed.") {
     state.change(book => book.add_trip(id, trip))
   }
 }
