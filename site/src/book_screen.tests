@@ -1,5 +1,6 @@
 import test_tabs { BrowserTab, css, open_tab }
-import ./helpers { add, open_book, small_meeting, visit_friend }
+import ./book { Details }
+import ./helpers { add, choose_copy, open_book, small_meeting, visit_friend }
 
 with test_tabs
 
@@ -124,4 +125,32 @@ test "the page explains the rule for a newcomer's long absence, and its limits" 
   ] {
     expect tab.has_text(css(".explanation"), phrase)
   }
+}
+
+test "a request isn't lost to a namesake in an older copy" {
+  var book = small_meeting()
+  father = add(edit book, "John Cope", "xxxxxxxxxx")
+  son = add(edit book, "John Cope Jr.", "xxxxxx....")
+  older = copy book
+  book.change_person(father, Details { name: "John Cope Sr." }, none)
+  book.change_person(son, Details { name: "John Cope" }, none)
+  book.set_no_contact(son, true)
+  tab = open_book(book)
+  choose_copy(tab, older)
+  expect tab.texts(css("dialog .alert")) == [
+    "John Cope asked not to be contacted. If they’re the John Cope Jr. in this copy, mark their request again on their page.",
+  ]
+}
+
+test "someone who was removed isn't brought back in silence by an older copy" {
+  var book = small_meeting()
+  ann = add(edit book, "Ann", "xxxxxx....")
+  older = copy book
+  book.set_no_contact(ann, true)
+  book.remove_person(ann)
+  tab = open_book(book)
+  choose_copy(tab, older)
+  expect tab.texts(css("dialog .alert")) == [
+    "Ann is in this copy, but seems to have been removed from the book since. If so, remove them again, or they may be suggested.",
+  ]
 }
