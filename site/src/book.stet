@@ -195,6 +195,13 @@ pub fn Book.requests_left_out_of(self, other: Book) -> List<Person> {
     }
   }
 
+  // A namesake isn't enough. In a copy of this book they have the same id, whatever their name.
+  claim every id, asker in @people {
+    if asker.wants_no_contact and not result.has(asker) {
+      other.with_requests_from(self).people.get(id)?.wants_no_contact != false
+    }
+  }
+
   names = other.people.values().map(it => unicode.name_key(it.details.name))
   @people.values()
     .filter(it => it.wants_no_contact and not names.has(unicode.name_key(it.details.name)))
