@@ -184,7 +184,7 @@ pub fn Book.with_requests_from(self, newer: Book) -> Book {
   kept
 }
 
-// Returns the people whose request `other` has nobody to carry over to, as after a change of name.
+// Returns the people whose request may not reach them in `other`, as after a change of name.
 pub fn Book.requests_left_out_of(self, other: Book) -> List<Person> {
   // Opening a copy loses no request in silence: each is either carried over or named here.
   claim every _, asker in @people {
@@ -203,8 +203,16 @@ pub fn Book.requests_left_out_of(self, other: Book) -> List<Person> {
   }
 
   names = other.people.values().map(it => unicode.name_key(it.details.name))
-  @people.values()
-    .filter(it => it.wants_no_contact and not names.has(unicode.name_key(it.details.name)))
+  opened = other.with_requests_from(self)
+  @people.values().filter(it => {
+    has_name = names.has(unicode.name_key(it.details.name))
+    it.wants_no_contact and (not has_name or opened.people.get(it.id)?.wants_no_contact == false)
+  })
+}
+
+// Returns the people in `other` who have been removed from this book, if it's a copy of this one.
+pub fn Book.removed_since(self, other: Book) -> List<Person> {
+  other.people.values().filter(it => Int(it.id) < @next_id and not @people.has(it.id))
 }
 
 // Names that differ only in their capitals are the same, as they are when someone is added.

@@ -84,3 +84,13 @@ test "removing someone keeps the calls that were for other people" {
   book.record_call(Call { ..call, reached: [ann] })
   expect book.calls.values() == [call, call]
 }
+
+test "someone who was added to a newer copy isn't taken to have been removed" {
+  var book = Book("Test")
+  ann = book.add_person(Details { name: "Ann" })
+  var newer = copy book
+  _ = newer.add_person(Details { name: "Ben" })
+  expect book.removed_since(newer).is_empty()
+  book.remove_person(ann)
+  expect book.removed_since(newer).map(it => it.id) == [ann]
+}

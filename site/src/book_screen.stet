@@ -77,7 +77,7 @@ view OpenCopyButton() {
         <p>
           "It lists {other.people.size.with_noun("friend", "friends")}, and will replace the book that’s here. Requests not to be contacted will be carried over to anyone in it who has the same name."
         </p>
-        if not state.is_sample { <RequestsLeftOut other={other}/> }
+        if not state.is_sample { <WishesLeftOut other={other}/> }
         <footer>
           <button type="button" on.click={@found = none}>"Cancel"</button>
           <button class="danger">"Replace the book"</button>
@@ -87,10 +87,21 @@ view OpenCopyButton() {
   }
 }
 
-view RequestsLeftOut(other: Book) {
+view WishesLeftOut(other: Book) {
   for asker in state.book.requests_left_out_of(other) {
+    name = asker.details.name
+
     <p class="alert warning">
-      "{asker.details.name} asked not to be contacted, but this copy has nobody by that name. If they’re in it under another, mark their request again on their page."
+      if other.person_named(name) is not none and other.people.get(asker.id) is some(earlier) {
+        "{name} asked not to be contacted. If they’re the {earlier.details.name} in this copy, mark their request again on their page."
+      } else {
+        "{name} asked not to be contacted, but this copy has nobody by that name. If they’re in it under another, mark their request again on their page."
+      }
+    </p>
+  }
+  for removed in state.book.removed_since(other) {
+    <p class="alert warning">
+      "{removed.details.name} is in this copy, but seems to have been removed from the book since. If so, remove them again, or they may be suggested."
     </p>
   }
 }

@@ -154,41 +154,3 @@ test "someone who was removed isn't brought back in silence by an older copy" {
     "Ann is in this copy, but seems to have been removed from the book since. If so, remove them again, or they may be suggested.",
   ]
 }
-
-type Name = ann | ben | cy | dot
-type Since = rename(Name, Name) | ask(Name) | remove(Name)
-
-test "whatever has changed since a copy, nobody's wishes are undone without a warning" (
-  changes: List<Since>,
-) {
-  var book = small_meeting()
-  ids = [Name.ann, :ben, :cy].map(name => add(edit book, name.name, "xxxxxx...."))
-  older = copy book
-  for change in changes[..min(changes.size, 8)] {
-    match change {
-      :rename(from, to) => if book.person_named(from.name) is some(person)
-          and book.person_named(to.name) is none {
-        book.change_person(person.id, Details { name: to.name }, none)
-      }
-      :ask(who) => if book.person_named(who.name) is some(it) { book.set_no_contact(it.id, true) }
-      :remove(who) => if book.person_named(who.name) is some(it) { book.remove_person(it.id) }
-    }
-  }
-
-  tab = open_book(book)
-  choose_copy(tab, older)
-  warnings = tab.texts(css("dialog .alert"))
-  for step in ["Replace the book", "Missed"] { tab.click(step) }
-  var objectors = 0
-  for id in ids {
-    then = older.people.get(id) else panic("the copy has all three")
-    now = book.people.get(id)
-    if now?.wants_no_contact == false { continue }
-    objectors += 1
-    if tab.texts(css(".suggestion h2")).has(then.details.name) {
-      expect warnings.any(it => it.starts_with("{(now else then).details.name} "))
-    }
-  }
-
-  expect warnings.size <= objectors
-}

@@ -1,4 +1,4 @@
-import ./book { Trip }
+import ./book { Details, Trip }
 import ./helpers { add, call, small_meeting, today }
 
 const always = "xxxxxxxxxx"
@@ -81,4 +81,36 @@ test "households that nobody has called are shared out, starting with who has ca
   _ = add(edit book, "Ann", gone, is_on_committee: true)
   for name in ["Ben", "Cy"] { _ = add(edit book, name, gone) }
   expect listed(book) == ["Ann: Free", "Ben: Busy", "Cy: Free"]
+}
+
+type Name = ann | ben | cy | dot
+type Since = rename(Name, Name) | ask(Name) | remove(Name)
+
+test "whatever has changed since a copy, nobody's wishes are undone without a warning" (
+  changes: List<Since>,
+) {
+  var book = small_meeting()
+  ids = [Name.ann, :ben, :cy].map(name => add(edit book, name.name, "xxxxxx...."))
+  older = copy book
+  for change in changes {
+    match change {
+      :rename(from, to) => if book.person_named(from.name) is some(person)
+          and book.person_named(to.name) is none {
+        book.change_person(person.id, Details { name: to.name }, none)
+      }
+      :ask(who) => if book.person_named(who.name) is some(it) { book.set_no_contact(it.id, true) }
+      :remove(who) => if book.person_named(who.name) is some(it) { book.remove_person(it.id) }
+    }
+  }
+
+  warned = (book.requests_left_out_of(older) + book.removed_since(older)).map(it => it.id)
+  listed = review(older.with_requests_from(book), today).suggestions
+    .flat_map(it => it.missed.map(one => one.person.id))
+  for id in ids {
+    if book.people.get(id)?.wants_no_contact == false {
+      expect not warned.has(id)
+    } else {
+      expect warned.has(id) or not listed.has(id)
+    }
+  }
 }
