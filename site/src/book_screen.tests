@@ -154,3 +154,19 @@ test "someone who was removed isn't brought back in silence by an older copy" {
     "Ann is in this copy, but seems to have been removed from the book since. If so, remove them again, or they may be suggested.",
   ]
 }
+
+test "a book that can't be read can still be rescued after a tick in the sample" {
+  tab = open_tab("/attendance")
+  tab.store(:unsent, "book", `{"book":`)
+  tab.click("Theo Okafor")
+  expect tab.is_visible("Download what was saved")
+}
+
+test "a rescued book opens as a copy, once it can be read" {
+  tab = open_book(small_meeting())
+  whole = tab.stored(:unsent, "book") else panic("the book was saved")
+  tab.store(:unsent, "book", whole + "!")
+  tab.click("Download what was saved")
+  choose_file(tab, tab.downloads()[0].text().replace("!", "").bytes)
+  expect tab.texts(css("dialog h2")) == ["Open this copy of Test Meeting?"]
+}
