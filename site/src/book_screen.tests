@@ -170,3 +170,29 @@ test "a rescued book opens as a copy, once it can be read" {
   choose_file(tab, tab.downloads()[0].text().replace("!", "").bytes)
   expect tab.texts(css("dialog h2")) == ["Open this copy of Test Meeting?"]
 }
+
+type FirstChange = tick | rename | new_book | open_copy
+
+test "no change puts a book that can't be read out of reach, in this tab or another" {
+  (tab, other) = (open_tab("/book"), open_tab("/"))
+  tab.store(:unsent, "book", `{"book":`)
+  match each(FirstChange.all) {
+    :tick => for step in ["Attendance", "Theo Okafor"] { tab.click(step) }
+    :rename => {
+      tab.type("Name", "Elk Meeting")
+      tab.press("enter")
+    }
+    :new_book => {
+      tab.click("Start a new book")
+      tab.type("The meeting’s name", "Elk Meeting")
+      tab.click("Start")
+    }
+    :open_copy => helpers.open_copy(tab, small_meeting())
+  }
+
+  expect tab.stored(:unsent, "book") != `{"book":`
+  for it in [tab, other, open_tab("/")] {
+    it.click("Download what was saved")
+    expect it.downloads().last()?.text() == `{"book":`
+  }
+}
