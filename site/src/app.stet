@@ -16,8 +16,9 @@ import ./questions
 import ./roll_screen
 import ./state
 
-// Erasing a friend's record can't be undone, so no screen may do it without asking.
+// Erasing a record can't be undone, so no screen may do it without asking.
 claim before book.Book.remove_person(_, _) { dialog.confirm returned true }
+claim before state.erase_unread_book() { dialog.confirm returned true }
 
 // A request for no contact is taken back only on purpose.
 claim before book.Book.set_no_contact(_, _, is_wanted) { is_wanted or dialog.confirm returned true }
@@ -50,7 +51,8 @@ pub view Layout(children: view()) {
       </nav>
     </header>
     <main class="page" tabindex="-1">
-      if state.is_unreadable { <UnreadableNotice/> } else if state.is_sample { <SampleNotice/> }
+      if state.is_unreadable or state.has_unread_book { <UnreadableNotice/> }
+      if state.is_sample and not state.is_unreadable { <SampleNotice/> }
       <Screen key={state.edition}>children()</Screen>
     </main>
     <dialog.ConfirmDialog/>

@@ -10,6 +10,7 @@ import ./app { Layout }
 import ./beginning { NewBookButton }
 import ./book { Book }
 import ./explanation { Explanation }
+import ./questions
 import ./state
 
 pub view BookScreen() at "/book" in Layout {
@@ -56,7 +57,7 @@ view OpenCopyButton() {
     restart if running
 
     text = await Files.read_text(file) else ""
-    @found = json.try_decode<Book>(text)
+    @found = state.read_copy(text)
     if @found is none {
       toasts.show("That file isn’t a copy of a book. Nothing was changed.", kind: :error)
     }
@@ -109,10 +110,22 @@ view WishesLeftOut(other: Book) {
 pub view UnreadableNotice() {
   <div class="alert danger" role="alert">
     <p>
-      "The book that was saved in this browser can’t be read, so the sample is showing instead. Download what was saved before you change anything."
+      if state.is_unreadable {
+        "The book that was saved in this browser can’t be read, so the sample is showing instead. Download what was saved, and keep it safe."
+      } else {
+        "A book that was saved in this browser couldn’t be read, and has been set aside."
+      }
     </p>
-    <button on.click={Files.download(File([state.saved_text()], "unreadable-book.json"))}>
+    <button on.click={Files.download(File([state.unread_text()], "unreadable-book.json"))}>
       "Download what was saved"
     </button>
+    if not state.is_unreadable { <button on.click={erase_unread_book()}>"Erase it"</button> }
   </div>
+}
+
+action erase_unread_book() {
+  skip if running
+
+  question = "Erase the book that couldn’t be read?"
+  if await questions.confirm(question, "Erase", is_destructive: true) { state.erase_unread_book() }
 }

@@ -196,3 +196,12 @@ test "no change puts a book that can't be read out of reach, in this tab or anot
     expect it.downloads().last()?.text() == `{"book":`
   }
 }
+
+test "a book that was set aside is erased only after a question" {
+  tab = open_tab("/attendance")
+  tab.store(:unsent, "book", `{"book":`)
+  for step in ["Theo Okafor", "Erase it", "Cancel"] { tab.click(step) }
+  expect tab.is_visible("Download what was saved")
+  for step in ["Erase it", "Erase"] { tab.click(step) }
+  expect not tab.is_visible("Download what was saved") and tab.stored_keys(:unsent) == ["book"]
+}

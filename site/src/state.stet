@@ -30,10 +30,17 @@ fn local_today() -> Date { locale.local_date(Clock.now()) else time.date(Clock.n
 live saved =
   storage.slot("book", Saved { book: sample.meeting(@today), is_sample: true }, area: :unsent)
 
+// The next save after a book couldn't be read moves its text to this key. This slot only reads it.
+const unread_key = "book.unread"
+live unread = storage.slot(unread_key, "", from_text: as_text, area: :unsent)
+
+fn as_text(text: Str) -> Text? { text }
+
 pub live book = @saved.value.book
 pub live is_sample = @saved.value.is_sample
 pub live edition = @saved.value.edition
 pub live is_unreadable = @saved.is_unreadable
+pub live has_unread_book = not @unread.value.is_empty()
 pub live this_week = calendar.week_of(@today)
 pub live review = care.review(@book, @today)
 
@@ -65,4 +72,15 @@ fn Saved.replaced_by(self, other: Book) -> Saved {
   Saved { book: other, is_sample: false, edition: @edition + 1 }
 }
 
-pub fn saved_text() -> Text { Storage.get(:unsent, "book") else "" }
+// Returns the text of the book that couldn't be read.
+pub fn unread_text() -> Text {
+  if @is_unreadable { Storage.get(:unsent, "book") else "" } else { @unread.value }
+}
+
+pub fn erase_unread_book() { _ = Storage.set(:unsent, unread_key, none) }
+
+// Reads a copy, or what was rescued when a saved book couldn't be read.
+pub fn read_copy(text: Str) -> Book? {
+  if json.try_decode<Saved>(text) is some(rescued) { return rescued.book }
+  json.try_decode<Book>(text)
+}
