@@ -109,6 +109,14 @@ test "someone who winters away is missed only if they don't come back in the spr
   expect absences_until_noticed(year.repeat(2) + "x".repeat(15)) == 3
 }
 
+test "a winter that nobody recorded doesn't make the next one unusual" {
+  year = "x".repeat(36) + ".".repeat(16)
+  for letter in ["?", "c"] {
+    history = year.repeat(2) + "x".repeat(36) + letter.repeat(16) + "x".repeat(36)
+    expect absences_until_noticed(history) == 21
+  }
+}
+
 test "someone who comes monthly can have a season too" {
   year = "...x".repeat(8) + ".".repeat(20)
   rhythm = rhythm_of(year.repeat(2) + "...x".repeat(8))
