@@ -1,3 +1,4 @@
+import random
 import ./helpers { read_marks }
 
 fn rhythm_of(line: Str) -> Rhythm {
@@ -114,6 +115,24 @@ test "a winter that nobody recorded doesn't make the next one unusual" {
   for letter in ["?", "c"] {
     history = year.repeat(2) + "x".repeat(36) + letter.repeat(16) + "x".repeat(36)
     expect absences_until_noticed(history) == 21
+  }
+}
+
+type WeeksAway = Int where 6 <= it <= 40
+
+test "once a season is learned, it's no cause for a call, whichever weeks go unrecorded" (
+  away: WeeksAway,
+  seed: u32,
+) {
+  year = read_marks("x".repeat(52 - away) + ".".repeat(away))
+  var marks = year + year + [Mark.present], luck = random.new(seed)
+  for _ in 0..3 {
+    percent_lost = [0, 20, 60, 100][luck.below(4)]
+    for mark in year[1..] + [Mark.present] {
+      lost = [Mark.unrecorded, :canceled][luck.below(2)]
+      marks.push(if mark == :absent and luck.below(100) < percent_lost { lost } else { mark })
+      expect learn(marks)?.is_broken() == false
+    }
   }
 }
 
