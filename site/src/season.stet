@@ -25,7 +25,6 @@ pub fn Season.first_away(self) -> Int { @start + grace_weeks }
 pub fn Season.last_away(self) -> Int { @start + @weeks - grace_weeks - 1 }
 
 // A season takes two long spells away, a year apart, and they have to have come back from both.
-// It's forgotten once they have gone on coming through the whole of it.
 pub fn find(marks: [Mark]) -> Season? {
   // Canceled meetings and unrecorded weeks don't help to make a season.
   claim if result is some(season) { weeks_that_show(marks, season) >= 6 }
@@ -40,10 +39,8 @@ pub fn find(marks: [Mark]) -> Season? {
       })
   }
 
-  last_visit = try marks.find_last_where(mark => mark == :present)
   spells = long_spells(marks)
-  recent = spells.filter(spell => spell.to + weeks_in_year > last_visit)
-  shared = recent.flat_map(later => spells.filter_map(earlier => shared_weeks(earlier, later)))
+  shared = spells.flat_map(later => spells.filter_map(earlier => shared_weeks(earlier, later)))
   prove every season in shared {
     any spell in spells { lies_in(season, spell, 0) }
   }
@@ -53,7 +50,17 @@ pub fn find(marks: [Mark]) -> Season? {
   }
 
   seasons = shared.filter(season => weeks_away_in_both_years(marks, season) >= least_overlap)
-  seasons.max_by(season => season.weeks)
+  seasons.filter(season => not is_forgotten(marks, season)).max_by(season => season.weeks)
+}
+
+// A season is forgotten once they have come during it, and are still coming a year after they got
+// back from it. Time alone isn't enough, since the next winter may just not have been recorded.
+fn is_forgotten(marks: [Mark], season: Season) -> Bool {
+  since = marks[season.first_away()..]
+  length = season.last_away() - season.first_away() + 1
+  came_back = since.find(:present) else panic("they came back from both spells")
+  since[min(came_back + weeks_in_year, since.size)..].has(:present)
+    and since.chunks(weeks_in_year).any(year => year[..min(length, year.size)].has(:present))
 }
 
 spec fn was_away(marks: [Mark], at: Int) -> Bool {

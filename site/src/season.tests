@@ -68,6 +68,12 @@ test "a season is forgotten after a year of staying home" {
   expect find(read_marks(winters + here(53))) is none
 }
 
+test "a season is forgotten after a year that wasn't recorded, if they come during the next" {
+  winters = (here(36) + gone(16)).repeat(2) + here(36) + "?".repeat(16)
+  expect find(read_marks(winters + here(36))) is not none
+  expect find(read_marks(winters + here(37))) is none
+}
+
 test "a season isn't forgotten while they're still away" {
   winters = (here(36) + gone(16)).repeat(2) + here(36)
   expect find(read_marks(winters + gone(200))) == find(read_marks(winters))
@@ -119,10 +125,7 @@ fn possible_seasons(marks: [Mark]) -> List<(Int, Int)> {
 
   var stretches = List<(Int, Int)>(), run = 0
   for at in 0..marks.size {
-    if ends.get(at) is some(end)
-        and ends.get(at - 52) is some(earlier)
-        and earlier != end
-        and visits.all(visit => visit < end + 52) {
+    if ends.get(at) is some(end) and ends.get(at - 52) is some(earlier) and earlier != end {
       run += 1
     } else if run > 0 {
       stretches.push((at - run, min(run, 40)))
@@ -132,7 +135,10 @@ fn possible_seasons(marks: [Mark]) -> List<(Int, Int)> {
 
   stretches.filter(((from, length)) => {
     years = List.filled_by(length, i => [marks[from + i], marks[from + i - 52]])
-    years.count(both => both.all(mark => mark is :absent | :traveling)) >= 6
+    end = ends.get(from) else panic("a stretch is inside a spell")
+    has_lapsed = visits.any(visit => visit >= end + 52)
+      and visits.any(visit => visit > from and (visit - from) % 52 < length)
+    not has_lapsed and years.count(both => both.all(mark => mark is :absent | :traveling)) >= 6
   })
 }
 
