@@ -1,4 +1,5 @@
 import test_tabs { BrowserTab, css, open_tab, wait }
+import ./helpers { visit_friend }
 
 with test_tabs
 
@@ -59,4 +60,16 @@ test "a call needs a day that has come, and a canceled form leaves nothing behin
   tab.click("Record a call to Theo Okafor")
   expect tab.value("When") == "2027-03-01"
   expect not tab.is_checked("Theo Okafor asked not to be contacted again")
+}
+
+test "a call that's half written stays when its household leaves the list" {
+  (tab, other) = (open_tab("/"), open_tab("/attendance"))
+  tab.click("Record a call to Theo Okafor")
+  tab.type("Note", "He would rather we didn’t call.")
+  tab.click("Theo Okafor asked not to be contacted again")
+  other.click("Theo Okafor")
+  tab.click("Save the call")
+  visit_friend(tab, "Theo Okafor")
+  expect tab.is_visible("He would rather we didn’t call.")
+  expect tab.is_checked("Has asked not to be contacted")
 }
