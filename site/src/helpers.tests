@@ -65,10 +65,15 @@ pub fn call(
   book.record_call(Call { reached: [id], caller, day: days_ago(days), kind })
 }
 
+// Saves a book as another tab would.
+pub fn store_book(tab: BrowserTab, book: Book) {
+  tab.store(:unsent, "book", `{"is_sample":false,"book":` + json.encode(book) + "}")
+}
+
 // Opens the page with this book already saved in the browser.
 pub fn open_book(book: Book, address: Str = "/") -> BrowserTab {
   tab = open_tab("/")
-  tab.store(:unsent, "book", `{"is_sample":false,"book":` + json.encode(book) + "}")
+  store_book(tab, book)
   tab.visit(address)
   tab
 }

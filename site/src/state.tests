@@ -1,6 +1,6 @@
-import test_tabs { BrowserTab, css, open_tab }
+import test_tabs { BrowserTab, css, open_tab, wait }
 import ./book { Trip }
-import ./helpers { add, call, days_ago, open_book, open_copy, small_meeting }
+import ./helpers { add, call, days_ago, open_book, open_copy, small_meeting, store_book }
 
 with test_tabs
 
@@ -93,4 +93,35 @@ test "the keyboard's place is kept on the page when a copy is opened" {
   tab = open_book(small_meeting())
   open_copy(tab, meeting_with("Ben").0)
   expect tab.is_focused(css("main"))
+}
+
+// Each form, where it's opened from, and a field in it.
+table Form  | address: Str  | button: Str            | field: Str {
+  from_list | "/"           | "Record a call to Ann" | "Note"
+  from_page | "/friends/3"  | "Record a call"        | "Note"
+  travel    | "/friends/3"  | "Add travel"           | "Where or why"
+  details   | "/friends/3"  | "Change details"       | "Phone"
+  directory | "/friends"    | "Add a friend"         | "Name"
+  roll      | "/attendance" | "Add a friend"         | "Name"
+}
+
+type Meanwhile = ann_comes | ann_asks | canceled | sunday_comes
+
+test "what's typed in a form stays, whatever happens in the book meanwhile" {
+  set_time_limit(120s)
+  (form, meanwhile) = (each(Form.all), each(Meanwhile.all))
+  var (meeting, ann) = meeting_with("Ann")
+  tab = open_book(meeting, address: form.address)
+  tab.click(form.button)
+  tab.type(form.field, "half done")
+  week = calendar.week_of(helpers.today)
+  match meanwhile {
+    :ann_comes => meeting.tick(week, ann, true)
+    :ann_asks => meeting.set_no_contact(ann, true)
+    :canceled => meeting.set_status(week, :canceled)
+    :sunday_comes => wait(6 * 24h)
+  }
+
+  store_book(tab, meeting)
+  expect tab.value(form.field) == "half done"
 }
