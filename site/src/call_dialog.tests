@@ -13,6 +13,7 @@ test "a call takes a household off the list, and Undo puts it back" {
   expect tab.is_visible("If they stay away, they won’t be suggested for 6 weeks from that day.")
   tab.click("Save the call")
   expect listed(tab) == ["Theo Okafor", "June Satterthwaite"]
+  expect tab.is_focused(css(".suggestions"))
   tab.click("Undo")
   expect listed(tab) == [pembertons, "Theo Okafor", "June Satterthwaite"]
 }

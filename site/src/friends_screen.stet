@@ -6,7 +6,7 @@ import ./app { Layout }
 import ./book { PersonId }
 import ./friend { Friend, Standing }
 import ./friend_screen { FriendLink }
-import ./person_dialog { AddFriendButton }
+import ./person_dialog { AddFriendButton, PersonDialog }
 import ./ribbon { Legend, Ribbon }
 import ./state
 import ./ticks
@@ -26,6 +26,7 @@ fn row_for(friend: Friend) -> Row {
 }
 
 pub view FriendsScreen() at "/friends" in Layout {
+  var is_adding = false
   live columns = [
     data_table.column("name", "Name", also_shows: ["pace"]),
     data_table.column("year", "The past year", has_data: false),
@@ -42,7 +43,7 @@ pub view FriendsScreen() at "/friends" in Layout {
       <h1>"Friends"</h1>
       <p>"{@rows.size} listed, and {@on_committee} on the care committee"</p>
     </hgroup>
-    <AddFriendButton is_primary={true}/>
+    <AddFriendButton is_primary={true} on.add={@is_adding = true}/>
   </header>
   <section class="card directory">
     <DataTable table={@table} label="Friends" empty="Nobody is listed yet.">
@@ -54,6 +55,7 @@ pub view FriendsScreen() at "/friends" in Layout {
     </DataTable>
   </section>
   <Legend/>
+  if @is_adding { <PersonDialog on.close={@is_adding = false}/> }
 }
 
 view Cell(friend: Friend, row: Row, field: Str) {

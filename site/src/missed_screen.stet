@@ -4,6 +4,8 @@ import ./app { Layout }
 import ./beginning { FirstSteps }
 import ./benches { Benches }
 import ./calendar
+import ./call_dialog { CallDialog }
+import ./care { Suggestion }
 import ./others { Others }
 import ./ribbon { Legend }
 import ./state
@@ -14,6 +16,9 @@ const short_list = 5
 
 pub view MissedScreen() at "/" in Layout {
   var shows_all = false
+
+  // The form isn't drawn by its card, which may leave the list while a note is being written.
+  var recording: Suggestion? = none
   live suggestions = state.review.suggestions
   live is_new = state.review.friends.all(friend => friend.rhythm is none)
   live shown = if @shows_all { @suggestions.size } else { min(short_list, @suggestions.size) }
@@ -39,11 +44,20 @@ pub view MissedScreen() at "/" in Layout {
   <div class="lists">
     <div class="suggestions" tabindex="-1">
       if @is_new { <FirstSteps/> }
-      for suggestion in @suggestions[..@shown] { <SuggestionCard suggestion={suggestion}/> }
+      for suggestion in @suggestions[..@shown] {
+        <SuggestionCard suggestion={suggestion} on.record={@recording = suggestion}/>
+      }
       if @shown < @suggestions.size {
         <button on.click={@shows_all = true}>"Show {@suggestions.size - @shown} more"</button>
       }
       if not @suggestions.is_empty() { <Legend/> }
+      if @recording is some(recording) {
+        <CallDialog
+          people={recording.missed.map(it => it.person)}
+          suggested={recording.caller?.person.id}
+          on.close={@recording = none}
+        />
+      }
     </div>
     <Others/>
   </div>

@@ -78,13 +78,11 @@ pub view PersonDialog(person: Person? = none, on.close) {
   </dialog.AlertDialog>
 }
 
-pub view AddFriendButton(is_primary: Bool = false) {
-  var is_adding = false
-
-  <button class.primary={is_primary} on.click={@is_adding = true}>
+// The screen draws the form, so that it stays even if this button goes.
+pub view AddFriendButton(is_primary: Bool = false, on.add) {
+  <button class.primary={is_primary} on.click={on.add()}>
     <Icon name={icons.user_plus}/>"Add a friend"
   </button>
-  if @is_adding { <PersonDialog on.close={@is_adding = false}/> }
 }
 
 fn shared_home(person: Person?) -> HouseholdId? {

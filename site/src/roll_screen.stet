@@ -8,11 +8,12 @@ import ./app { Layout }
 import ./book { Person, Sheet, Status }
 import ./calendar { Week }
 import ./households
-import ./person_dialog { AddFriendButton }
+import ./person_dialog { AddFriendButton, PersonDialog }
 import ./state
 import ./sundays { Sundays }
 
 pub view RollScreen(sunday: Date? = none) at "/attendance" in Layout {
+  var is_adding = false
   live week: Week = min(calendar.week_of(sunday else state.today), state.this_week)
   live sheet = state.book.sheet(@week)
 
@@ -49,24 +50,25 @@ pub view RollScreen(sunday: Date? = none) at "/attendance" in Layout {
       <button on.click={set_status(@week, :open)}>"It was held after all"</button>
     </div>
   } else {
-    <Roll key={@week} week={@week} sheet={@sheet}/>
+    <Roll key={@week} week={@week} sheet={@sheet} on.add={@is_adding = true}/>
     <Progress week={@week} sheet={@sheet}/>
     <Corrections week={@week} sheet={@sheet}/>
   }
+  if @is_adding { <PersonDialog on.close={@is_adding = false}/> }
 }
 
 fn turn_to(week: Week) { router.replace("/attendance?sunday={calendar.sunday(week)}") }
 
 fn set_status(week: Week, status: Status) { state.change(book => book.set_status(week, status)) }
 
-view Roll(week: Week, sheet: Sheet) {
+view Roll(week: Week, sheet: Sheet, on.add) {
   var search = ""
   live people = households.of(state.book.people.values()).flat_map(home => home.members)
   live found = @people.filter(person => text_search.contains(person.details.name, @search.trim()))
 
   <div class="tools">
     <input type="search" aria-label="Find a name" placeholder="Find a name" value={edit @search}/>
-    <AddFriendButton/>
+    <AddFriendButton on.add={on.add()}/>
   </div>
   if @found.is_empty() {
     <p class="empty">

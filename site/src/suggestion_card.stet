@@ -1,7 +1,6 @@
 // One household on the list: who has been missed, why that's unusual, and who might call.
 import avatar
 import icons { Icon }
-import ./call_dialog { CallDialog }
 import ./callers { Caller }
 import ./care { Suggestion }
 import ./friend { Friend }
@@ -10,8 +9,7 @@ import ./state
 import ./ticks
 import ./words
 
-pub view SuggestionCard(suggestion: Suggestion) {
-  var is_recording = false
+pub view SuggestionCard(suggestion: Suggestion, on.record) {
   live names = words.names(suggestion.missed.map(it => it.person.details.name))
   live has_private_member = state.book.members(suggestion.household).any(it => it.wants_no_contact)
 
@@ -27,21 +25,10 @@ pub view SuggestionCard(suggestion: Suggestion) {
     }
     <footer>
       <SuggestedCaller caller={suggestion.caller}/>
-      <button
-        class="primary"
-        aria-label="Record a call to {@names}"
-        on.click={@is_recording = true}
-      >
+      <button class="primary" aria-label="Record a call to {@names}" on.click={on.record()}>
         "Record a call"
       </button>
     </footer>
-    if @is_recording {
-      <CallDialog
-        people={suggestion.missed.map(it => it.person)}
-        suggested={suggestion.caller?.person.id}
-        on.close={@is_recording = false}
-      />
-    }
   </article>
 }
 
