@@ -104,3 +104,15 @@ test "removing someone asks first, and then their page is gone" {
   tab.visit(address)
   expect tab.is_visible("The book has no such page")
 }
+
+test "correcting a phone number doesn't split a household that was joined in another tab" {
+  var book = small_meeting()
+  (ann, ben) = (add(edit book, "Ann", "xxxx..."), add(edit book, "Ben", "xxxx..."))
+  (first, second) = (open_book(book, address: "/friends/{ann}"), open_tab("/friends/{ben}"))
+  for tab in [first, second] { tab.click("Change details") }
+  second.type("Lives with", "Ann")
+  second.click("Save")
+  first.type("Phone", "610-555-0199")
+  first.click("Save")
+  expect listed(first) == ["Ann and Ben"]
+}
