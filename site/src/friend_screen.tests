@@ -116,3 +116,31 @@ test "correcting a phone number doesn't split a household that was joined in ano
   first.click("Save")
   expect listed(first) == ["Ann and Ben"]
 }
+
+type Field = name | phone | home | committee
+
+fn fill_in(tab: BrowserTab, field: Field) {
+  match field {
+    :name => tab.type("Name", "Anne")
+    :phone => tab.type("Phone", "610-555-0199")
+    :home => tab.type("Lives with", "Cora Clerk")
+    :committee => tab.click("Serves on the care committee")
+  }
+}
+
+test "when two tabs change someone's details at once, both changes are kept" {
+  (mine, theirs) = (each(Field.all), each(Field.all))
+  var book = small_meeting()
+  ann = add(edit book, "Ann", "xxxx")
+  (first, second) = (open_book(book, address: "/friends/{ann}"), open_tab("/friends/{ann}"))
+  for (tab, field) in [(first, mine), (second, theirs)] {
+    tab.click("Change details")
+    fill_in(tab, field)
+  }
+
+  for tab in [second, first] { tab.click("Save") }
+  shown = ["Anne", "610-555-0199", "Lives with Cora Clerk", "Care committee"]
+  for field in Field.all {
+    expect first.has_text(css(".heading"), shown[Int(field)]) == (field == mine or field == theirs)
+  }
+}
