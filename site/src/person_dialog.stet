@@ -12,6 +12,8 @@ pub view PersonDialog(person: Person? = none, on.close) {
   var phone = person?.details.phone else ""
   var is_on_committee = person?.details.is_on_committee else false
   var home = shared_home(person)
+  var first_details = person?.details
+  var first_home = shared_home(person)
   var has_agreed = person is not none
   var problem = ""
   var last_added: Text? = none
@@ -20,10 +22,11 @@ pub view PersonDialog(person: Person? = none, on.close) {
   live homes = households.of(state.book.people.values().filter(it => it.id != person?.id))
 
   fn save() {
-    details = Details { name: tidy(@name), phone: tidy(@phone), is_on_committee: @is_on_committee }
+    typed = Details { name: tidy(@name), phone: tidy(@phone), is_on_committee: @is_on_committee }
+    details = with_changes(person?.details else typed, @first_details else typed, typed)
     @problem = objection(details.name, person, @has_agreed) else ""
     if not @problem.is_empty() { return }
-    household = @home
+    household = if @home == @first_home { person?.household } else { @home }
     if person is some(known) {
       state.change(book => book.change_person(known.id, details, household))
       on.close()
@@ -83,6 +86,17 @@ pub view AddFriendButton(is_primary: Bool = false, on.add) {
   <button class.primary={is_primary} on.click={on.add()}>
     <Icon name={icons.user_plus}/>"Add a friend"
   </button>
+}
+
+// Another tab may have changed someone since their form opened with `first`, so only the fields
+// that were changed here are saved.
+fn with_changes(latest: Details, first: Details, typed: Details) -> Details {
+  is_switched = typed.is_on_committee != first.is_on_committee
+  Details {
+    name: if typed.name != first.name { typed.name } else { latest.name },
+    phone: if typed.phone != first.phone { typed.phone } else { latest.phone },
+    is_on_committee: if is_switched { typed.is_on_committee } else { latest.is_on_committee },
+  }
 }
 
 fn shared_home(person: Person?) -> HouseholdId? {
