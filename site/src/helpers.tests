@@ -1,3 +1,4 @@
+import clock { FakeClock }
 import json
 import test_tabs { BrowserTab, css, open_tab }
 import time { Date }
@@ -10,6 +11,11 @@ pub const today = Date { year: 2027, month: 3, day: 1 }
 
 pub fn days_ago(days: Int) -> Date {
   today.plus_days(-days) else panic("that's outside the calendar")
+}
+
+// Returns a clock that starts a little before the end of a day.
+pub fn clock_near_end_of(day: Date, left: Duration = 5s) -> FakeClock {
+  FakeClock { ms: (day.day_number() + 1) * 24h.ms() - left.ms() }
 }
 
 // Tests write a person's Sundays as a line of letters: x for present, a dot for absent, c for

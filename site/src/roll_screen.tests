@@ -1,6 +1,6 @@
-import test_tabs { BrowserTab, css, open_tab }
+import test_tabs { BrowserTab, css, open_tab, wait }
 import ./book { Book }
-import ./helpers { add, open_book }
+import ./helpers { add, clock_near_end_of, days_ago, open_book }
 
 with test_tabs
 
@@ -79,4 +79,14 @@ test "a sheet shows who was traveling on its own Sunday" {
   expect tab.texts(css(".roll label:has(small) span")) == ["Priya Raman"]
   tab.click("Earlier Sunday")
   expect tab.count(css(".roll small")) == 0
+}
+
+// A page test's date can't jump, as it does when a device wakes, so midnight stands in for that.
+test "once it's Sunday, a tick goes on that day's sheet and not on last week's"
+    with Clock = clock_near_end_of(days_ago(-5)) {
+  tab = open_roll()
+  expect tab.texts(css("h1")) == ["Sunday, February 28, 2027"]
+  wait(7s)
+  tab.click("Ann Lee")
+  expect tab.is_visible("Mar 7, 2027: 1 present, unfinished")
 }
