@@ -1,4 +1,5 @@
-import test_tabs { css, open_blank_tab, open_tab }
+import test_tabs { css, open_blank_tab, open_tab, wait }
+import ./helpers { clock_near_end_of, today }
 
 with test_tabs
 
@@ -28,5 +29,15 @@ test "clicking and typing at random breaks nothing" {
   set_time_limit(240s)
   for address in ["/", "/attendance", "/friends/1", "/book"] {
     open_tab(address, browser: address).run_random_steps(40)
+  }
+}
+
+test "whenever the date changes, the page has caught up two seconds later" {
+  left = each(3s, 20s, 45s, 61s)
+  with Clock = clock_near_end_of(today, left: left) {
+    tab = open_tab("/")
+    expect tab.texts(css(".eyebrow")) == ["Willow Run Friends Meeting · March 1, 2027"]
+    wait(left + 2s)
+    expect tab.texts(css(".eyebrow")) == ["Willow Run Friends Meeting · March 2, 2027"]
   }
 }
