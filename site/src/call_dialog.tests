@@ -1,5 +1,5 @@
 import test_tabs { BrowserTab, css, open_tab, wait }
-import ./helpers { visit_friend }
+import ./helpers { clock_near_end_of, today, visit_friend }
 
 with test_tabs
 
@@ -18,7 +18,8 @@ test "a call takes a household off the list, and Undo puts it back" {
   expect listed(tab) == [pembertons, "Theo Okafor", "June Satterthwaite"]
 }
 
-test "after a message, they come back in a week, at the end, with whoever left it" {
+test "after a message, they come back in a week, at the end, with whoever left it"
+    with Clock = clock_near_end_of(today, left: 1m) {
   tab = open_tab("/")
   tab.click("Record a call to {pembertons}")
   tab.type("Who called", "Lucía Ferrer")
@@ -29,7 +30,7 @@ test "after a message, they come back in a week, at the end, with whoever left i
   expect not listed(tab).has(pembertons)
 
   // The page is left open past midnight.
-  wait(16h)
+  wait(62s)
   expect listed(tab) == ["Theo Okafor", "June Satterthwaite", pembertons]
   expect tab.texts(css(".caller strong")).last() == "Lucía Ferrer might call"
   expect tab.texts(css(".caller small")).last() == "Was last in touch on February 23"

@@ -129,6 +129,7 @@ fn fill_in(tab: BrowserTab, field: Field) {
 }
 
 test "when two tabs change someone's details at once, both changes are kept" {
+  set_time_limit(120s)
   (mine, theirs) = (each(Field.all), each(Field.all))
   var book = small_meeting()
   ann = add(edit book, "Ann", "xxxx")

@@ -15,10 +15,11 @@ Saved is Json
 
 pub var today = local_today()
 
-// The page may be left open in the meetinghouse from one week to the next.
+// The page may be left open in the meetinghouse from one week to the next. Timers stand still while
+// the device sleeps, so it looks often, or the first ticks would go on last Sunday's sheet.
 task follow_the_calendar {
   loop {
-    await sleep(1m)
+    await sleep(1s)
     day = local_today()
     if day != @today { @today = day }
   }

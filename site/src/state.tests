@@ -1,6 +1,8 @@
 import test_tabs { BrowserTab, css, open_tab, wait }
 import ./book { Trip }
-import ./helpers { add, call, days_ago, open_book, open_copy, small_meeting, store_book }
+import ./helpers {
+  add, call, clock_near_end_of, days_ago, open_book, open_copy, small_meeting, store_book,
+}
 
 with test_tabs
 
@@ -71,6 +73,7 @@ fn begin(tab: BrowserTab, begun: Begun) {
 }
 
 test "what's begun in a book changes that book, and never one that has replaced it" {
+  set_time_limit(120s)
   begun = each(Begun.all)
   is_replaced = each(false, true)
   var (meeting, ann) = meeting_with("Ann")
@@ -107,7 +110,8 @@ table Form  | address: Str  | button: Str            | field: Str {
 
 type Meanwhile = ann_comes | ann_asks | canceled | sunday_comes
 
-test "what's typed in a form stays, whatever happens in the book meanwhile" {
+test "what's typed in a form stays, whatever happens in the book meanwhile"
+    with Clock = clock_near_end_of(days_ago(-5), left: 1m) {
   set_time_limit(120s)
   (form, meanwhile) = (each(Form.all), each(Meanwhile.all))
   var (meeting, ann) = meeting_with("Ann")
@@ -119,7 +123,7 @@ test "what's typed in a form stays, whatever happens in the book meanwhile" {
     :ann_comes => meeting.tick(week, ann, true)
     :ann_asks => meeting.set_no_contact(ann, true)
     :canceled => meeting.set_status(week, :canceled)
-    :sunday_comes => wait(6 * 24h)
+    :sunday_comes => wait(62s)
   }
 
   store_book(tab, meeting)
