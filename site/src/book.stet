@@ -57,6 +57,8 @@ pub type Book {
 }
   // An id is never used twice, so a newcomer can't inherit someone else's record.
   claim every id, person in @people { person.id == id and Int(id) < @next_id }
+  claim every id, _ in @calls { Int(id) < @next_id }
+  claim every method { @next_id >= old @next_id }
   // A request for no contact outlasts every other change, including any that's added later. The
   // two exceptions each claim that they touch one person's only, and the page asks before either.
   claim every method except [set_no_contact, remove_person] { keeps_requests(old self, self) }
@@ -69,6 +71,17 @@ pub type Book {
   claim every method except [tick, set_status, remove_person] { identical(@sheets, old @sheets) }
   claim every method except [record_call, remove_call, remove_person] {
     identical(@calls, old @calls)
+  }
+  // Nor can one hide a friend, with a request or a trip that they never made, or split their home.
+  claim every method except [
+    change_person,
+    set_no_contact,
+    add_requests,
+    add_trip,
+    remove_trip,
+    remove_person,
+  ] {
+    every id, was in old @people { @people.get(id) == was }
   }
 
 pub Book is Json { is_saved = true }
@@ -125,6 +138,16 @@ pub fn Book.change_person(edit self, id: PersonId, details: Details, household: 
     @people.get(other)?.wants_no_contact == person.wants_no_contact
   }
 
+  claim every other, was in old @people {
+    @people.get(other) is some(now)
+      and now
+        == if other == id {
+          Person { ..was, details, household: household else now.household }
+        } else {
+          was
+        }
+  }
+
   home = household else HouseholdId(@new_id())
   if edit @people.get(id) is some(person) {
     person.details = details
@@ -144,7 +167,8 @@ pub fn Book.set_no_contact(edit self, id: PersonId, wants_no_contact: Bool) {
 // Writes down that each of these people has asked not to be contacted.
 pub fn Book.add_requests(edit self, askers: [PersonId]) {
   claim every id, person in old @people {
-    @people.get(id)?.wants_no_contact == (person.wants_no_contact or askers.has(id))
+    @people.get(id)
+      == Person { ..person, wants_no_contact: person.wants_no_contact or askers.has(id) }
   }
 
   for _, edit person in @people {
@@ -220,8 +244,18 @@ spec fn have_same_name(a: Person, b: Person) -> Bool {
   unicode.name_key(a.details.name) == unicode.name_key(b.details.name)
 }
 
+// Nothing about anyone has changed, except whether this person has this trip.
+spec fn changes_one_trip(was: Book, now: Book, id: PersonId, trip: Trip) -> Bool {
+  every other, before in was.people {
+    now.people.get(other) is some(after)
+      and after == Person { ..before, trips: after.trips }
+      and (every it in after.trips { before.trips.has(it) or (other == id and it == trip) })
+  }
+}
+
 pub fn Book.add_trip(edit self, id: PersonId, trip: Trip) {
   claim if @people.get(id) is some(person) { person.trips.has(trip) }
+  claim changes_one_trip(old self, self, id, trip)
 
   if edit @people.get(id) is some(person) and not person.trips.has(trip) { person.trips.push(trip) }
 }
@@ -231,6 +265,8 @@ pub fn Book.remove_trip(edit self, id: PersonId, trip: Trip) {
     @people.get(other) is some(now)
       and (every it in was.trips { now.trips.has(it) == (other != id or it != trip) })
   }
+
+  claim changes_one_trip(old self, self, id, trip)
 
   if edit @people.get(id) is some(person) { person.trips.retain(other => other != trip) }
 }
@@ -248,6 +284,17 @@ pub fn Book.remove_person(edit self, id: PersonId) {
     @sheets.get(week) is some(now)
       and now.status == was.status
       and (every other in was.present { other == id or now.present.has(other) })
+  }
+
+  // A call that was for anyone else is still there for them.
+  claim every number, was in old @calls {
+    every other in was.reached {
+      other == id
+        or (@calls.get(number) is some(now)
+          and now.reached.has(other)
+          and (now.day, now.kind, now.note) == (was.day, was.kind, was.note)
+          and (was.caller == id or now.caller == was.caller))
+    }
   }
 
   @people.retain((other, _) => other != id)
@@ -310,9 +357,12 @@ pub fn Book.record_call(edit self, take call: Call) -> ignorable CallId? {
   claim (result is not none) == call.reached.any(id => @people.has(id))
   claim if result is some(id) {
     @calls.get(id) is some(kept)
-      and (kept.day, kept.kind) == (call.day, call.kind)
+      and (kept.day, kept.kind, kept.note) == (call.day, call.kind, call.note)
+      and (if call.caller is some(caller) and @people.has(caller) { kept.caller == caller })
       and kept.reached == call.reached.filter(it => @people.has(it))
   }
+
+  claim every id, earlier in old @calls { @calls.get(id) == earlier }
 
   call.reached.retain(id => @people.has(id))
   if call.caller is some(id) and not @people.has(id) { call.caller = none }

@@ -94,3 +94,12 @@ test "someone who was added to a newer copy isn't taken to have been removed" {
   book.remove_person(ann)
   expect book.removed_since(newer).map(it => it.id) == [ann]
 }
+
+test "a book whose next call would overwrite an earlier one isn't read" {
+  var book = Book("Test")
+  ann = book.add_person(Details { name: "Ann" })
+  book.record_call(Call { reached: [ann], caller: none, day: calendar.sunday(5), kind: :spoke })
+  saved = json.encode(book)
+  expect json.try_decode<Book>(saved) == book
+  expect json.try_decode<Book>(saved.replace(`"next_id":4`, `"next_id":3`)) is none
+}
