@@ -18,6 +18,14 @@ test "every screen fits a phone" {
   }
 }
 
+test "the notice about a book that was set aside fits a phone" {
+  tab = open_tab("/attendance")
+  tab.resize(360, 740)
+  tab.store(:unsent, "book", `{"book":`)
+  tab.click("Theo Okafor")
+  expect tab.is_visible("Erase it") and not tab.overflows_horizontally(css("html"))
+}
+
 test "today is the reader's own day, and not the day in UTC" {
   tab = open_blank_tab()
   tab.set_time_zone("Pacific/Honolulu")

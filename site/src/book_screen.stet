@@ -108,7 +108,7 @@ view WishesLeftOut(other: Book) {
 }
 
 pub view UnreadableNotice() {
-  <div class="alert danger" role="alert">
+  <div class="alert danger unreadable" role="alert">
     <p>
       if state.is_unreadable {
         "The book that was saved in this browser can’t be read, so the sample is showing instead. Download what was saved, and keep it safe."
