@@ -114,3 +114,28 @@ test "whatever has changed since a copy, nobody's wishes are undone without a wa
     }
   }
 }
+
+// Nan drifts off for 52 Sundays and then 30, with some visits between, comes back, and stops again.
+fn is_nan_listed(visits: Size, missed: Size) -> Bool {
+  line = "x".repeat(20)
+    + ".".repeat(52)
+    + "x".repeat(visits)
+    + ".".repeat(30)
+    + "x".repeat(20)
+    + ".".repeat(missed)
+  var book = Book("Test Meeting")
+  _ = add(edit book, "Cora Clerk", "x".repeat(line.size))
+  _ = add(edit book, "Nan", line)
+  found = review(book, today)
+  expect (found.friends[1].rhythm?.season is not none) == (visits >= 3)
+  found.suggestions.any(it => it.missed[0].name() == "Nan")
+}
+
+test "a long lapse with a visit or two in it isn't a season" {
+  visits = each(1, 2)
+  expect is_nan_listed(visits, 3) and not is_nan_listed(visits, 2)
+}
+
+test "three visits within a lapse do make a season" {
+  expect is_nan_listed(3, 37) and not is_nan_listed(3, 36)
+}
