@@ -29,7 +29,14 @@ pub fn find(marks: [Mark]) -> Season? {
   // Canceled meetings and unrecorded weeks don't help to make a season.
   claim if result is some(season) { weeks_that_show(marks, season) >= 6 }
 
-  // Nor does it excuse more than the weeks that two long spells shared, and two at each end.
+  // A lapse isn't a season. In the year up to any week of one, they came at least three times.
+  claim if result is some(season) {
+    every at in season.start + 2..season.start + season.weeks - 2 {
+      visits_in(marks, at - 52, at) >= 3
+    }
+  }
+
+  // A season excuses no more than the weeks that two long spells shared, and two at each end.
   claim if result is some(season) {
     (any spell in attendance.gaps(marks) {
       is_long_spell(marks, spell) and lies_in(season, spell, 0)
@@ -65,6 +72,10 @@ fn is_forgotten(marks: [Mark], season: Season) -> Bool {
 
 spec fn was_away(marks: [Mark], at: Int) -> Bool {
   marks.get(at) == :absent or marks.get(at) == :traveling
+}
+
+spec fn visits_in(marks: [Mark], from: Int, to: Int) -> Int {
+  range_list(from, to).count(at => marks.get(at) == :present)
 }
 
 // Counts the weeks of a season, without its grace, that they were away in and a year before too.

@@ -100,6 +100,15 @@ fn some_years(seed: u32) -> List<Mark> {
   marks
 }
 
+// Someone who drifts off for more than a year, and looks in up to four times meanwhile.
+fn a_lapse(seed: u32) -> List<Mark> {
+  var luck = random.new(seed)
+  weeks = 58 + luck.below(60)
+  var marks = read_marks(here(20) + gone(weeks) + here(20))
+  for _ in 0..luck.below(5) { marks[20 + luck.below(weeks)] = :present }
+  marks
+}
+
 // A slow model, which goes week by week. Returns each stretch that could be a season, as its first
 // week and its length, without any grace.
 fn possible_seasons(marks: [Mark]) -> List<(Int, Int)> {
@@ -125,7 +134,9 @@ fn possible_seasons(marks: [Mark]) -> List<(Int, Int)> {
 
   var stretches = List<(Int, Int)>(), run = 0
   for at in 0..marks.size {
-    if ends.get(at) is some(end) and ends.get(at - 52) is some(earlier) and earlier != end {
+    if ends.get(at) is some(end)
+        and ends.get(at - 52) is some(earlier)
+        and visits.count(visit => earlier <= visit < end) >= 3 {
       run += 1
     } else if run > 0 {
       stretches.push((at - run, min(run, 40)))
@@ -144,7 +155,10 @@ fn possible_seasons(marks: [Mark]) -> List<(Int, Int)> {
 
 // The claims say that a season that's found is real. This also sees that none is overlooked.
 test "the season is the longest that a slow model can find" (seed: u32) {
-  marks = some_years(seed)
+  for marks in [some_years(seed), a_lapse(seed)] { expect_longest_season(marks) }
+}
+
+fn expect_longest_season(marks: [Mark]) {
   possible = possible_seasons(marks)
   if find(marks) is some(season) {
     expect possible.has((season.start + 2, season.weeks - 4))
