@@ -127,6 +127,13 @@ test "the page explains the rule for a newcomer's long absence, and its limits" 
   }
 }
 
+test "the page explains the visits that a season takes, and the limit of that" {
+  tab = open_tab("/book")
+  for phrase in ["at least three times between the two", "can still make a season"] {
+    expect tab.has_text(css(".explanation"), phrase)
+  }
+}
+
 test "a request isn't lost to a namesake in an older copy" {
   var book = small_meeting()
   father = add(edit book, "John Cope", "xxxxxxxxxx")

@@ -14,7 +14,7 @@ pub view Explanation() {
         "While someone has fewer than eight gaps between visits, their longest is set aside if it’s at least twice their next longest, plus three meetings. Only that one is. So two long gaps among a few visits still make the book slow to notice, and a newcomer may be suggested early."
       </Point>
       <Point title="Seasons away">
-        "A long spell away at the same time in two years running becomes a season, with two weeks’ grace at each end. Until the book has seen both years, enter it as travel."
+        "A long spell away at the same time in two years running becomes a season, with two weeks’ grace at each end, if they came at least three times between the two. So three visits within one long lapse can still make a season. Until the book has seen both years, enter it as travel."
       </Point>
       <Point title="Who might call">
         "The committee member who was last in touch with the household, unless they live there, or are away or missed themselves. Other calls are shared out."

@@ -57,8 +57,12 @@ test "a newcomer's gap is measured in meetings missed, and not in weeks" {
 
 test "a newcomer's season away doesn't hide a long gap outside it" {
   winter = "x" + ".".repeat(20) + "x"
-  rhythm = rhythm_of(winter + "?".repeat(30) + winter + "x??x....x")
+  rhythm = rhythm_of(winter + "x" + "?".repeat(29) + winter + "x??x....x")
   expect rhythm.season is not none and rhythm.usual_gap == 0
+}
+
+test "with few visits, two long gaps that aren't a season make the book slow to notice" {
+  expect absences_until_noticed(with_gaps([0, 52, 30, 0])) == 107
 }
 
 test "only one of a newcomer's gaps is set aside, and neither of two that tie" {

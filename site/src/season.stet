@@ -5,6 +5,9 @@ import ./calendar { weeks_in_year }
 // A season takes this many weeks that they were away in both of two years running.
 const least_overlap = 6
 
+// They have to have come this many times between the two spells, or those are one long lapse.
+const least_visits_between = 3
+
 // People don't leave and return on the same day each year, so a season gets this many more weeks
 // at each end.
 const grace_weeks = 2
@@ -29,12 +32,8 @@ pub fn find(marks: [Mark]) -> Season? {
   // Canceled meetings and unrecorded weeks don't help to make a season.
   claim if result is some(season) { weeks_that_show(marks, season) >= 6 }
 
-  // A lapse isn't a season. In the year up to any week of one, they came at least three times.
-  claim if result is some(season) {
-    every at in season.start + 2..season.start + season.weeks - 2 {
-      visits_in(marks, at - 52, at) >= 3
-    }
-  }
+  // A lapse isn't a season.
+  claim if result is some(season) { follows_visits(marks, season) }
 
   // A season excuses no more than the weeks that two long spells shared, and two at each end.
   claim if result is some(season) {
@@ -47,7 +46,8 @@ pub fn find(marks: [Mark]) -> Season? {
   }
 
   spells = long_spells(marks)
-  shared = spells.flat_map(later => spells.filter_map(earlier => shared_weeks(earlier, later)))
+  shared =
+    spells.flat_map(later => spells.filter_map(earlier => shared_weeks(marks, earlier, later)))
   prove every season in shared {
     any spell in spells { lies_in(season, spell, 0) }
   }
@@ -56,6 +56,7 @@ pub fn find(marks: [Mark]) -> Season? {
     any spell in spells { lies_in(season, spell, 1) }
   }
 
+  prove every season in shared { follows_visits(marks, season) }
   seasons = shared.filter(season => weeks_away_in_both_years(marks, season) >= least_overlap)
   seasons.filter(season => not is_forgotten(marks, season)).max_by(season => season.weeks)
 }
@@ -76,6 +77,13 @@ spec fn was_away(marks: [Mark], at: Int) -> Bool {
 
 spec fn visits_in(marks: [Mark], from: Int, to: Int) -> Int {
   range_list(from, to).count(at => marks.get(at) == :present)
+}
+
+// In the year up to any week of a season, without its grace, they came at least three times.
+spec fn follows_visits(marks: [Mark], season: Season) -> Bool {
+  every at in season.start + 2..season.start + season.weeks - 2 {
+    visits_in(marks, at - 52, at) >= 3
+  }
 }
 
 // Counts the weeks of a season, without its grace, that they were away in and a year before too.
@@ -145,12 +153,19 @@ fn weeks_away_in_both_years(marks: [Mark], season: Season) -> Int {
   count
 }
 
-fn shared_weeks(earlier: Gap, later: Gap) -> Season? {
+fn shared_weeks(marks: [Mark], earlier: Gap, later: Gap) -> Season? {
   claim if result is some(season) { lies_in(season, later, 0) and lies_in(season, earlier, 1) }
+  claim if result is some(season) { follows_visits(marks, season) }
 
   if earlier.to > later.from { return none }
   from = max(earlier.from + weeks_in_year, later.from)
   to = min(earlier.to + weeks_in_year, later.to)
   if to - from < least_overlap { return none }
+  visits = marks[earlier.to..later.from].count(mark => mark == :present)
+  if visits < least_visits_between { return none }
+
+  // The year up to each shared week has all those visits in it.
+  prove visits == visits_in(marks, earlier.to, later.from)
+  prove every at in from..to { visits_in(marks, at - 52, at) >= visits }
   Season { start: from - grace_weeks, weeks: min(to - from + 2 * grace_weeks, longest_season) }
 }
