@@ -1,22 +1,8 @@
 import test_tabs { BrowserTab, css, open_tab }
 import ./book { Details }
-import ./helpers { add, choose_copy, open_book, small_meeting, visit_friend }
+import ./helpers { add, choose_copy, choose_file, download_copy, open_book, small_meeting, visit_friend }
 
 with test_tabs
-
-fn download_copy(tab: BrowserTab) -> List<u8> {
-  tab.visit("/book")
-  tab.click("Download a copy")
-  file = tab.downloads().last() else panic("nothing was downloaded")
-  expect file.name == "friends-we-have-missed-2027-03-01.json"
-  file.body
-}
-
-fn choose_file(tab: BrowserTab, contents: [u8]) {
-  tab.visit("/book")
-  tab.add_file("copy.json", "application/json", contents)
-  tab.type(css("input[type=file]"), "copy.json")
-}
 
 test "a copy opens on another device as the same book" {
   saved = download_copy(open_tab("/"))

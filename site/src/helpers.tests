@@ -90,6 +90,20 @@ pub fn visit_friend(tab: BrowserTab, name: Str) {
   tab.click(name)
 }
 
+pub fn download_copy(tab: BrowserTab) -> List<u8> {
+  tab.visit("/book")
+  tab.click("Download a copy")
+  file = tab.downloads().last() else panic("nothing was downloaded")
+  expect file.name == "friends-we-have-missed-2027-03-01.json"
+  file.body
+}
+
+pub fn choose_file(tab: BrowserTab, contents: [u8]) {
+  tab.visit("/book")
+  tab.add_file("copy.json", "application/json", contents)
+  tab.type(css("input[type=file]"), "copy.json")
+}
+
 // Chooses this book as the copy to open, without reloading the page, which then asks about it.
 pub fn choose_copy(tab: BrowserTab, book: Book) {
   tab.click("The book")
