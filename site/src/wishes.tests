@@ -1,0 +1,96 @@
+// Two devices change their books and open each other's copies, in any order, beside a slow model.
+// The model tells people apart by their phone, which is never changed or shared here.
+import json
+import random
+import ./book { Book, Details }
+import ./care
+import ./helpers { add, today }
+
+// Each of these is by phone. `waiting` has the names of absent askers who have found no namesake.
+data Model {
+  names: Map<Text, Text> = Map(),
+  asked: Set<Text> = Set(),
+  waiting: Map<Text, Text> = Map(),
+}
+
+fn Model.open(self, file: Model) -> Model {
+  var opened = copy file
+  for maker in @asked {
+    opened.asked.add(maker)
+    opened.waiting.swap_remove(maker)
+    if file.names.has(maker) { continue }
+    name = (if @names.has(maker) { @names.get(maker) } else { @waiting.get(maker) }) else continue
+    namesakes = file.names.filter((phone, other) => other == name and not @names.has(phone))
+    opened.asked.extend(namesakes.keys())
+    if namesakes.is_empty() { opened.waiting[maker] = name }
+  }
+
+  opened
+}
+
+data Device { book: Book, model: Model }
+type Step = add | rename | ask | take_back | remove | download | open
+
+fn Device.change(edit self, step: Step, name: Str, new_name: Str, new_phone: Str) {
+  person = @book.person_named(name) else {
+    if step == :add {
+      id = add(edit @book, name, "xxx...")
+      @book.change_person(id, Details { name, phone: new_phone }, none)
+      @model.names[new_phone] = name.lower_ascii()
+    }
+
+    return
+  }
+
+  phone = person.details.phone
+  match step {
+    :rename if @book.person_named(new_name) is none => {
+      @book.change_person(person.id, Details { name: new_name, phone }, none)
+      @model.names[phone] = new_name.lower_ascii()
+    }
+    :ask => {
+      @book.set_no_contact(person.id, true)
+      @model.asked.add(phone)
+    }
+    :take_back => {
+      @book.set_no_contact(person.id, false)
+      @model.asked.swap_remove(phone)
+    }
+    :remove => {
+      @book.remove_person(person.id)
+      @model.names.swap_remove(phone)
+      @model.waiting.retain((_, other) => other != name.lower_ascii())
+    }
+    else => {}
+  }
+}
+
+// Everyone but Cora has stopped coming, so they're suggested unless they have asked.
+fn Device.expect_to_agree(self) {
+  suggested = care.review(@book, today).suggestions
+    .flat_map(it => it.missed.map(one => "{one.person.details.phone}"))
+  expect Set.of(suggested) == Set.of(@model.names.keys()).difference(@model.asked)
+  expect @book.people.size == @model.names.size + 1
+}
+
+test "whatever is changed and whichever copies are opened, everyone's wishes are kept" (seed: u32) {
+  var first = Book("Test Meeting"), luck = random.new(seed)
+  _ = add(edit first, "Cora Clerk", "xxxxxx")
+  var devices = List.filled(2, Device { book: first, model: Model {} })
+  var files: List<(Text, Model)> = [(json.encode(first), Model {})]
+  names = ["Gil", "GIL", "Dee", "Flo"]
+  for turn in 0..60 {
+    edit device = devices[luck.below(2)]
+    match Step.all[luck.below(Step.all.size)] {
+      :download => files.push((json.encode(device.book), device.model))
+      :open => {
+        (text, model) = files[luck.below(files.size)]
+        device.book = json.decode<Book>(text).with_requests_from(device.book)
+        device.model = device.model.open(model)
+      }
+      step => device.change(step, names[luck.below(4)], names[luck.below(4)], "(555) {turn}.")
+    }
+
+    device.expect_to_agree()
+  }
+}
