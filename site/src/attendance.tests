@@ -1,10 +1,10 @@
-import ./book { Details, Trip }
+import ./book { Details, Trip, new_identity }
 import ./helpers { read_marks }
 
 test "only a finished sheet that someone isn't on makes them absent" {
   var book = Book("Test")
-  ann = book.add_person(Details { name: "Ann" })
-  ben = book.add_person(Details { name: "Ben" })
+  ann = book.add_person(new_identity(), Details { name: "Ann" })
+  ben = book.add_person(new_identity(), Details { name: "Ben" })
   for week in [10, 11, 12, 14, 15, 16, 17, 18] { book.tick(week, ben, true) }
   for week in [10, 11, 15, 16, 17, 18] { book.set_status(week, :finished) }
   book.set_status(12, :canceled)

@@ -1,5 +1,7 @@
 // The attendance book: who is listed, who came each Sunday, and who has called whom. It holds only
 // what someone wrote down. Rhythms and suggestions are worked out from it each time.
+import clock { random_id }
+import fnv
 import json { Json }
 import time { Date }
 import unicode
@@ -15,13 +17,56 @@ pub data Trip { from: Date, to: Date, note: Text = "" } where from <= to
 // What's typed into the form for a person.
 pub data Details { name: Text, phone: Text = "", is_on_committee: Bool = false }
 
+// Who someone is in every copy of their book. An id can't tell that, since two devices give out
+// the same ones. Someone who was saved before there were identities has one that's inferred.
+pub type Identity = given(Int) | in_sample(Int) | inferred(id: PersonId, name_check: u16)
+
+pub fn new_identity(is_in_sample: Bool = false) -> Identity {
+  number = random_id(1 << 53)
+  if is_in_sample { :in_sample(number) } else { :given(number) }
+}
+
 pub data Person {
+  key id: PersonId,
+  identity: Identity,
+  household: HouseholdId,
+  details: Details,
+  wants_no_contact: Bool,
+  trips: List<Trip> = [],
+}
+
+pub Person is Json {
+  version = 2
+
+  // Each device has to infer the same identity by itself. That outlasts a removal, so its check is
+  // far too short to give the name back.
+  fn upgrade(take old: PersonV1) -> Person {
+    name_check = u16.wrap(fnv.hash_32(unicode.name_key(old.details.name)))
+    Person {
+      id: old.id,
+      // Only the sample has negative households.
+      identity: if Int(old.household) < 0 {
+        :in_sample(Int(old.id))
+      } else {
+        :inferred(old.id, name_check)
+      },
+      household: old.household,
+      details: old.details,
+      wants_no_contact: old.wants_no_contact,
+      trips: old.trips,
+    }
+  }
+}
+
+data PersonV1 {
   key id: PersonId,
   household: HouseholdId,
   details: Details,
   wants_no_contact: Bool,
   trips: List<Trip> = [],
 }
+
+pub PersonV1 is Json
 
 // A sheet stays open while people are being ticked off, so that one which is left half done counts
 // against nobody.
@@ -123,12 +168,17 @@ fn Book.new_id(edit self) -> Int {
 }
 
 // With no `household`, the person gets one of their own.
-pub fn Book.add_person(edit self, details: Details, household: HouseholdId? = none) -> PersonId {
+pub fn Book.add_person(
+  edit self,
+  identity: Identity,
+  details: Details,
+  household: HouseholdId? = none,
+) -> PersonId {
   claim every id, person in old @people { @people.get(id) == person }
 
   id = PersonId(@new_id())
   home = household else HouseholdId(@new_id())
-  @people[id] = Person { id, household: home, details, wants_no_contact: false }
+  @people[id] = Person { id, identity, household: home, details, wants_no_contact: false }
   id
 }
 

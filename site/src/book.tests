@@ -1,11 +1,12 @@
 import json
+import ./helpers { old_book }
 
 test "people share a household only when that's asked for" {
   var book = Book("Test")
-  ann = book.add_person(Details { name: "Ann" })
+  ann = book.add_person(new_identity(), Details { name: "Ann" })
   home = (book.people.get(ann) else panic("Ann was added")).household
-  ben = book.add_person(Details { name: "Ben" }, household: home)
-  _ = book.add_person(Details { name: "Cy" })
+  ben = book.add_person(new_identity(), Details { name: "Ben" }, household: home)
+  _ = book.add_person(new_identity(), Details { name: "Cy" })
   expect book.members(home).map(person => person.id) == [ann, ben]
 
   book.change_person(ben, Details { name: "Ben" }, none)
@@ -14,14 +15,14 @@ test "people share a household only when that's asked for" {
 
 test "a name is found however it's capitalized" {
   var book = Book("Test")
-  id = book.add_person(Details { name: "Inés Ortega" })
+  id = book.add_person(new_identity(), Details { name: "Inés Ortega" })
   expect book.person_named("INÉS ortega")?.id == id
   expect book.person_named("Inés") is none
 }
 
 test "a sheet with nobody on it is never finished" {
   var book = Book("Test")
-  ann = book.add_person(Details { name: "Ann" })
+  ann = book.add_person(new_identity(), Details { name: "Ann" })
   book.set_status(7, :finished)
   expect book.sheet(7).status == :open
 
@@ -35,7 +36,7 @@ test "a sheet with nobody on it is never finished" {
 
 test "someone who has been removed can't be ticked off" {
   var book = Book("Test")
-  ann = book.add_person(Details { name: "Ann" })
+  ann = book.add_person(new_identity(), Details { name: "Ann" })
   book.tick(7, ann, true)
   book.remove_person(ann)
   book.tick(8, ann, true)
@@ -44,7 +45,7 @@ test "someone who has been removed can't be ticked off" {
 
 test "a book reads back as it was saved, unless it would use an id twice" {
   var book = Book("Test")
-  ann = book.add_person(Details { name: "Ann" })
+  ann = book.add_person(new_identity(), Details { name: "Ann" })
   book.add_trip(ann, Trip { from: calendar.sunday(5), to: calendar.sunday(6) })
   book.tick(7, ann, true)
   saved = json.encode(book)
@@ -54,7 +55,7 @@ test "a book reads back as it was saved, unless it would use an id twice" {
 
 test "a book with a trip that ends before it begins isn't read" {
   var book = Book("Test")
-  ann = book.add_person(Details { name: "Ann" })
+  ann = book.add_person(new_identity(), Details { name: "Ann" })
   book.add_trip(ann, Trip { from: calendar.sunday(5), to: calendar.sunday(6) })
   saved = json.encode(book)
   for (week, is_read) in [(5, true), (4, false)] {
@@ -65,7 +66,7 @@ test "a book with a trip that ends before it begins isn't read" {
 
 test "a call follows the person it was for when they move" {
   var book = Book("Test")
-  ann = book.add_person(Details { name: "Ann" }, household: HouseholdId(100))
+  ann = book.add_person(new_identity(), Details { name: "Ann" }, household: HouseholdId(100))
   book.record_call(Call { reached: [ann], caller: none, day: calendar.sunday(5), kind: :spoke })
   book.change_person(ann, Details { name: "Ann" }, HouseholdId(200))
   expect book.calls_to(HouseholdId(100)).is_empty()
@@ -74,8 +75,8 @@ test "a call follows the person it was for when they move" {
 
 test "removing someone keeps the calls that were for other people" {
   var book = Book("Test")
-  ann = book.add_person(Details { name: "Ann" })
-  ben = book.add_person(Details { name: "Ben" })
+  ann = book.add_person(new_identity(), Details { name: "Ann" })
+  ben = book.add_person(new_identity(), Details { name: "Ben" })
   call = Call { reached: [ben], caller: none, day: calendar.sunday(5), kind: :spoke }
   book.record_call(Call { ..call, reached: [ann] })
   book.record_call(Call { ..call, reached: [ann, ben] })
@@ -87,9 +88,9 @@ test "removing someone keeps the calls that were for other people" {
 
 test "someone who was added to a newer copy isn't taken to have been removed" {
   var book = Book("Test")
-  ann = book.add_person(Details { name: "Ann" })
+  ann = book.add_person(new_identity(), Details { name: "Ann" })
   var newer = copy book
-  _ = newer.add_person(Details { name: "Ben" })
+  _ = newer.add_person(new_identity(), Details { name: "Ben" })
   expect book.removed_since(newer).is_empty()
   book.remove_person(ann)
   expect book.removed_since(newer).map(it => it.id) == [ann]
@@ -97,9 +98,22 @@ test "someone who was added to a newer copy isn't taken to have been removed" {
 
 test "a book whose next call would overwrite an earlier one isn't read" {
   var book = Book("Test")
-  ann = book.add_person(Details { name: "Ann" })
+  ann = book.add_person(new_identity(), Details { name: "Ann" })
   book.record_call(Call { reached: [ann], caller: none, day: calendar.sunday(5), kind: :spoke })
   saved = json.encode(book)
   expect json.try_decode<Book>(saved) == book
   expect json.try_decode<Book>(saved.replace(`"next_id":4`, `"next_id":3`)) is none
+}
+
+test "two old copies agree on who is who, and tell apart those who were added separately" {
+  here = json.decode<Book>(old_book(["Cora", "Gil", "Dee"])).people.values()
+  there = json.decode<Book>(old_book(["Cora", "GIL", "Eve"])).people.values()
+  expect [0, 1, 2].map(at => here[at].identity == there[at].identity) == [true, true, false]
+}
+
+test "someone from an old book is still the same person once they're renamed and saved" {
+  var book = json.decode<Book>(old_book(["Cora", "Gil"]))
+  gil = book.people.values()[1]
+  book.change_person(gil.id, Details { name: "Gilbert" }, none)
+  expect json.decode<Book>(json.encode(book)).person_named("Gilbert")?.identity == gil.identity
 }

@@ -3,7 +3,7 @@ import json
 import test_tabs { BrowserTab, css, open_tab }
 import time { Date }
 import ./attendance { Mark }
-import ./book { Book, Call, CallKind, Details, HouseholdId, PersonId }
+import ./book { Book, Call, CallKind, Details, HouseholdId, PersonId, new_identity }
 import ./calendar
 
 // A test's clock starts on this Monday.
@@ -41,6 +41,7 @@ pub fn add(
   is_on_committee: Bool = false,
 ) -> PersonId {
   id = book.add_person(
+    new_identity(),
     Details { name, is_on_committee },
     household: home.map(it => HouseholdId(1000 + it)),
   )
@@ -69,6 +70,21 @@ pub fn call(
   kind: CallKind = :spoke,
 ) {
   book.record_call(Call { reached: [id], caller, day: days_ago(days), kind })
+}
+
+// Returns a book as it was saved before there were identities. Its people have the ids 1, 3, 5 and
+// so on. The first came to the last six Sundays, and the others to just the first three of those.
+pub fn old_book(names: [Str], removed: Size = 0) -> Text {
+  ids = List.filled_by(names.size, at => 2 * at + 1)
+  people = ids.map(id => json.fill(
+    `[?,{"id":?,"household":?,"details":{"name":?,"phone":"","is_on_committee":false},"wants_no_contact":false,"trips":[]}]`,
+    id, id, id + 1, names[id / 2],
+  ))
+  sheets = List.filled_by(6, ago => json.fill(
+    `[?,{"status":"finished","present":?}]`,
+    calendar.week_of(today) - ago, ids.filter(id => id == 1 or ago >= 3),
+  ))
+  `{"title":"Old Meeting","people":[` + people.join(",") + `],"sheets":[` + sheets.join(",") + `],"calls":[],"next_id":` + "{2 * (names.size + removed) + 1}}"
 }
 
 // Saves a book as another tab would.

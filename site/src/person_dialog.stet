@@ -2,7 +2,7 @@
 import icons { Icon }
 import unicode
 import widgets/dialog
-import ./book { Details, HouseholdId, Person }
+import ./book { Details, HouseholdId, Person, new_identity }
 import ./households
 import ./state
 
@@ -31,7 +31,8 @@ pub view PersonDialog(person: Person? = none, on.close) {
       state.change(book => book.change_person(known.id, details, household))
       on.close()
     } else {
-      _ = state.change(book => book.add_person(details, household: household))
+      identity = new_identity(is_in_sample: state.is_sample)
+      _ = state.change(book => book.add_person(identity, details, household: household))
       clear_for_next(details.name)
     }
   }

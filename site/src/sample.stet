@@ -85,7 +85,7 @@ fn add_member(edit book: Book, member: Member, now: Week) {
   }
 
   // The book's own ids count up from 1, so it never makes a negative one.
-  id = book.add_person(details, household: HouseholdId(-member.home))
+  id = book.add_person(:in_sample(Int(member) + 1), details, household: HouseholdId(-member.home))
   var luck = random.new(member.home), has_skipped = false
   for ago in member.gone..weeks_kept {
     has_skipped = ago > member.gone and not has_skipped and luck.below(12) == 0

@@ -11,7 +11,7 @@ import ./sample
 
 // `edition` goes up each time that another book is put in place of the one that's open.
 data Saved { book: Book, is_sample: Bool, edition: Int = 0 }
-Saved is Json
+Saved is Json { is_saved = true }
 
 pub var today = local_today()
 
