@@ -93,11 +93,16 @@ pub data Call {
   note: Text = "",
 }
 
+// A request not to be contacted. It has its maker's name for as long as it may go to a namesake.
+pub data Request { key maker: Identity, name: Text? }
+
 pub type Book {
   pub readonly title: Text,
   pub readonly people: Map<PersonId, Person>,
   pub readonly sheets: Map<Week, Sheet>,
   pub readonly calls: Map<CallId, Call>,
+  // The requests of people who aren't in the book now, in case a copy brings them back.
+  pub readonly remembered: List<Request> = [],
   next_id: Size,
 }
   // An id is never used twice, so a newcomer can't inherit someone else's record.
@@ -107,7 +112,13 @@ pub type Book {
   // A request for no contact outlasts every other change, including any that's added later. The
   // two exceptions each claim that they touch one person's only, and the page asks before either.
   claim every method except [set_no_contact, remove_person] { keeps_requests(old self, self) }
-  // Nor can another kind of change make an absence, by losing a trip, a tick or a cancellation.
+  // Even once its maker has been removed, it's remembered until it's taken back.
+  claim every method except [set_no_contact] {
+    every maker: Identity {
+      if has_request(old self, maker) { has_request(self, maker) }
+    }
+  }
+  // No other kind of change can make an absence, by losing a trip, a tick or a cancellation.
   claim every method except [remove_trip, remove_person] {
     every id, was in old @people {
       @people.get(id) is some(now) and (every trip in was.trips { now.trips.has(trip) })
@@ -138,6 +149,12 @@ pub spec fn keeps_requests(was: Book, now: Book) -> Bool {
   }
 }
 
+// The book has this person's request, whether or not it lists them.
+pub spec fn has_request(book: Book, maker: Identity) -> Bool {
+  (any _, person in book.people { person.identity == maker and person.wants_no_contact })
+    or (any request in book.remembered { request.maker == maker })
+}
+
 pub fn Book.new(title: Str) -> Book {
   Book { title, people: Map(), sheets: Map(), calls: Map(), next_id: 1 }
 }
@@ -156,6 +173,15 @@ pub fn Person.back_after(self, day: Date) -> Date? {
 pub fn Book.person_named(self, name: Str) -> Person? {
   wanted = unicode.name_key(name)
   @people.values().first_where(person => unicode.name_key(person.details.name) == wanted)
+}
+
+pub fn Book.lists(self, identity: Identity) -> Bool {
+  @people.any((_, person) => person.identity == identity)
+}
+
+// Names that differ only in their capitals are the same, as they are when someone is added.
+pub fn Request.has_name_of(self, person: Person) -> Bool {
+  @name is some(name) and unicode.name_key(name) == unicode.name_key(person.details.name)
 }
 
 pub fn Book.members(self, household: HouseholdId) -> List<Person> {
@@ -226,72 +252,18 @@ pub fn Book.add_requests(edit self, askers: [PersonId]) {
   }
 }
 
-// A copy may be older than someone's request not to be contacted, and opening it mustn't undo that.
-// People are matched by name, since the two books' ids may have nothing to do with each other.
-pub fn Book.with_requests_from(self, newer: Book) -> Book {
-  claim every _, asker in newer.people {
-    every _, person in result.people {
-      if asker.wants_no_contact and have_same_name(asker, person) { person.wants_no_contact }
-    }
-  }
+// Remembers these requests, each in place of any other by the same person.
+pub fn Book.remember(edit self, requests: [Request]) {
+  claim identical(self, Book { ..old self, remembered: @remembered })
+  claim every request in requests { @remembered.has(request) }
 
-  // The copy keeps its own requests, and nothing else in it changes.
-  claim identical(result, Book { ..self, people: result.people })
-  claim result.people.size == @people.size
-  claim every id, person in @people {
-    spec has_asked = any _, asker in newer.people {
-      asker.wants_no_contact and have_same_name(asker, person)
-    }
-
-    result.people.get(id)
-      == Person { ..person, wants_no_contact: person.wants_no_contact or has_asked }
-  }
-
-  asked = newer.people.values()
-    .filter(it => it.wants_no_contact)
-    .map(it => unicode.name_key(it.details.name))
-  var kept = copy self
-  for _, edit person in kept.people {
-    if asked.has(unicode.name_key(person.details.name)) { person.wants_no_contact = true }
-  }
-
-  kept
-}
-
-// Returns the people whose request may not reach them in `other`, as after a change of name.
-pub fn Book.requests_left_out_of(self, other: Book) -> List<Person> {
-  // Opening a copy loses no request in silence: each is either carried over or named here.
-  claim every _, asker in @people {
-    if asker.wants_no_contact and not result.has(asker) {
-      any _, person in other.with_requests_from(self).people {
-        have_same_name(asker, person) and person.wants_no_contact
-      }
-    }
-  }
-
-  // A namesake isn't enough. In a copy of this book they have the same id, whatever their name.
-  claim every id, asker in @people {
-    if asker.wants_no_contact and not result.has(asker) {
-      other.with_requests_from(self).people.get(id)?.wants_no_contact != false
-    }
-  }
-
-  names = other.people.values().map(it => unicode.name_key(it.details.name))
-  opened = other.with_requests_from(self)
-  @people.values().filter(it => {
-    has_name = names.has(unicode.name_key(it.details.name))
-    it.wants_no_contact and (not has_name or opened.people.get(it.id)?.wants_no_contact == false)
-  })
+  @remembered.retain(earlier => not requests.any(it => it.maker == earlier.maker))
+  @remembered.extend(requests)
 }
 
 // Returns the people in `other` who have been removed from this book, if it's a copy of this one.
 pub fn Book.removed_since(self, other: Book) -> List<Person> {
   other.people.values().filter(it => Int(it.id) < @next_id and not @people.has(it.id))
-}
-
-// Names that differ only in their capitals are the same, as they are when someone is added.
-spec fn have_same_name(a: Person, b: Person) -> Bool {
-  unicode.name_key(a.details.name) == unicode.name_key(b.details.name)
 }
 
 // Nothing about anyone has changed, except whether this person has this trip.
@@ -322,7 +294,8 @@ pub fn Book.remove_trip(edit self, id: PersonId, trip: Trip) {
 }
 
 // For someone who no longer agrees to be listed. Their attendance and the calls that were only
-// for them go too, and the calls that they made no longer name them.
+// for them go too, and the calls that they made no longer name them. Their request is remembered
+// without their name.
 pub fn Book.remove_person(edit self, id: PersonId) {
   claim not @people.has(id)
   claim every other, person in old @people { other == id or @people.get(other) == person }
@@ -344,6 +317,16 @@ pub fn Book.remove_person(edit self, id: PersonId) {
           and now.reached.has(other)
           and (now.day, now.kind, now.note) == (was.day, was.kind, was.note)
           and (was.caller == id or now.caller == was.caller))
+    }
+  }
+
+  if @people.get(id) is some(person) {
+    for edit request in @remembered {
+      if request.has_name_of(person) { request.name = none }
+    }
+
+    if person.wants_no_contact {
+      @remembered.push(Request { maker: person.identity, name: none })
     }
   }
 

@@ -9,6 +9,7 @@ import widgets/toasts
 import ./app { Layout }
 import ./beginning { NewBookButton }
 import ./book { Book }
+import ./copies
 import ./explanation { Explanation }
 import ./questions
 import ./state
@@ -76,7 +77,7 @@ view OpenCopyButton() {
       <form on.submit={accept()}>
         <h2>"Open this copy of {other.title}?"</h2>
         <p>
-          "It lists {other.people.size.with_noun("friend", "friends")}, and will replace the book that’s here. Requests not to be contacted will be carried over to anyone in it who has the same name."
+          "It lists {other.people.size.with_noun("friend", "friends")}, and will replace the book that’s here. Requests not to be contacted will be kept."
         </p>
         if not state.is_sample { <WishesLeftOut other={other}/> }
         <footer>
@@ -89,11 +90,11 @@ view OpenCopyButton() {
 }
 
 view WishesLeftOut(other: Book) {
-  for asker in state.book.requests_left_out_of(other) {
-    name = asker.details.name
+  for warning in copies.warnings(state.book, other) {
+    name = warning.name
 
     <p class="alert warning">
-      if other.person_named(name) is not none and other.people.get(asker.id) is some(earlier) {
+      if warning.perhaps is some(earlier) {
         "{name} asked not to be contacted. If they’re the {earlier.details.name} in this copy, mark their request again on their page."
       } else {
         "{name} asked not to be contacted, but this copy has nobody by that name. If they’re in it under another, mark their request again on their page."

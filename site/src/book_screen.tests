@@ -1,6 +1,7 @@
 import test_tabs { BrowserTab, css, open_tab }
-import ./book { Details }
-import ./helpers { add, choose_copy, choose_file, download_copy, open_book, small_meeting, visit_friend }
+import ./helpers {
+  add, choose_copy, choose_file, download_copy, open_book, small_meeting, visit_friend,
+}
 
 with test_tabs
 
@@ -45,13 +46,6 @@ test "a request is carried over to a name whose capitals have since been correct
   tab.click("Replace the book")
   tab.click("Missed")
   expect tab.texts(css("h1")) == ["There’s nobody to call just now"]
-}
-
-test "a request that a copy would lose is named before the book is replaced" {
-  tab = choose_copy_from_before("Theodore Okafor")
-  expect tab.texts(css("dialog .alert")) == [
-    "Theodore Okafor asked not to be contacted, but this copy has nobody by that name. If they’re in it under another, mark their request again on their page.",
-  ]
 }
 
 test "a copy keeps its own requests, and the sample's aren't warned about" {
@@ -118,21 +112,6 @@ test "the page explains the visits that a season takes, and the limit of that" {
   for phrase in ["at least three times between the two", "can still make a season"] {
     expect tab.has_text(css(".explanation"), phrase)
   }
-}
-
-test "a request isn't lost to a namesake in an older copy" {
-  var book = small_meeting()
-  father = add(edit book, "John Cope", "xxxxxxxxxx")
-  son = add(edit book, "John Cope Jr.", "xxxxxx....")
-  older = copy book
-  book.change_person(father, Details { name: "John Cope Sr." }, none)
-  book.change_person(son, Details { name: "John Cope" }, none)
-  book.set_no_contact(son, true)
-  tab = open_book(book)
-  choose_copy(tab, older)
-  expect tab.texts(css("dialog .alert")) == [
-    "John Cope asked not to be contacted. If they’re the John Cope Jr. in this copy, mark their request again on their page.",
-  ]
 }
 
 test "someone who was removed isn't brought back in silence by an older copy" {

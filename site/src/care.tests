@@ -1,4 +1,5 @@
 import ./book { Details, Trip }
+import ./copies
 import ./helpers { add, call, small_meeting, today }
 
 const always = "xxxxxxxxxx"
@@ -103,8 +104,9 @@ test "whatever has changed since a copy, nobody's wishes are undone without a wa
     }
   }
 
-  warned = (book.requests_left_out_of(older) + book.removed_since(older)).map(it => it.id)
-  listed = review(older.with_requests_from(book), today).suggestions
+  expect copies.warnings(book, older).is_empty()
+  warned = book.removed_since(older).map(it => it.id)
+  listed = review(copies.open(book, older), today).suggestions
     .flat_map(it => it.missed.map(one => one.person.id))
   for id in ids {
     if book.people.get(id)?.wants_no_contact == false {

@@ -1,7 +1,7 @@
 // What becomes of people's wishes when a copy is opened, as it's seen on the page.
+import json
 import test_tabs { BrowserTab, css, open_tab }
-import ./book { Book }
-import ./helpers { add, choose_file, download_copy, open_book, visit_friend }
+import ./helpers { add, choose_file, download_copy, old_book, open_book, visit_friend }
 
 with test_tabs
 
@@ -46,7 +46,7 @@ fn rename(tab: BrowserTab, name: Str, new_name: Str) {
 }
 
 // Returns the warnings that were given.
-fn open(tab: BrowserTab, file: [u8]) -> ignorable List<Text> {
+fn restore(tab: BrowserTab, file: [u8]) -> ignorable List<Text> {
   choose_file(tab, file)
   warnings = tab.texts(css("dialog .alert"))
   tab.click("Replace the book")
@@ -57,7 +57,7 @@ fn warning_of(name: Str) -> Text {
   "{name} asked not to be contacted, but this copy has nobody by that name. If they’re in it under another, mark their request again on their page."
 }
 
-fn has_request(tab: BrowserTab, name: Str) -> Bool {
+fn has_asked(tab: BrowserTab, name: Str) -> Bool {
   visit_friend(tab, name)
   tab.is_checked(request)
 }
@@ -71,9 +71,9 @@ test "a request follows its maker through a change of name" {
   (tab, a) = begin()
   ask(tab, "Gil Hartman")
   rename(tab, "Gil Hartman", "Gilbert Hartman")
-  warnings = open(tab, a)
+  warnings = restore(tab, a)
   expect listed(tab) == ["Ann Reed"]
-  expect has_request(tab, "Gil Hartman") and warnings.is_empty()
+  expect has_asked(tab, "Gil Hartman") and warnings.is_empty()
 }
 
 test "a son's request reaches him, and not his father, whose name he has taken" {
@@ -82,8 +82,8 @@ test "a son's request reaches him, and not his father, whose name he has taken" 
   rename(tab, "Gil Hartman", "Gil Hartman Sr.")
   rename(tab, "Gil Hartman Jr.", "Gil Hartman")
   ask(tab, "Gil Hartman")
-  expect open(tab, a).is_empty()
-  expect has_request(tab, "Gil Hartman Jr.") and not has_request(tab, "Gil Hartman")
+  expect restore(tab, a).is_empty()
+  expect has_asked(tab, "Gil Hartman Jr.") and not has_asked(tab, "Gil Hartman")
   expect listed(tab) == ["Gil Hartman", "Ann Reed"]
 }
 
@@ -94,23 +94,23 @@ test "a request outlasts a copy without its maker, here or in a fresh browser" {
   var tab = open_book(meeting)
   a = download_copy(tab)
   ask(tab, "Gil Hartman")
-  expect open(tab, z) == [warning_of("Gil Hartman")]
+  expect restore(tab, z) == [warning_of("Gil Hartman")]
   tab.reload()
   if each(false, true) {
     between = download_copy(tab)
     tab = open_tab("/", browser: "fresh")
-    open(tab, between)
+    restore(tab, between)
   }
 
-  expect open(tab, a).is_empty()
-  expect has_request(tab, "Gil Hartman") and listed(tab) == ["Ann Reed"]
+  expect restore(tab, a).is_empty()
+  expect has_asked(tab, "Gil Hartman") and listed(tab) == ["Ann Reed"]
 }
 
 test "a request that was taken back isn't remembered" {
   (tab, a) = begin()
   ask(tab, "Gil Hartman")
   take_back(tab, "Gil Hartman")
-  open(tab, a)
+  restore(tab, a)
   expect listed(tab) == ["Gil Hartman", "Ann Reed"]
 }
 
@@ -118,8 +118,8 @@ test "the sample's Gil Hartman never gives his request to a real one" {
   a = begin().1
   tab = open_tab("/", browser: "fresh")
   others = [download_copy(tab), download_copy(open_book(meeting_of([])))]
-  for file in others[..each(0..=2)] { open(tab, file) }
-  open(tab, a)
+  for file in others[..each(0..=2)] { restore(tab, file) }
+  restore(tab, a)
   expect listed(tab) == ["Gil Hartman", "Ann Reed"]
 }
 
@@ -129,6 +129,64 @@ test "starting a new book forgets everything" {
   for step in ["The book", "Start a new book"] { tab.click(step) }
   tab.type("The meeting’s name", "Elk Meeting")
   tab.click("Erase and start")
-  expect open(tab, a).is_empty()
+  expect restore(tab, a).is_empty()
   expect listed(tab) == ["Gil Hartman", "Ann Reed"]
+}
+
+test "nor does someone who was added to the sample give theirs away" {
+  tab = open_tab("/", browser: "fresh")
+  add_friend(tab, "Ann Reed")
+  ask(tab, "Ann Reed")
+  restore(tab, begin().1)
+  expect listed(tab) == ["Gil Hartman", "Ann Reed"]
+}
+
+test "a request waits for a namesake, even through the sample, and they can take it back" {
+  tab = begin().0
+  ask(tab, "Gil Hartman")
+  restore(tab, download_copy(open_tab("/", browser: "fresh")))
+  other = json.encode(meeting_of(["GIL HARTMAN"]))
+  restore(tab, other)
+  expect has_asked(tab, "GIL HARTMAN")
+  take_back(tab, "GIL HARTMAN")
+  for file in [json.encode(meeting_of([])), other] { expect restore(tab, file).is_empty() }
+  expect listed(tab) == ["GIL HARTMAN"]
+}
+
+fn open_old_book(text: Str, browser: Str = "desk") -> BrowserTab {
+  tab = open_tab("/", browser: browser)
+  tab.store(:unsent, "book", `{"is_sample":false,"book":` + text + "}")
+  tab.reload()
+  tab
+}
+
+test "a book from before identities is followed through a new copy, made here or elsewhere" {
+  saved = old_book(["Cora Clerk", "Gil Hartman", "Ann Reed"])
+  tab = open_old_book(saved)
+  a = download_copy(open_old_book(saved, browser: each("desk", "phone")))
+  ask(tab, "Gil Hartman")
+  rename(tab, "Gil Hartman", "Gilbert Hartman")
+  expect restore(tab, a).is_empty() and listed(tab) == ["Ann Reed"]
+}
+
+test "a copy from before identities is matched by name" {
+  tab = begin().0
+  ask(tab, "Gil Hartman")
+  expect restore(tab, old_book(["Cora Clerk", "Ann Reed", "gil hartman"])).is_empty()
+  expect listed(tab) == ["Ann Reed"]
+}
+
+test "a request that such a copy would lose is named before the book is replaced" {
+  tab = open_old_book(old_book(["Cora Clerk", "Theodore Okafor"]))
+  ask(tab, "Theodore Okafor")
+  expect restore(tab, old_book(["Cora Clerk", "theo okafor"])) == [warning_of("Theodore Okafor")]
+}
+
+test "a request isn't lost in silence to a namesake in such a copy" {
+  tab = open_old_book(old_book(["Cora Clerk", "John Cope Sr.", "John Cope"]))
+  tab.visit("/friends/5")
+  tab.click(request)
+  expect restore(tab, old_book(["Cora Clerk", "John Cope", "John Cope Jr."])) == [
+    "John Cope asked not to be contacted. If they’re the John Cope Jr. in this copy, mark their request again on their page.",
+  ]
 }

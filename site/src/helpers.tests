@@ -76,15 +76,29 @@ pub fn call(
 // so on. The first came to the last six Sundays, and the others to just the first three of those.
 pub fn old_book(names: [Str], removed: Size = 0) -> Text {
   ids = List.filled_by(names.size, at => 2 * at + 1)
-  people = ids.map(id => json.fill(
-    `[?,{"id":?,"household":?,"details":{"name":?,"phone":"","is_on_committee":false},"wants_no_contact":false,"trips":[]}]`,
-    id, id, id + 1, names[id / 2],
-  ))
-  sheets = List.filled_by(6, ago => json.fill(
-    `[?,{"status":"finished","present":?}]`,
-    calendar.week_of(today) - ago, ids.filter(id => id == 1 or ago >= 3),
-  ))
-  `{"title":"Old Meeting","people":[` + people.join(",") + `],"sheets":[` + sheets.join(",") + `],"calls":[],"next_id":` + "{2 * (names.size + removed) + 1}}"
+  people = ids.map(
+    id => json.fill(
+      `[?,{"id":?,"household":?,"details":{"name":?,"phone":"","is_on_committee":false},"wants_no_contact":false,"trips":[]}]`,
+      id,
+      id,
+      id + 1,
+      names[id / 2],
+    )
+  )
+  sheets = List.filled_by(
+    6,
+    ago => json.fill(
+      `[?,{"status":"finished","present":?}]`,
+      calendar.week_of(today) - ago,
+      ids.filter(id => id == 1 or ago >= 3),
+    ),
+  )
+  `{"title":"Old Meeting","people":[`
+    + people.join(",")
+    + `],"sheets":[`
+    + sheets.join(",")
+    + `],"calls":[],"next_id":`
+    + "{2 * (names.size + removed) + 1}}"
 }
 
 // Saves a book as another tab would.

@@ -6,6 +6,7 @@ import time { Date }
 import ./book { Book, PersonId }
 import ./calendar
 import ./care
+import ./copies
 import ./friend { Friend }
 import ./sample
 
@@ -66,7 +67,7 @@ pub fn note_change(_was: ProofOnly<Book>, _now: ProofOnly<Book>) {}
 pub fn open(other: Book) { @saved.change(it => it = it.replaced_by(other)) }
 
 pub fn restore(found: Book) {
-  @saved.change(it => it = it.replaced_by(found.with_requests_from(it.book)))
+  @saved.change(it => it = it.replaced_by(copies.open(it.book, found)))
 }
 
 fn Saved.replaced_by(self, other: Book) -> Saved {

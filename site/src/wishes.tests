@@ -4,6 +4,7 @@ import json
 import random
 import ./book { Book, Details }
 import ./care
+import ./copies
 import ./helpers { add, today }
 
 // Each of these is by phone. `waiting` has the names of absent askers who have found no namesake.
@@ -85,7 +86,7 @@ test "whatever is changed and whichever copies are opened, everyone's wishes are
       :download => files.push((json.encode(device.book), device.model))
       :open => {
         (text, model) = files[luck.below(files.size)]
-        device.book = json.decode<Book>(text).with_requests_from(device.book)
+        device.book = copies.open(device.book, json.decode<Book>(text))
         device.model = device.model.open(model)
       }
       step => device.change(step, names[luck.below(4)], names[luck.below(4)], "(555) {turn}.")
