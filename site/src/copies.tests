@@ -45,6 +45,11 @@ fn rename(tab: BrowserTab, name: Str, new_name: Str) {
   tab.click("Save")
 }
 
+fn remove(tab: BrowserTab, name: Str) {
+  visit_friend(tab, name)
+  for step in ["Remove from the book", "Remove"] { tab.click(step) }
+}
+
 // Returns the warnings that were given.
 fn restore(tab: BrowserTab, file: [u8]) -> ignorable List<Text> {
   choose_file(tab, file)
@@ -126,6 +131,7 @@ test "the sample's Gil Hartman never gives his request to a real one" {
 test "starting a new book forgets everything" {
   (tab, a) = begin()
   ask(tab, "Gil Hartman")
+  remove(tab, "Ann Reed")
   for step in ["The book", "Start a new book"] { tab.click(step) }
   tab.type("The meeting’s name", "Elk Meeting")
   tab.click("Erase and start")
@@ -189,4 +195,48 @@ test "a request isn't lost in silence to a namesake in such a copy" {
   expect restore(tab, old_book(["Cora Clerk", "John Cope", "John Cope Jr."])) == [
     "John Cope asked not to be contacted. If they’re the John Cope Jr. in this copy, mark their request again on their page.",
   ]
+}
+
+fn offers(tab: BrowserTab, file: [u8]) -> List<Text> {
+  choose_file(tab, file)
+  tab.texts(css("dialog label"))
+}
+
+fn ticks_in(tab: BrowserTab) -> Int {
+  json.decode<Book>(download_copy(tab)).sheets.values().sum(sheet => sheet.present.size)
+}
+
+test "someone who was removed stays removed, unless they're brought back with their request" {
+  (tab, a) = begin()
+  ask(tab, "Gil Hartman")
+  remove(tab, "Gil Hartman")
+  saved = download_copy(tab).lower_ascii()
+  expect not saved.contains("gil") and not saved.contains("hartman")
+
+  restore(tab, a)
+  tab.click("Friends")
+  expect tab.is_visible("Ann Reed") and not tab.is_visible("Gil Hartman")
+  expect ticks_in(tab) == 20 + 15 and listed(tab) == ["Ann Reed"]
+
+  expect offers(tab, a) == ["Bring back Gil Hartman"]
+  for step in ["Bring back Gil Hartman", "Replace the book"] { tab.click(step) }
+  expect ticks_in(tab) == 20 + 15 + 15 and has_asked(tab, "Gil Hartman")
+  expect listed(tab) == ["Ann Reed"] and offers(tab, a).is_empty()
+}
+
+test "people who were added on two devices are different people" {
+  (first, a) = begin()
+  second = open_tab("/", browser: "phone")
+  restore(second, a)
+  for name in ["Dee Moss", "Flo Park"] { add_friend(first, name) }
+  ask(first, "Dee Moss")
+  remove(first, "Flo Park")
+  added = each("Eve Stone", "dee moss")
+  for name in [added, "Hal Ward"] { add_friend(second, name) }
+  b = download_copy(second)
+
+  expect offers(first, b).is_empty()
+  warned: List<Text> = if added == "dee moss" { [] } else { [warning_of("Dee Moss")] }
+  expect restore(first, b) == warned
+  expect has_asked(first, added) == (added == "dee moss") and not has_asked(first, "Hal Ward")
 }
