@@ -12,20 +12,32 @@ data Model {
   names: Map<Text, Text> = Map(),
   asked: Set<Text> = Set(),
   waiting: Map<Text, Text> = Map(),
+  removed: Set<Text> = Set(),
 }
 
-fn Model.open(self, file: Model) -> Model {
+fn Model.remove(edit self, phone: Str) {
+  name = @names.swap_remove(phone)
+  @waiting.retain((_, other) => other != name)
+  @removed.add(phone)
+}
+
+fn Model.open(self, file: Model, chosen: [Text]) -> Model {
   var opened = copy file
+  for phone in @removed {
+    if not chosen.has(phone) { opened.remove(phone) }
+  }
+
   for maker in @asked {
     opened.asked.add(maker)
     opened.waiting.swap_remove(maker)
-    if file.names.has(maker) { continue }
+    if opened.names.has(maker) { continue }
     name = (if @names.has(maker) { @names.get(maker) } else { @waiting.get(maker) }) else continue
-    namesakes = file.names.filter((phone, other) => other == name and not @names.has(phone))
+    namesakes = opened.names.filter((phone, other) => other == name and not @names.has(phone))
     opened.asked.extend(namesakes.keys())
     if namesakes.is_empty() { opened.waiting[maker] = name }
   }
 
+  for phone in opened.removed { opened.waiting.swap_remove(phone) }
   opened
 }
 
@@ -59,8 +71,7 @@ fn Device.change(edit self, step: Step, name: Str, new_name: Str, new_phone: Str
     }
     :remove => {
       @book.remove_person(person.id)
-      @model.names.swap_remove(phone)
-      @model.waiting.retain((_, other) => other != name.lower_ascii())
+      @model.remove(phone)
     }
     else => {}
   }
@@ -72,6 +83,13 @@ fn Device.expect_to_agree(self) {
     .flat_map(it => it.missed.map(one => "{one.person.details.phone}"))
   expect Set.of(suggested) == Set.of(@model.names.keys()).difference(@model.asked)
   expect @book.people.size == @model.names.size + 1
+
+  // A copy names only those who are listed, and askers who are absent but weren't removed.
+  saved = json.encode(@book).lower_ascii()
+  expect not @model.removed.any(phone => saved.contains(phone))
+  for name in ["gil", "dee", "flo"] {
+    expect saved.contains(name) == (@model.names.values() + @model.waiting.values()).has(name)
+  }
 }
 
 test "whatever is changed and whichever copies are opened, everyone's wishes are kept" (seed: u32) {
@@ -86,8 +104,9 @@ test "whatever is changed and whichever copies are opened, everyone's wishes are
       :download => files.push((json.encode(device.book), device.model))
       :open => {
         (text, model) = files[luck.below(files.size)]
+        chosen = model.names.keys().filter(_ => luck.below(3) == 0)
         device.book = copies.open(device.book, json.decode<Book>(text))
-        device.model = device.model.open(model)
+        device.model = device.model.open(model, chosen)
       }
       step => device.change(step, names[luck.below(4)], names[luck.below(4)], "(555) {turn}.")
     }
