@@ -16,8 +16,9 @@ import ./questions
 import ./roll_screen
 import ./state
 
-// Erasing a record can't be undone, so no screen may do it without asking.
-claim before book.Book.remove_person(_, _) { dialog.confirm returned true }
+// Erasing a record can't be undone, so no screen may do it without asking. Opening a copy has a
+// dialog of its own, and copies.open claims that it erases only those who were removed before.
+claim before book.Book.remove_person(_, _) { dialog.confirm returned true or state.restore called }
 claim before state.erase_unread_book() { dialog.confirm returned true }
 
 // A request for no contact is taken back only on purpose.

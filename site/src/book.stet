@@ -103,6 +103,8 @@ pub type Book {
   pub readonly calls: Map<CallId, Call>,
   // The requests of people who aren't in the book now, in case a copy brings them back.
   pub readonly remembered: List<Request> = [],
+  // Those who were removed and haven't been brought back.
+  pub readonly removed: Set<Identity> = Set(),
   next_id: Size,
 }
   // An id is never used twice, so a newcomer can't inherit someone else's record.
@@ -117,6 +119,10 @@ pub type Book {
     every maker: Identity {
       if has_request(old self, maker) { has_request(self, maker) }
     }
+  }
+  // No change forgets that someone was removed.
+  claim every method {
+    every identity in old @removed { @removed.has(identity) }
   }
   // No other kind of change can make an absence, by losing a trip, a tick or a cancellation.
   claim every method except [remove_trip, remove_person] {
@@ -261,10 +267,21 @@ pub fn Book.remember(edit self, requests: [Request]) {
   @remembered.extend(requests)
 }
 
-// Returns the people in `other` who have been removed from this book, if it's a copy of this one.
-pub fn Book.removed_since(self, other: Book) -> List<Person> {
-  other.people.values().filter(it => Int(it.id) < @next_id and not @people.has(it.id))
+// Remembers that these people were removed, and takes their names off their requests.
+pub fn Book.remember_removed(edit self, identities: [Identity]) {
+  claim identical(self, Book { ..old self, remembered: @remembered, removed: @removed })
+  claim every it: Identity {
+    @removed.has(it) == ((old @removed).has(it) or identities.has(it))
+  }
+
+  @removed.extend(identities)
+  for edit request in @remembered {
+    if identities.has(request.maker) { request.name = none }
+  }
 }
+
+// Whether this book has given out this id, and doesn't list anyone by it.
+pub fn Book.is_vacant(self, id: PersonId) -> Bool { Int(id) < @next_id and not @people.has(id) }
 
 // Nothing about anyone has changed, except whether this person has this trip.
 spec fn changes_one_trip(was: Book, now: Book, id: PersonId, trip: Trip) -> Bool {
@@ -294,10 +311,14 @@ pub fn Book.remove_trip(edit self, id: PersonId, trip: Trip) {
 }
 
 // For someone who no longer agrees to be listed. Their attendance and the calls that were only
-// for them go too, and the calls that they made no longer name them. Their request is remembered
-// without their name.
+// for them go too, and the calls that they made no longer name them. The book remembers the
+// removal and any request, but not their name.
 pub fn Book.remove_person(edit self, id: PersonId) {
   claim not @people.has(id)
+  claim every it: Identity {
+    @removed.has(it) == ((old @removed).has(it) or (old @people).get(id)?.identity == it)
+  }
+
   claim every other, person in old @people { other == id or @people.get(other) == person }
   claim every _, sheet in @sheets { not sheet.present.has(id) }
   claim every _, call in @calls { call.caller != id and not call.reached.has(id) }
@@ -321,6 +342,7 @@ pub fn Book.remove_person(edit self, id: PersonId) {
   }
 
   if @people.get(id) is some(person) {
+    @removed.add(person.identity)
     for edit request in @remembered {
       if request.has_name_of(person) { request.name = none }
     }

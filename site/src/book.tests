@@ -86,16 +86,6 @@ test "removing someone keeps the calls that were for other people" {
   expect book.calls.values() == [call, call]
 }
 
-test "someone who was added to a newer copy isn't taken to have been removed" {
-  var book = Book("Test")
-  ann = book.add_person(new_identity(), Details { name: "Ann" })
-  var newer = copy book
-  _ = newer.add_person(new_identity(), Details { name: "Ben" })
-  expect book.removed_since(newer).is_empty()
-  book.remove_person(ann)
-  expect book.removed_since(newer).map(it => it.id) == [ann]
-}
-
 test "a book whose next call would overwrite an earlier one isn't read" {
   var book = Book("Test")
   ann = book.add_person(new_identity(), Details { name: "Ann" })

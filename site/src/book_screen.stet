@@ -8,9 +8,10 @@ import widgets/dialog
 import widgets/toasts
 import ./app { Layout }
 import ./beginning { NewBookButton }
-import ./book { Book }
+import ./book { Book, PersonId }
 import ./copies
 import ./explanation { Explanation }
+import ./person_checkbox { PersonCheckbox }
 import ./questions
 import ./state
 
@@ -53,19 +54,21 @@ fn download() {
 
 view OpenCopyButton() {
   var found: Book? = none
+  var brought_back: List<PersonId> = []
 
   action read(file: File) {
     restart if running
 
     text = await Files.read_text(file) else ""
     @found = state.read_copy(text)
+    @brought_back = []
     if @found is none {
       toasts.show("That file isn’t a copy of a book. Nothing was changed.", kind: :error)
     }
   }
 
   fn accept() {
-    state.restore(@found.take() else return)
+    state.restore(@found.take() else return, @brought_back)
     toasts.show("The copy is open.", kind: :success)
   }
 
@@ -79,7 +82,10 @@ view OpenCopyButton() {
         <p>
           "It lists {other.people.size.with_noun("friend", "friends")}, and will replace the book that’s here. Requests not to be contacted will be kept."
         </p>
-        if not state.is_sample { <WishesLeftOut other={other}/> }
+        <RemovedPeople other={other} brought_back={edit @brought_back}/>
+        if not state.is_sample {
+          <WishesLeftOut other={other} brought_back={@brought_back}/>
+        }
         <footer>
           <button type="button" on.click={@found = none}>"Cancel"</button>
           <button class="danger">"Replace the book"</button>
@@ -89,8 +95,24 @@ view OpenCopyButton() {
   }
 }
 
-view WishesLeftOut(other: Book) {
-  for warning in copies.warnings(state.book, other) {
+view RemovedPeople(other: Book, edit brought_back: List<PersonId>) {
+  removed = copies.removed_in(state.book, other)
+
+  if not removed.is_empty() {
+    <fieldset>
+      <legend>"Removed from the book, but in this copy"</legend>
+      <p class="hint">"They’ll be left out, unless you bring them back."</p>
+      for person in removed {
+        <PersonCheckbox id={person.id} chosen={edit @brought_back}>
+          "Bring back {person.details.name}"
+        </PersonCheckbox>
+      }
+    </fieldset>
+  }
+}
+
+view WishesLeftOut(other: Book, brought_back: [PersonId]) {
+  for warning in copies.warnings(state.book, other, brought_back) {
     name = warning.name
 
     <p class="alert warning">
@@ -101,7 +123,7 @@ view WishesLeftOut(other: Book) {
       }
     </p>
   }
-  for removed in state.book.removed_since(other) {
+  for removed in copies.perhaps_removed_in(state.book, other) {
     <p class="alert warning">
       "{removed.details.name} is in this copy, but seems to have been removed from the book since. If so, remove them again, or they may be suggested."
     </p>

@@ -1,7 +1,5 @@
 import test_tabs { BrowserTab, css, open_tab }
-import ./helpers {
-  add, choose_copy, choose_file, download_copy, open_book, small_meeting, visit_friend,
-}
+import ./helpers { add, choose_file, download_copy, open_book, small_meeting, visit_friend }
 
 with test_tabs
 
@@ -112,19 +110,6 @@ test "the page explains the visits that a season takes, and the limit of that" {
   for phrase in ["at least three times between the two", "can still make a season"] {
     expect tab.has_text(css(".explanation"), phrase)
   }
-}
-
-test "someone who was removed isn't brought back in silence by an older copy" {
-  var book = small_meeting()
-  ann = add(edit book, "Ann", "xxxxxx....")
-  older = copy book
-  book.set_no_contact(ann, true)
-  book.remove_person(ann)
-  tab = open_book(book)
-  choose_copy(tab, older)
-  expect tab.texts(css("dialog .alert")) == [
-    "Ann is in this copy, but seems to have been removed from the book since. If so, remove them again, or they may be suggested.",
-  ]
 }
 
 test "a book that can't be read can still be rescued after a tick in the sample" {

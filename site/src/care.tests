@@ -87,9 +87,7 @@ test "households that nobody has called are shared out, starting with who has ca
 type Name = ann | ben | cy | dot
 type Since = rename(Name, Name) | ask(Name) | remove(Name)
 
-test "whatever has changed since a copy, nobody's wishes are undone without a warning" (
-  changes: List<Since>,
-) {
+test "whatever has changed since a copy, nobody's wishes are undone" (changes: List<Since>) {
   var book = small_meeting()
   ids = [Name.ann, :ben, :cy].map(name => add(edit book, name.name, "xxxxxx...."))
   older = copy book
@@ -104,16 +102,13 @@ test "whatever has changed since a copy, nobody's wishes are undone without a wa
     }
   }
 
-  expect copies.warnings(book, older).is_empty()
-  warned = book.removed_since(older).map(it => it.id)
-  listed = review(copies.open(book, older), today).suggestions
+  expect copies.warnings(book, older, []).is_empty()
+  expect copies.removed_in(book, older).map(it => it.id)
+    == ids.filter(id => not book.people.has(id))
+  listed = review(copies.open(book, older, []), today).suggestions
     .flat_map(it => it.missed.map(one => one.person.id))
   for id in ids {
-    if book.people.get(id)?.wants_no_contact == false {
-      expect not warned.has(id)
-    } else {
-      expect warned.has(id) or not listed.has(id)
-    }
+    expect listed.has(id) == (book.people.get(id)?.wants_no_contact == false)
   }
 }
 

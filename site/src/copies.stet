@@ -1,9 +1,28 @@
 // Opening a copy in place of a book. The copy may be older than someone's wishes, and opening it
 // mustn't undo them. In each function, `here` is the book that's open and `other` is the copy.
-import ./book { Book, Identity, Person, Request, has_request }
+import ./book { Book, Identity, Person, PersonId, Request, has_request }
 
-// Returns the book that's open afterward.
-pub fn open(here: Book, other: Book) -> Book {
+// Returns the book that's open afterward. `brought_back` has ids from the copy.
+pub fn open(here: Book, other: Book, brought_back: [PersonId]) -> Book {
+  with_requests(here, without_removed(here, other, brought_back))
+}
+
+// Returns the people in the copy who are left out unless they're brought back.
+pub fn removed_in(here: Book, other: Book) -> List<Person> {
+  other.people.values().filter(it => here.removed.has(it.identity))
+}
+
+fn without_removed(here: Book, other: Book, brought_back: [PersonId]) -> Book {
+  var kept = copy other
+  for person in removed_in(here, other) {
+    if not brought_back.has(person.id) { kept.remove_person(person.id) }
+  }
+
+  kept.remember_removed(here.removed.keys().filter(it => not kept.lists(it)))
+  kept
+}
+
+fn with_requests(here: Book, other: Book) -> Book {
   // No request is forgotten, whichever book had it, and each reaches the person who made it.
   claim every maker: Identity {
     if has_request(here, maker) or has_request(other, maker) { has_request(result, maker) }
@@ -43,18 +62,22 @@ fn is_namesake(here: Book, stray: Request, person: Person) -> Bool {
 fn name_to_keep(here: Book, other: Book, stray: Request) -> Text? {
   is_passed_on =
     other.people.any((_, it) => is_namesake(here, stray, it) and it.identity is not :in_sample(_))
-  if is_passed_on or stray.maker is :in_sample(_) { none } else { stray.name }
+  if is_passed_on or other.removed.has(stray.maker) or stray.maker is :in_sample(_) {
+    none
+  } else {
+    stray.name
+  }
 }
 
 // A request that may not reach its maker. `perhaps` is who they might be in the copy.
 pub data Warning { key maker: Identity, name: Text, perhaps: Person? }
 
-pub fn warnings(here: Book, other: Book) -> List<Warning> {
-  opened = open(here, other)
-  strays_from(here, other).filter_map(stray => {
+pub fn warnings(here: Book, other: Book, brought_back: [PersonId]) -> List<Warning> {
+  opened = open(here, other, brought_back)
+  strays_from(here, opened).filter_map(stray => {
     name = try stray.name
-    if not other.people.any((_, it) => is_namesake(here, stray, it)) {
-      return Warning { maker: stray.maker, name, perhaps: other.person_named(name) }
+    if not opened.people.any((_, it) => is_namesake(here, stray, it)) {
+      return Warning { maker: stray.maker, name, perhaps: opened.person_named(name) }
     }
 
     // A name that changed before there were identities leaves only the id to go by.
@@ -65,7 +88,15 @@ pub fn warnings(here: Book, other: Book) -> List<Warning> {
   })
 }
 
-// Someone from before there were identities may be a person whom this book knew by another.
+// Returns those who may have been removed before there were identities, which left no record.
+pub fn perhaps_removed_in(here: Book, other: Book) -> List<Person> {
+  other.people.values().filter(it => is_in_doubt(here, it) and here.is_vacant(it.id))
+}
+
+// An inferred identity that this book doesn't know may be someone whom it knew by another.
 fn is_in_doubt(here: Book, person: Person) -> Bool {
-  person.identity is :inferred(_, _) and not here.lists(person.identity)
+  person.identity is :inferred(_, _)
+    and not here.lists(person.identity)
+    and not here.removed.has(person.identity)
+    and not here.remembered.any(it => it.maker == person.identity)
 }

@@ -240,3 +240,66 @@ test "people who were added on two devices are different people" {
   expect restore(first, b) == warned
   expect has_asked(first, added) == (added == "dee moss") and not has_asked(first, "Hal Ward")
 }
+
+test "a removal lasts through other copies and a fresh browser, and each is a choice of its own" {
+  (tab, a) = begin()
+  for name in ["Gil Hartman", "Ann Reed"] { remove(tab, name) }
+  restore(tab, json.encode(meeting_of([])))
+  fresh = open_tab("/", browser: "fresh")
+  restore(fresh, download_copy(tab))
+  expect offers(fresh, a) == ["Bring back Gil Hartman", "Bring back Ann Reed"]
+  for step in ["Bring back Ann Reed", "Replace the book"] { fresh.click(step) }
+  expect listed(fresh) == ["Ann Reed"]
+}
+
+test "a choice that was canceled brings nobody back the next time" {
+  (tab, a) = begin()
+  remove(tab, "Gil Hartman")
+  choose_file(tab, a)
+  for step in ["Bring back Gil Hartman", "Cancel"] { tab.click(step) }
+  helpers.open_copy(tab, json.decode<Book>(a))
+  expect listed(tab) == ["Ann Reed"]
+}
+
+test "wishes that another tab notes while the dialog is open are kept too" {
+  (tab, a) = begin()
+  choose_file(tab, a)
+  other = open_tab("/")
+  remove(other, "Gil Hartman")
+  ask(other, "Ann Reed")
+  expect tab.is_visible("Bring back Gil Hartman")
+  tab.click("Replace the book")
+  expect listed(tab).is_empty()
+}
+
+test "someone who was removed from the sample is named too" {
+  tab = open_tab("/")
+  saved = download_copy(tab)
+  remove(tab, "Theo Okafor")
+  expect offers(tab, saved) == ["Bring back Theo Okafor"]
+}
+
+test "someone who was removed before identities isn't brought back in silence" {
+  // Ben was only added later, so he isn't taken to have been removed.
+  tab = open_old_book(old_book(["Cora Clerk"], removed: 1))
+  expect restore(tab, old_book(["Cora Clerk", "Ann", "Ben"])) == [
+    "Ann is in this copy, but seems to have been removed from the book since. If so, remove them again, or they may be suggested.",
+  ]
+}
+
+test "someone from an old book who is removed now stays out of an old copy or a new one" {
+  saved = old_book(["Cora Clerk", "Gil Hartman", "Ann Reed"])
+  tab = open_old_book(saved)
+  a = download_copy(tab)
+  remove(tab, "Gil Hartman")
+  expect restore(tab, saved).is_empty() and listed(tab) == ["Ann Reed"]
+  expect restore(tab, a).is_empty() and listed(tab) == ["Ann Reed"]
+}
+
+test "a rescued book knows who is who, as a downloaded one does" {
+  tab = begin().0
+  ask(tab, "Ann Reed")
+  rescued = tab.stored(:unsent, "book") else panic("the book was saved")
+  remove(tab, "Gil Hartman")
+  expect offers(tab, rescued) == ["Bring back Gil Hartman"]
+}

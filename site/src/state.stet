@@ -66,8 +66,8 @@ pub fn note_change(_was: ProofOnly<Book>, _now: ProofOnly<Book>) {}
 // Puts another book in place of the one that's open.
 pub fn open(other: Book) { @saved.change(it => it = it.replaced_by(other)) }
 
-pub fn restore(found: Book) {
-  @saved.change(it => it = it.replaced_by(copies.open(it.book, found)))
+pub fn restore(found: Book, brought_back: [PersonId]) {
+  @saved.change(it => it = it.replaced_by(copies.open(it.book, found, brought_back)))
 }
 
 fn Saved.replaced_by(self, other: Book) -> Saved {

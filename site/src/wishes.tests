@@ -105,7 +105,9 @@ test "whatever is changed and whichever copies are opened, everyone's wishes are
       :open => {
         (text, model) = files[luck.below(files.size)]
         chosen = model.names.keys().filter(_ => luck.below(3) == 0)
-        device.book = copies.open(device.book, json.decode<Book>(text))
+        other = json.decode<Book>(text)
+        ids = other.people.filter((_, it) => chosen.has(it.details.phone)).keys()
+        device.book = copies.open(device.book, other, ids)
         device.model = device.model.open(model, chosen)
       }
       step => device.change(step, names[luck.below(4)], names[luck.below(4)], "(555) {turn}.")
