@@ -9,6 +9,7 @@ import ./beginning { SampleNotice }
 import ./book
 import ./book_screen { UnreadableNotice }
 import ./calls_screen
+import ./copies
 import ./friend_screen
 import ./friends_screen
 import ./missed_screen
@@ -16,9 +17,13 @@ import ./questions
 import ./roll_screen
 import ./state
 
-// Erasing a record can't be undone, so no screen may do it without asking. Opening a copy has a
-// dialog of its own, and copies.open claims that it erases only those who were removed before.
-claim before book.Book.remove_person(_, _) { dialog.confirm returned true or state.restore called }
+// Erasing a record can't be undone, so no screen may do it without asking, except to leave out of a
+// copy someone who was removed before.
+claim before book.Book.remove_person(_, id) {
+  dialog.confirm returned true
+    or (any copies.removed_in(_, _) returned removed { removed.any(it => it.id == id) })
+}
+
 claim before state.erase_unread_book() { dialog.confirm returned true }
 
 // A request for no contact is taken back only on purpose.

@@ -161,6 +161,14 @@ pub spec fn has_request(book: Book, maker: Identity) -> Bool {
     or (any request in book.remembered { request.maker == maker })
 }
 
+// The two books differ only in their people, and in what they remember of others.
+pub spec fn has_same_records(was: Book, now: Book) -> Bool {
+  identical(
+    (now.title, now.sheets, now.calls, now.next_id),
+    (was.title, was.sheets, was.calls, was.next_id),
+  )
+}
+
 pub fn Book.new(title: Str) -> Book {
   Book { title, people: Map(), sheets: Map(), calls: Map(), next_id: 1 }
 }
@@ -319,7 +327,10 @@ pub fn Book.remove_person(edit self, id: PersonId) {
     @removed.has(it) == ((old @removed).has(it) or (old @people).get(id)?.identity == it)
   }
 
-  claim every other, person in old @people { other == id or @people.get(other) == person }
+  claim every other: PersonId {
+    other == id or @people.get(other) == (old @people).get(other)
+  }
+
   claim every _, sheet in @sheets { not sheet.present.has(id) }
   claim every _, call in @calls { call.caller != id and not call.reached.has(id) }
 
