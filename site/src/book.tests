@@ -107,3 +107,8 @@ test "someone from an old book is still the same person once they're renamed and
   book.change_person(gil.id, Details { name: "Gilbert" }, none)
   expect json.decode<Book>(json.encode(book)).person_named("Gilbert")?.identity == gil.identity
 }
+
+test "the sample's people are known as its own in an old copy too" {
+  saved = old_book(["Ruth Pemberton"]).replace(`"household":2`, `"household":-1`)
+  expect json.decode<Book>(saved).people.values()[0].identity == :in_sample(1)
+}
