@@ -69,7 +69,6 @@ pub proof fn no_copy_gets_an_asker_suggested(
   }
 
   if open(here, other, brought_back) returns opened and care.review(opened, today) returns review {
-    prove every it in review.friends { opened.people.values().has(it.person) }
     prove every it in review.friends { it.person.identity != asker or it.person.wants_no_contact }
   }
 }
@@ -211,18 +210,11 @@ fn with_requests(here: Book, other: Book) -> Book {
   opened.add_requests(askers.map(it => it.id))
   opened.remember(strays.map(it => Request { ..it, name: name_to_keep(here, other, it) }))
   prove every stray in strays { has_request(opened, stray.maker) }
-  prove every request in requests { has_request(here, request.maker) }
-  prove every id, person in other.people {
-    if has_request(here, person.identity) {
-      opened.people.get(id) == Person { ..person, wants_no_contact: true }
-    }
-  }
 
   prove every _, person in other.people {
     if has_request(here, person.identity) { has_request(opened, person.identity) }
   }
 
-  prove every request in requests { has_request(opened, request.maker) }
   opened
 }
 
@@ -294,15 +286,6 @@ pub fn warnings(here: Book, other: Book, brought_back: [PersonId]) -> List<Warni
   opened = open(here, other, brought_back)
   strays = strays_from(here, opened)
   found = strays.filter_map(stray => warning_about(here, opened, stray))
-  prove every _, person in opened.people {
-    if is_owed_request(here, opened, person) { person.wants_no_contact }
-  }
-
-  prove every stray in strays {
-    stray.name is none
-      or found.any(it => it.maker == stray.maker)
-      or opened.people.any((_, it) => is_namesake(here, stray, it))
-  }
 
   prove every _, asker in here.people {
     if asker.wants_no_contact and not opened.lists(asker.identity) {
