@@ -190,6 +190,9 @@ pub fn Book.person_named(self, name: Str) -> Person? {
 }
 
 pub fn Book.lists(self, identity: Identity) -> Bool {
+  // The claims about copies rest on this.
+  claim result == (any _, person in @people { person.identity == identity })
+
   @people.any((_, person) => person.identity == identity)
 }
 

@@ -92,6 +92,19 @@ test "a son's request reaches him, and not his father, whose name he has taken" 
   expect listed(tab) == ["Gil Hartman", "Ann Reed"]
 }
 
+test "nor does it go to his father in a copy without him, and the page says so" {
+  (tab, a) = begin()
+  rename(tab, "Gil Hartman", "Gil Senior")
+  add_friend(tab, "Gil Hartman")
+  ask(tab, "Gil Hartman")
+  for _ in 0..2 {
+    expect restore(tab, a) == [
+      "Gil Hartman asked not to be contacted. If they’re the Gil Hartman in this copy, mark their request again on their page.",
+    ]
+    expect listed(tab) == ["Gil Hartman", "Ann Reed"]
+  }
+}
+
 test "a request outlasts a copy without its maker, here or in a fresh browser" {
   var meeting = meeting_of(["Ann Reed"])
   z = download_copy(open_book(meeting))
