@@ -6,6 +6,7 @@ import json { Json }
 import time { Date }
 import unicode
 import ./calendar { Week }
+import ./history { History }
 
 pub type PersonId = distinct Int
 pub type HouseholdId = distinct Int
@@ -105,6 +106,7 @@ pub type Book {
   pub readonly remembered: List<Request> = [],
   // Those who were removed and haven't been brought back.
   pub readonly removed: Set<Identity> = Set(),
+  pub readonly history: History = History {},
   next_id: Size,
 }
   // An id is never used twice, so a newcomer can't inherit someone else's record.
@@ -175,6 +177,12 @@ pub fn Book.new(title: Str) -> Book {
 
 pub fn Book.rename(edit self, title: Str) { @title = title }
 
+pub fn Book.set_history(edit self, take history: History) {
+  claim identical(self, Book { ..old self, history })
+
+  @history = history
+}
+
 pub fn Person.is_traveling(self, day: Date) -> Bool {
   @trips.any(trip => trip.from <= day <= trip.to)
 }
@@ -194,6 +202,12 @@ pub fn Book.lists(self, identity: Identity) -> Bool {
   claim result == (any _, person in @people { person.identity == identity })
 
   @people.any((_, person) => person.identity == identity)
+}
+
+// Returns everyone whose request the book has, whether or not it lists them.
+pub fn Book.askers(self) -> List<Identity> {
+  listed = @people.values().filter(it => it.wants_no_contact)
+  listed.map(it => it.identity) + @remembered.map(it => it.maker)
 }
 
 // Names that differ only in their capitals are the same, as they are when someone is added.
@@ -447,6 +461,11 @@ pub fn Book.remove_call(edit self, id: CallId) {
   }
 
   @calls.retain((other, _) => other != id)
+}
+
+// Says that a call was recorded to undo the deletion of another, so other devices see one call.
+pub fn Book.mark_as_same_call(edit self, again: CallId, deleted: CallId) {
+  if @history.origins.swap_remove(deleted) is some(origin) { @history.origins[again] = origin }
 }
 
 pub fn Book.lives_in(self, id: PersonId, household: HouseholdId) -> Bool {

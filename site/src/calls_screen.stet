@@ -89,6 +89,8 @@ action remove(id: CallId, call: Call) {
 
   state.change(book => book.remove_call(id))
   if await questions.offer_undo("The call is removed.") {
-    _ = state.change(book => book.record_call(call))
+    state.change(book => {
+      if book.record_call(call) is some(again) { book.mark_as_same_call(again, id) }
+    })
   }
 }

@@ -8,6 +8,7 @@ import ./calendar
 import ./care
 import ./copies
 import ./friend { Friend }
+import ./history { Occasion }
 import ./sample
 
 // `edition` goes up each time that another book is put in place of the one that's open.
@@ -50,7 +51,8 @@ pub fn friend(id: PersonId) -> Friend? { @review.friends.first_where(it => it.pe
 
 // Changes the newest saved book, so that nothing done in another tab is lost.
 pub fn change<R: Owned>(make_change: pure fn(edit Book) -> R) -> R {
-  @saved.change(it => apply(edit it.book, make_change))
+  occasion = Occasion.now()
+  @saved.change(it => history.change(edit it.book, occasion, book => apply(edit book, make_change)))
 }
 
 fn apply<R: Owned>(edit book: Book, make_change: pure fn(edit Book) -> R) -> R {
