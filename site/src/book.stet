@@ -175,6 +175,26 @@ pub fn Book.new(title: Str) -> Book {
   Book { title, people: Map(), sheets: Map(), calls: Map(), next_id: 1 }
 }
 
+// Puts a book together from its parts, as combining does.
+pub fn assembled(
+  title: Str,
+  take people: Map<PersonId, Person>,
+  take sheets: Map<Week, Sheet>,
+  take calls: Map<CallId, Call>,
+  take remembered: List<Request>,
+  take removed: Set<Identity>,
+  take history: History,
+  next_id: Size,
+) -> Book {
+  require people.all((id, person) => person.id == id and Int(id) < next_id)
+  require calls.all((id, _) => Int(id) < next_id)
+
+  Book { title, people, sheets, calls, remembered, removed, history, next_id }
+}
+
+// Neither this id nor any later one has been given out.
+pub fn Book.unused_id(self) -> Size { @next_id }
+
 pub fn Book.rename(edit self, title: Str) { @title = title }
 
 pub fn Book.set_history(edit self, take history: History) {

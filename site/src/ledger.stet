@@ -1,0 +1,271 @@
+// A book in the terms that all its copies share, with no device's ids in it. Two books are combined
+// as ledgers, and the result is written back as a book.
+import time { Date }
+import ./book {
+  Book, Call, CallId, CallKind, Details, HouseholdId, Identity, Person, PersonId, Request, Sheet,
+  Trip,
+}
+import ./calendar { Week }
+import ./history { Asking, Dated, History, Home, Origin, PersonStamps, SheetStamps }
+
+// Something that either stands or has been undone.
+pub type Record =
+  | tick(Week, Identity)
+  | trip(Identity, fingerprint: Int)
+  | call(Origin)
+  | cancellation(Week)
+  | finish(Week)
+
+pub data Profile {
+  name: Dated<Text>,
+  phone: Dated<Text>,
+  is_on_committee: Dated<Bool>,
+  home: Dated<Home>,
+}
+
+pub data SharedCall {
+  reached: List<Identity>,
+  caller: Identity?,
+  day: Date,
+  kind: CallKind,
+  note: Text,
+}
+
+// `absent_askers` has the name of each, for as long as their request may go to a namesake.
+pub data Wishes {
+  askings: Set<Asking>,
+  taken_back: Set<Asking>,
+  absent_askers: Map<Identity, Text?>,
+  removed: Set<Identity>,
+}
+
+// `trips` and `calls` have the contents of the records of those kinds.
+pub data Ledger {
+  title: Dated<Text>,
+  people: Map<Identity, Profile>,
+  records: Map<Record, Dated<Bool>>,
+  trips: Map<Int, Trip>,
+  calls: Map<Origin, SharedCall>,
+  wishes: Wishes,
+}
+
+pub fn Ledger.has(self, record: Record) -> Bool { @records.get(record)?.value == true }
+
+pub fn Wishes.has_request(self, maker: Identity) -> Bool { @askings.any(it => it.maker == maker) }
+
+pub fn of(book: Book) -> Ledger {
+  past = history.completed(book)
+  people = book.people.values()
+  trips = people.flat_map(it => it.trips)
+  Ledger {
+    title: Dated { value: book.title, at: past.title },
+    people: Map.of(people, it => (it.identity, profile_of(it, past))),
+    records: records_of(book, past),
+    trips: Map.of(trips, it => (history.trip_fingerprint(it), it)),
+    calls: Map.of_pairs(book.calls.map((id, call) => (past.origins[id], shared(call, book)))),
+    wishes: Wishes {
+      askings: past.askings,
+      taken_back: past.taken_back,
+      absent_askers: Map.of(book.remembered, it => (it.maker, it.name)),
+      removed: book.removed,
+    },
+  }
+}
+
+fn profile_of(person: Person, past: History) -> Profile {
+  stamps = past.people.get(person.id) else PersonStamps {}
+  Profile {
+    name: Dated { value: person.details.name, at: stamps.name },
+    phone: Dated { value: person.details.phone, at: stamps.phone },
+    is_on_committee: Dated { value: person.details.is_on_committee, at: stamps.committee },
+    home: Dated { value: past.homes[person.household], at: stamps.household },
+  }
+}
+
+fn shared(call: Call, book: Book) -> SharedCall {
+  SharedCall {
+    reached: call.reached.filter_map(id => book.people.get(id)?.identity),
+    caller: if call.caller is some(id) { book.people.get(id)?.identity } else { none },
+    day: call.day,
+    kind: call.kind,
+    note: call.note,
+  }
+}
+
+fn records_of(book: Book, past: History) -> Map<Record, Dated<Bool>> {
+  var records = Map<Record, Dated<Bool>>()
+  for week, sheet in book.sheets {
+    stamps = past.sheets.get(week) else SheetStamps {}
+    is_canceled = sheet.status == :canceled
+    records[:cancellation(week)] = Dated { value: is_canceled, at: stamps.cancellation }
+    records[:finish(week)] = Dated { value: stamps.is_finished(sheet), at: stamps.finish }
+    for id, person in book.people {
+      tick = Dated { value: sheet.present.has(id), at: stamps.ticks.get(id) else 0 }
+      if tick.value or tick.at != 0 { records[:tick(week, person.identity)] = tick }
+    }
+  }
+
+  for id, person in book.people {
+    stamps = past.people.get(id) else PersonStamps {}
+    standing = person.trips.map(trip => history.trip_fingerprint(trip))
+    for trip in standing + stamps.trips.keys() {
+      records[:trip(person.identity, trip)] = Dated {
+        value: standing.has(trip),
+        at: stamps.trips.get(trip) else 0,
+      }
+    }
+  }
+
+  for origin, call in past.calls { records[:call(origin)] = call }
+  for id, _ in book.calls {
+    origin = past.origins[id]
+    records[:call(origin)] = Dated { value: true, at: past.calls.get(origin)?.at else 0 }
+  }
+
+  records
+}
+
+// The ids that one device uses.
+data Ids {
+  people: Map<Identity, PersonId>,
+  homes: Map<Home, HouseholdId>,
+  calls: Map<Origin, CallId>,
+  next: Size,
+}
+
+// Whatever `here` has keeps its id, and the rest get new ones.
+fn ids_for(ledger: Ledger, here: Book) -> Ids {
+  past = history.completed(here)
+  people = Map.of(here.people.values(), it => (it.identity, it.id))
+  homes = Map.of(here.people.values(), it => (past.homes[it.household], it.household))
+  calls = Map.of(here.calls.keys(), id => (past.origins[id], id))
+
+  var ids = Ids { people: Map(), homes: Map(), calls: Map(), next: here.unused_id() }
+  for identity, profile in ledger.people {
+    ids.people[identity] = people.get(identity) else PersonId(ids.new_id())
+    home = profile.home.value
+    if not ids.homes.has(home) {
+      ids.homes[home] = homes.get(home) else HouseholdId(ids.new_id())
+    }
+  }
+
+  for origin, _ in ledger.calls {
+    if ledger.has(:call(origin)) {
+      ids.calls[origin] = calls.get(origin) else CallId(ids.new_id())
+    }
+  }
+
+  ids
+}
+
+fn Ids.new_id(edit self) -> Int {
+  @next += 1
+  @next - 1
+}
+
+// Returns the ledger as a book for the device that has `here`.
+pub fn Ledger.to_book(self, here: Book) -> Book {
+  ids = ids_for(self, here)
+  book.assembled(
+    @title.value,
+    people: @people_with(ids),
+    sheets: @sheets_with(ids),
+    calls: Map.of_pairs(ids.calls.map((origin, id) => (id, @calls[origin].with_ids(ids)))),
+    remembered: @wishes.absent_askers.map((maker, name) => Request { maker, name }),
+    removed: @wishes.removed,
+    history: @history_with(ids),
+    next_id: ids.next,
+  )
+}
+
+fn Ledger.people_with(self, ids: Ids) -> Map<PersonId, Person> {
+  var trips = Map<Identity, List<Trip>>()
+  for record, state in @records {
+    if state.value and record is :trip(traveler, fingerprint) {
+      trips.get_or_insert(traveler, []).push(@trips[fingerprint])
+    }
+  }
+
+  people = @people.map((identity, profile) => Person {
+    id: ids.people[identity],
+    identity,
+    household: ids.homes[profile.home.value],
+    details: Details {
+      name: profile.name.value,
+      phone: profile.phone.value,
+      is_on_committee: profile.is_on_committee.value,
+    },
+    wants_no_contact: @wishes.has_request(identity),
+    trips: trips.get(identity) else [],
+  })
+
+  Map.of(people, it => (it.id, it))
+}
+
+fn Ledger.sheets_with(self, ids: Ids) -> Map<Week, Sheet> {
+  var sheets = Map<Week, Sheet>()
+  for record, state in @records {
+    match record {
+      :tick(week, identity) if state.value =>
+        _ = sheets.get_or_insert(week, Sheet {}).present.add(ids.people[identity])
+      :finish(week) => sheets.get_or_insert(week, Sheet {}).status = @status(week)
+      else => {}
+    }
+  }
+
+  sheets
+}
+
+fn Ledger.status(self, week: Week) -> book.Status {
+  if @has(:cancellation(week)) { return :canceled }
+  if @has(:finish(week)) { :finished } else { :open }
+}
+
+fn SharedCall.with_ids(self, ids: Ids) -> Call {
+  Call {
+    reached: @reached.map(it => ids.people[it]),
+    caller: @caller.map(it => ids.people[it]),
+    day: @day,
+    kind: @kind,
+    note: @note,
+  }
+}
+
+fn Ledger.history_with(self, ids: Ids) -> History {
+  var past = History {
+    title: @title.at,
+    origins: Map.of_pairs(ids.calls.map((origin, id) => (id, origin))),
+    homes: Map.of_pairs(ids.homes.map((home, id) => (id, home))),
+    askings: @wishes.askings,
+    taken_back: @wishes.taken_back,
+  }
+
+  for identity, profile in @people {
+    past.people[ids.people[identity]] = PersonStamps {
+      name: profile.name.at,
+      phone: profile.phone.at,
+      committee: profile.is_on_committee.at,
+      household: profile.home.at,
+    }
+  }
+
+  for record, state in @records {
+    if record is :finish(week) and state.value and @has(:cancellation(week)) {
+      past.sheets.get_or_insert(week, SheetStamps {}).hides_finish = true
+    }
+
+    if state.at == 0 { continue }
+    match record {
+      :tick(week, identity) =>
+        past.sheets.get_or_insert(week, SheetStamps {}).ticks[ids.people[identity]] = state.at
+      :trip(identity, fingerprint) =>
+        past.people[ids.people[identity]].trips[fingerprint] = state.at
+      :call(origin) => past.calls[origin] = state
+      :cancellation(week) => past.sheets.get_or_insert(week, SheetStamps {}).cancellation = state.at
+      :finish(week) => past.sheets.get_or_insert(week, SheetStamps {}).finish = state.at
+    }
+  }
+
+  past.people.retain((_, stamps) => stamps != PersonStamps {})
+  past
+}
