@@ -2,7 +2,7 @@
 import json
 import ./book { Book, Call, Details, Person, PersonId, new_identity }
 import ./calendar
-import ./combining
+import ./combining { Answers }
 import ./helpers { add, call, today }
 import ./history { Occasion }
 
@@ -94,20 +94,20 @@ fn names(book: Book, ids: [PersonId]) -> Text {
   ids.map(it => book.people[it].details.name).sorted().join(", ")
 }
 
-pub fn combine(edit here: Book, other: Book) {
-  here = combining.combine(here, json.decode<Book>(json.encode(other)))
+pub fn combine(edit here: Book, other: Book, answers: Answers = Answers {}) {
+  here = combining.plan(here, json.decode<Book>(json.encode(other)), answers).book
 }
 
 // Each combines the other's copy. They then have to agree, and to have nothing more to give.
-pub fn exchange(edit first: Book, edit second: Book) {
+pub fn exchange(edit first: Book, edit second: Book, answers: Answers = Answers {}) {
   sent = copy second
-  combine(edit first, sent)
-  combine(edit second, first)
+  combine(edit first, sent, answers: answers)
+  combine(edit second, first, answers: answers)
   expect records(first) == records(second)
   for file in [sent, first, second] {
     for before in [first, second] {
       var again = copy before
-      combine(edit again, file)
+      combine(edit again, file, answers: answers)
       expect again == before
     }
   }

@@ -1,6 +1,7 @@
 // A book in the terms that all its copies share, with no device's ids in it. Two books are combined
 // as ledgers, and the result is written back as a book.
 import time { Date }
+import unicode
 import ./book {
   Book, Call, CallId, CallKind, Details, HouseholdId, Identity, Person, PersonId, Request, Sheet,
   Trip,
@@ -31,9 +32,10 @@ pub data SharedCall {
   note: Text,
 }
 
-// `absent_askers` has the name of each, for as long as their request may go to a namesake.
+// `askings` says whose each request is. `absent_askers` has the name of each, for as long as their
+// request may go to a namesake.
 pub data Wishes {
-  askings: Set<Asking>,
+  askings: Map<Asking, Identity>,
   taken_back: Set<Asking>,
   absent_askers: Map<Identity, Text?>,
   removed: Set<Identity>,
@@ -51,7 +53,17 @@ pub data Ledger {
 
 pub fn Ledger.has(self, record: Record) -> Bool { @records.get(record)?.value == true }
 
-pub fn Wishes.has_request(self, maker: Identity) -> Bool { @askings.any(it => it.maker == maker) }
+pub fn Ledger.name_of(self, identity: Identity) -> Text? {
+  if @people.get(identity) is some(profile) { return profile.name.value }
+  @wishes.absent_askers.get(identity) else none
+}
+
+pub fn Ledger.person_named(self, name: Str) -> Identity? {
+  wanted = unicode.name_key(name)
+  @people.keys().first_where(it => unicode.name_key(@people[it].name.value) == wanted)
+}
+
+pub fn Wishes.has_request(self, maker: Identity) -> Bool { @askings.any((_, it) => it == maker) }
 
 pub fn of(book: Book) -> Ledger {
   past = history.completed(book)
@@ -64,7 +76,7 @@ pub fn of(book: Book) -> Ledger {
     trips: Map.of(trips, it => (history.trip_fingerprint(it), it)),
     calls: Map.of_pairs(book.calls.map((id, call) => (past.origins[id], shared(call, book)))),
     wishes: Wishes {
-      askings: past.askings,
+      askings: Map.of(past.askings.keys(), it => (it, it.maker)),
       taken_back: past.taken_back,
       absent_askers: Map.of(book.remembered, it => (it.maker, it.name)),
       removed: book.removed,
@@ -236,7 +248,7 @@ fn Ledger.history_with(self, ids: Ids) -> History {
     title: @title.at,
     origins: Map.of_pairs(ids.calls.map((origin, id) => (id, origin))),
     homes: Map.of_pairs(ids.homes.map((home, id) => (id, home))),
-    askings: @wishes.askings,
+    askings: Set.of(@wishes.askings.keys()),
     taken_back: @wishes.taken_back,
   }
 

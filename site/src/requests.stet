@@ -1,0 +1,70 @@
+// What becomes of requests for no contact when two ledgers are combined. No clock has a say in it.
+// `ours` is this book's, and `theirs` is the copy's.
+import ./book { Identity }
+import ./history { Asking }
+import ./ledger { Ledger, Wishes }
+
+// Whether the copy took back this book's request, and no other of theirs holds.
+pub fn is_taken_back(ours: Wishes, theirs: Wishes, maker: Identity) -> Bool {
+  ours.has_request(maker) and not standing(ours, theirs).any((_, it) => it == maker)
+}
+
+fn standing(ours: Wishes, theirs: Wishes) -> Map<Asking, Identity> {
+  var askings = copy ours.askings
+  for asking, maker in theirs.askings { _ = askings.get_or_insert(asking, maker) }
+  askings.filter((it, _) => not ours.taken_back.has(it) and not theirs.taken_back.has(it))
+}
+
+// `confirmed` are those who I say have taken their request back. This leaves the removals as ours.
+pub fn merge(ours: Wishes, theirs: Wishes, confirmed: [Identity]) -> Wishes {
+  var merged = copy ours
+  merged.askings = standing(ours, theirs)
+  merged.taken_back.add_all(theirs.taken_back)
+  for asking, maker in ours.askings {
+    if is_taken_back(ours, theirs, maker) and not confirmed.has(maker) {
+      merged.askings[asking] = maker
+      merged.taken_back.swap_remove(asking)
+    }
+  }
+
+  for maker, name in theirs.absent_askers { add_name(edit merged.absent_askers, maker, name) }
+  merged
+}
+
+// A name that either book has let go stays gone. Of two names, every device picks the same one.
+pub fn add_name(edit names: Map<Identity, Text?>, maker: Identity, theirs: Text?) {
+  edit ours = names.get_or_insert(maker, theirs)
+  if theirs is none or (ours is some(kept) and theirs is some(other) and other < kept) {
+    ours = theirs
+  }
+}
+
+// As in replacing a book, an absent asker's request goes to a namesake, unless the book that was
+// remembering it lists them too.
+pub fn pass_to_namesakes(edit merged: Ledger, ours: Ledger, theirs: Ledger) {
+  for maker, remembered_name in copy merged.wishes.absent_askers {
+    name = remembered_name else continue
+    namesake = merged.person_named(name) else continue
+    is_owed = is_waiting(ours, maker, namesake) or is_waiting(theirs, maker, namesake)
+    if not is_owed or merged.people.has(maker) { continue }
+
+    // Every device gives the same request, so that taking it back once is enough.
+    for asking in merged.wishes.askings.filter((_, it) => it == maker).keys() {
+      passed_on = Asking { maker: namesake, number: asking.number + 1 }
+      if not merged.wishes.taken_back.has(passed_on) { merged.wishes.askings[passed_on] = namesake }
+    }
+
+    if namesake is not :in_sample(_) { merged.wishes.absent_askers[maker] = none }
+  }
+}
+
+fn is_waiting(side: Ledger, maker: Identity, namesake: Identity) -> Bool {
+  side.wishes.absent_askers.has(maker) and not side.people.has(namesake)
+}
+
+// Remembers each asker who isn't listed, and nobody else.
+pub fn remember_absent(edit merged: Ledger) {
+  absent = merged.wishes.askings.values().filter(it => not merged.people.has(it))
+  merged.wishes.absent_askers =
+    Map.of(absent, it => (it, merged.wishes.absent_askers.get(it) else none))
+}

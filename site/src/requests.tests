@@ -1,0 +1,97 @@
+import ./book { Book }
+import ./combining { Answers }
+import ./copies
+import ./devices { add_friend, change, combine, exchange, id, person, two_devices }
+
+const gil = "Gil Hartman"
+
+fn set_request(edit book: Book, minute: Int, name: Str, is_wanted: Bool) {
+  change(edit book, minute, it => it.set_no_contact(id(it, name), is_wanted))
+}
+
+fn has_asked(book: Book, name: Str) -> Bool { person(book, name).wants_no_contact }
+
+fn asked_about(here: Book, other: Book) -> List<Text> {
+  combining.plan(here, other, Answers {}).taken_back.map(it => it.name)
+}
+
+test "a take-back needs a yes on each device, and the request doesn't return meanwhile" {
+  var (tablet, phone) = two_devices()
+  if each(false, true) {
+    set_request(edit phone, 1, gil, true)
+  } else {
+    phone.set_no_contact(id(phone, gil), true)  // This is an older request.
+  }
+
+  exchange(edit tablet, edit phone)
+  set_request(edit tablet, -60, gil, false)
+  for _ in 0..2 {
+    expect asked_about(phone, tablet) == [gil] and asked_about(tablet, phone).is_empty()
+    combine(edit phone, tablet)
+    combine(edit tablet, phone)
+    expect has_asked(phone, gil) and not has_asked(tablet, gil)
+  }
+
+  exchange(edit phone, edit tablet, answers: Answers { taken_back: [person(phone, gil).identity] })
+  expect not has_asked(phone, gil)
+}
+
+test "a take-back doesn't end a request that its book hadn't seen, even with a yes" {
+  var (tablet, phone) = two_devices()
+  set_request(edit phone, each(1, 2, 9), gil, true)
+  set_request(edit tablet, 2, gil, true)
+  set_request(edit tablet, 3, gil, false)
+  expect asked_about(phone, tablet).is_empty() and asked_about(tablet, phone).is_empty()
+  exchange(edit tablet, edit phone, answers: Answers { taken_back: [person(phone, gil).identity] })
+  expect has_asked(tablet, gil)
+}
+
+test "asking again after a take-back holds everywhere, with no question" {
+  var (tablet, phone) = two_devices()
+  set_request(edit phone, 1, gil, true)
+  exchange(edit tablet, edit phone)
+  for is_wanted in [false, true] { set_request(edit tablet, 2, gil, is_wanted) }
+  expect asked_about(phone, tablet).is_empty()
+  exchange(edit phone, edit tablet)
+  expect has_asked(phone, gil)
+}
+
+// Returns a tablet that only remembers the request of Dee, a phone, and a copy that lists her.
+fn with_absent_asker() -> (Book, Book, Book) {
+  var (tablet, phone) = two_devices()
+  add_friend(edit tablet, 1, "Dee Moss")
+  with_dee = copy tablet
+  set_request(edit tablet, 2, "Dee Moss", true)
+  (copies.open(tablet, phone, []), phone, with_dee)
+}
+
+test "a remembered request travels, and reaches its maker when a copy brings her" {
+  var (tablet, phone, with_dee) = with_absent_asker()
+  exchange(edit tablet, edit phone)
+  expect phone.remembered.map(it => it.name) == ["Dee Moss"]
+  exchange(edit with_dee, edit phone)
+  expect has_asked(phone, "Dee Moss") and phone.remembered.is_empty()
+}
+
+test "a remembered request finds a namesake, who can take it back" {
+  var (tablet, phone, _) = with_absent_asker()
+  late = copy tablet
+  add_friend(edit phone, 3, "dee moss")
+  if each(false, true) {
+    exchange(edit tablet, edit phone)
+  } else {
+    exchange(edit phone, edit tablet)
+  }
+
+  expect has_asked(tablet, "dee moss")
+  set_request(edit phone, 4, "dee moss", false)
+  combine(edit phone, late)
+  expect not has_asked(phone, "dee moss")
+}
+
+test "it doesn't go to a namesake whom the same book lists" {
+  var (tablet, phone, _) = with_absent_asker()
+  add_friend(edit tablet, 3, "Dee Moss")
+  exchange(edit phone, edit tablet)
+  expect not has_asked(phone, "Dee Moss")
+}
