@@ -1,0 +1,35 @@
+// Leaving out of a combined ledger those who were removed from either book.
+import unicode
+import ./book { Identity }
+import ./ledger { Ledger }
+
+// Returns everyone who was removed from either book, unless one still has them and they're `kept`.
+pub fn left_out(ours: Ledger, theirs: Ledger, kept: [Identity]) -> Set<Identity> {
+  (copy ours.wishes.removed).union(theirs.wishes.removed)
+    .filter(it => not (kept.has(it) and (ours.people.has(it) or theirs.people.has(it))))
+}
+
+// Does what removing them by hand would. None of it counts as deleted, since another device may yet
+// keep them.
+pub fn leave_out(edit merged: Ledger, removed: Set<Identity>) {
+  names = Set.of(removed.filter_map(it => unicode.name_key(try merged.people.get(it)?.name.value)))
+  for maker, edit name in merged.wishes.absent_askers {
+    if removed.has(maker) or (name is some(known) and names.has(unicode.name_key(known))) {
+      name = none
+    }
+  }
+
+  merged.wishes.removed = removed
+  merged.people.retain((identity, _) => not removed.has(identity))
+  merged.records.retain((record, _) => match record {
+    :tick(_, identity) | :trip(identity, _) => not removed.has(identity)
+    else => true
+  })
+
+  for _, edit call in merged.calls {
+    call.reached.retain(it => not removed.has(it))
+    if call.caller is some(caller) and removed.has(caller) { call.caller = none }
+  }
+
+  merged.calls.retain((_, call) => not call.reached.is_empty())
+}
