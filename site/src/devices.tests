@@ -95,7 +95,9 @@ fn names(book: Book, ids: [PersonId]) -> Text {
 }
 
 pub fn combine(edit here: Book, other: Book, answers: Answers = Answers {}) {
-  here = combining.plan(here, json.decode<Book>(json.encode(other)), answers).book
+  plan = combining.plan(here, json.decode<Book>(json.encode(other)), answers, 0)
+  expect plan.shared_name is none
+  here = plan.book
 }
 
 // Each combines the other's copy. They then have to agree, and to have nothing more to give.

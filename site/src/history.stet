@@ -4,6 +4,7 @@ import clock { random_id }
 import fnv
 import ./book { Book, Call, CallId, HouseholdId, Identity, Person, PersonId, Sheet, Trip }
 import ./calendar { Week }
+import ./sameness { Sameness }
 
 // When something last changed, in milliseconds since 1970. It's 0 if no change was ever noted.
 pub type Stamp = Int
@@ -65,6 +66,7 @@ pub data History {
   homes: Map<HouseholdId, Home> = Map(),
   askings: Set<Asking> = Set(),
   taken_back: Set<Asking> = Set(),
+  same: Sameness = Sameness {},
 }
 
 pub fn trip_fingerprint(trip: Trip) -> Int { fingerprint("{trip.from} {trip.to} {trip.note}") }
@@ -95,7 +97,7 @@ pub fn completed(book: Book) -> History {
   }
 
   for maker in book.askers() {
-    if not history.askings.any(it => it.maker == maker) { history.ask(Asking { maker, number: 0 }) }
+    if history.askings_of(maker).is_empty() { history.ask(Asking { maker, number: 0 }) }
   }
 
   history
@@ -124,6 +126,10 @@ fn identity_text(book: Book, id: PersonId) -> Text {
     :in_sample(number) => "sample:{number}"
     :inferred(first_id, name_check) => "inferred:{first_id}:{name_check}"
   }
+}
+
+fn History.askings_of(self, maker: Identity) -> Set<Asking> {
+  @askings.filter(it => @same.person(it.maker) == @same.person(maker))
 }
 
 fn History.ask(edit self, asking: Asking) {
@@ -180,7 +186,7 @@ fn History.note_person(edit self, was: Person, now: Person, occasion: Occasion) 
   if now.wants_no_contact and not was.wants_no_contact {
     @ask(Asking { maker: now.identity, number: occasion.number })
   } else if was.wants_no_contact and not now.wants_no_contact {
-    ended = @askings.filter(it => it.maker == now.identity)
+    ended = @askings_of(now.identity)
     @askings.remove_all(ended)
     @taken_back.add_all(ended)
   }

@@ -8,6 +8,7 @@ import ./book {
 }
 import ./calendar { Week }
 import ./history { Asking, Dated, History, Home, Origin, PersonStamps, SheetStamps }
+import ./sameness { Sameness }
 
 // Something that either stands or has been undone.
 pub type Record =
@@ -16,6 +17,29 @@ pub type Record =
   | call(Origin)
   | cancellation(Week)
   | finish(Week)
+
+// Returns whose tick or trip this is.
+pub fn Record.person(self) -> Identity? {
+  match self {
+    :tick(_, identity) | :trip(identity, _) => identity
+    else => none
+  }
+}
+
+// Returns the same tick or trip for another person.
+pub fn Record.for_person(self, identity: Identity) -> Record {
+  match self {
+    :tick(week, _) => :tick(week, identity)
+    :trip(_, fingerprint) => :trip(identity, fingerprint)
+    else => self
+  }
+}
+
+pub fn Record.given(self, same: Sameness) -> Record {
+  @for_person(same.person(@person() else return self))
+}
+
+pub data Named { key identity: Identity, name: Text }
 
 pub data Profile {
   name: Dated<Text>,
@@ -30,6 +54,14 @@ pub data SharedCall {
   day: Date,
   kind: CallKind,
   note: Text,
+}
+
+pub fn SharedCall.given(self, same: Sameness) -> SharedCall {
+  SharedCall {
+    ..self,
+    reached: Set.of(@reached.map(it => same.person(it))).keys(),
+    caller: @caller.map(it => same.person(it)),
+  }
 }
 
 // `askings` says whose each request is. `absent_askers` has the name of each, for as long as their
@@ -49,6 +81,7 @@ pub data Ledger {
   trips: Map<Int, Trip>,
   calls: Map<Origin, SharedCall>,
   wishes: Wishes,
+  same: Sameness,
 }
 
 pub fn Ledger.has(self, record: Record) -> Bool { @records.get(record)?.value == true }
@@ -81,6 +114,7 @@ pub fn of(book: Book) -> Ledger {
       absent_askers: Map.of(book.remembered, it => (it.maker, it.name)),
       removed: book.removed,
     },
+    same: past.same,
   }
 }
 
@@ -148,8 +182,12 @@ data Ids {
 // Whatever `here` has keeps its id, and the rest get new ones.
 fn ids_for(ledger: Ledger, here: Book) -> Ids {
   past = history.completed(here)
-  people = Map.of(here.people.values(), it => (it.identity, it.id))
-  homes = Map.of(here.people.values(), it => (past.homes[it.household], it.household))
+  same = ledger.same
+
+  // Of two who have become one, the one who stands for both comes last, and so keeps their id.
+  listed = here.people.values().sorted_by(it => same.person(it.identity) == it.identity)
+  people = Map.of(listed, it => (same.person(it.identity), it.id))
+  homes = Map.of(listed, it => (same.home(past.homes[it.household]), it.household))
   calls = Map.of(here.calls.keys(), id => (past.origins[id], id))
 
   var ids = Ids { people: Map(), homes: Map(), calls: Map(), next: here.unused_id() }
@@ -250,6 +288,7 @@ fn Ledger.history_with(self, ids: Ids) -> History {
     homes: Map.of_pairs(ids.homes.map((home, id) => (id, home))),
     askings: Set.of(@wishes.askings.keys()),
     taken_back: @wishes.taken_back,
+    same: @same,
   }
 
   for identity, profile in @people {

@@ -21,10 +21,7 @@ pub fn leave_out(edit merged: Ledger, removed: Set<Identity>) {
 
   merged.wishes.removed = removed
   merged.people.retain((identity, _) => not removed.has(identity))
-  merged.records.retain((record, _) => match record {
-    :tick(_, identity) | :trip(identity, _) => not removed.has(identity)
-    else => true
-  })
+  merged.records.retain((record, _) => not (record.person() is some(it) and removed.has(it)))
 
   for _, edit call in merged.calls {
     call.reached.retain(it => not removed.has(it))

@@ -27,8 +27,8 @@ fn with_gil_removed() -> (Book, Book) {
 
 test "someone who was removed is named, and left out of both books as if removed there" {
   var (tablet, phone) = with_gil_removed()
-  expect combining.plan(tablet, phone, Answers {}).removed_there.map(it => it.name) == [gil]
-  expect combining.plan(phone, tablet, Answers {}).removed_there.is_empty()
+  expect combining.plan(tablet, phone, Answers {}, 0).removed_there.map(it => it.name) == [gil]
+  expect combining.plan(phone, tablet, Answers {}, 0).removed_there.is_empty()
   expected = records(phone)
   if each(false, true) {
     exchange(edit tablet, edit phone)

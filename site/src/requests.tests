@@ -12,7 +12,7 @@ fn set_request(edit book: Book, minute: Int, name: Str, is_wanted: Bool) {
 fn has_asked(book: Book, name: Str) -> Bool { person(book, name).wants_no_contact }
 
 fn asked_about(here: Book, other: Book) -> List<Text> {
-  combining.plan(here, other, Answers {}).taken_back.map(it => it.name)
+  combining.plan(here, other, Answers {}, 0).taken_back.map(it => it.name)
 }
 
 test "a take-back needs a yes on each device, and the request doesn't return meanwhile" {
