@@ -5,6 +5,7 @@ import ./history { Stamp }
 import ./ledger { Ledger, Named }
 import ./merging { collapsed }
 import ./namesakes { Choice, Clash, Pair }
+import ./older
 import ./removals
 import ./requests
 
@@ -27,8 +28,10 @@ pub data Plan {
 }
 
 pub fn plan(here: Book, other: Book, answers: Answers, now: Stamp) -> Plan {
-  same = here.history.same.union(other.history.same)
-  var ours = collapsed(ledger.of(here), same), theirs = collapsed(ledger.of(other), same)
+  var ours = ledger.of(here), theirs = ledger.of(other)
+  var same = ours.same.union(theirs.same)
+  older.join_homes(edit same, ours, theirs)
+  (ours, theirs) = (collapsed(ours, same), collapsed(theirs, same))
   var merged = merging.merge(ours, theirs)
   left_out = removals.left_out(ours, theirs, answers.kept)
   removed_there = listed_and_removed(ours, theirs)
@@ -40,7 +43,8 @@ pub fn plan(here: Book, other: Book, answers: Answers, now: Stamp) -> Plan {
     }
   }
 
-  // The requests come after that, since someone may now have another's too.
+  // The rest comes after that, since someone may now have another's calls and requests too.
+  older.join_calls(edit merged.same, ours, theirs)
   if merged.same != same {
     (ours, theirs) = (collapsed(ours, merged.same), collapsed(theirs, merged.same))
     merged = collapsed(merged, merged.same)

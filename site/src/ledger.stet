@@ -36,6 +36,7 @@ pub fn Record.for_person(self, identity: Identity) -> Record {
 }
 
 pub fn Record.given(self, same: Sameness) -> Record {
+  if self is :call(origin) { return :call(same.call(origin)) }
   @for_person(same.person(@person() else return self))
 }
 
@@ -61,6 +62,14 @@ pub fn SharedCall.given(self, same: Sameness) -> SharedCall {
     ..self,
     reached: Set.of(@reached.map(it => same.person(it))).keys(),
     caller: @caller.map(it => same.person(it)),
+  }
+}
+
+pub fn SharedCall.without(self, removed: Set<Identity>) -> SharedCall {
+  SharedCall {
+    ..self,
+    reached: @reached.filter(it => not removed.has(it)),
+    caller: if @caller is some(it) and removed.has(it) { none } else { @caller },
   }
 }
 
@@ -188,7 +197,7 @@ fn ids_for(ledger: Ledger, here: Book) -> Ids {
   listed = here.people.values().sorted_by(it => same.person(it.identity) == it.identity)
   people = Map.of(listed, it => (same.person(it.identity), it.id))
   homes = Map.of(listed, it => (same.home(past.homes[it.household]), it.household))
-  calls = Map.of(here.calls.keys(), id => (past.origins[id], id))
+  calls = Map.of(here.calls.keys(), id => (same.call(past.origins[id]), id))
 
   var ids = Ids { people: Map(), homes: Map(), calls: Map(), next: here.unused_id() }
   for identity, profile in ledger.people {

@@ -54,8 +54,9 @@ fn add_call(edit calls: Map<Origin, SharedCall>, origin: Origin, theirs: SharedC
   if ours.caller is none { ours.caller = theirs.caller }
 }
 
-// Returns a ledger with just one of each person and household that `same` says are one. It dates
-// nothing afresh, so a device that has called two people one always has the last word on them.
+// Returns a ledger with just one of each person, household and call that `same` says are one. It
+// dates nothing afresh, so a device that has called two people one always has the last word on
+// them.
 pub fn collapsed(whole: Ledger, same: Sameness) -> Ledger {
   var people = Map<Identity, Profile>()
   for identity, profile in whole.people {
@@ -73,7 +74,7 @@ pub fn collapsed(whole: Ledger, same: Sameness) -> Ledger {
   var records = Map<Record, Dated<Bool>>()
   for record, state in whole.records { add_record(edit records, record.given(same), state) }
   var calls = Map<Origin, SharedCall>()
-  for origin, call in whole.calls { add_call(edit calls, origin, call.given(same)) }
+  for origin, call in whole.calls { add_call(edit calls, same.call(origin), call.given(same)) }
   wishes = collapsed_wishes(whole.wishes, same, people)
   Ledger { title: whole.title, people, records, trips: whole.trips, calls, wishes, same }
 }

@@ -23,10 +23,6 @@ pub fn leave_out(edit merged: Ledger, removed: Set<Identity>) {
   merged.people.retain((identity, _) => not removed.has(identity))
   merged.records.retain((record, _) => not (record.person() is some(it) and removed.has(it)))
 
-  for _, edit call in merged.calls {
-    call.reached.retain(it => not removed.has(it))
-    if call.caller is some(caller) and removed.has(caller) { call.caller = none }
-  }
-
+  for _, edit call in merged.calls { call = call.without(removed) }
   merged.calls.retain((_, call) => not call.reached.is_empty())
 }
