@@ -37,6 +37,7 @@ claim before state.note_change(was, now) {
 // Starting a new book and opening a copy don't go through that, so each has just one way in.
 claim never uses state.open except [beginning.NewBookDialog]
 claim never uses state.restore except [book_screen.OpenCopyButton]
+claim never uses state.combine except [book_screen.OpenCopyButton]
 
 // Every Undo and question is asked by code that sees whether the book was replaced meanwhile.
 claim never uses toasts.show_with_button except [questions.offer_undo]

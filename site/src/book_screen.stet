@@ -9,6 +9,8 @@ import widgets/toasts
 import ./app { Layout }
 import ./beginning { NewBookButton }
 import ./book { Book, PersonId }
+import ./combining { Answers }
+import ./combining_form { CombiningForm }
 import ./copies
 import ./explanation { Explanation }
 import ./person_checkbox { PersonCheckbox }
@@ -35,6 +37,15 @@ pub view BookScreen() at "/book" in Layout {
       </div>
     </section>
     <section class="card panel">
+      <h2>"Share the work"</h2>
+      <p>
+        "Two people can keep the book on a device each, say one for attendance and one for calls. To begin, open a copy of it on the second device, in place of what’s there."
+      </p>
+      <p>
+        "From then on, each downloads a copy now and then, and the other opens it and chooses “Combine the two”. If both changed the same thing, the later change wins, so keep the clocks right."
+      </p>
+    </section>
+    <section class="card panel">
       <h2>"The meeting"</h2>
       <label>"Name" <input value={state.book.title} on.change={rename(value)}/></label>
       <div><NewBookButton label="Start a new book"/></div>
@@ -54,21 +65,40 @@ fn download() {
 
 view OpenCopyButton() {
   var found: Book? = none
-  var brought_back: List<PersonId> = []
+  var answers = Answers {}
+
+  live plan = if @found is some(other)
+      and not state.is_sample
+      and combining.have_someone_in_common(state.book, other) {
+    some(combining.plan(state.book, other, @answers, 0))
+  } else {
+    none
+  }
 
   action read(file: File) {
     restart if running
 
     text = await Files.read_text(file) else ""
     @found = state.read_copy(text)
-    @brought_back = []
+    @answers = Answers {}
     if @found is none {
       toasts.show("That file isn’t a copy of a book. Nothing was changed.", kind: :error)
     }
   }
 
-  fn accept() {
-    state.restore(@found.take() else return, @brought_back)
+  fn combine() {
+    if state.combine(@found.take() else return, @answers) {
+      toasts.show("The two are combined.", kind: :success)
+    } else {
+      toasts.show(
+        "The book has just changed, so nothing was combined. Open the copy again.",
+        kind: :error,
+      )
+    }
+  }
+
+  fn replace() {
+    state.restore(@found.take() else return, @answers.brought_back)
     toasts.show("The copy is open.", kind: :success)
   }
 
@@ -77,18 +107,39 @@ view OpenCopyButton() {
   </uploads.FileButton>
   if @found is some(other) {
     <dialog.AlertDialog aria-label="Open a copy" on.close={@found = none}>
-      <form on.submit={accept()}>
+      <form class="copy" on.submit={combine()}>
         <h2>"Open this copy of {other.title}?"</h2>
-        <p>
-          "It lists {other.people.size.with_noun("friend", "friends")}, and will replace the book that’s here. Requests not to be contacted will be kept."
-        </p>
-        <RemovedPeople other={other} brought_back={edit @brought_back}/>
-        if not state.is_sample {
-          <WishesLeftOut other={other} brought_back={@brought_back}/>
-        }
+        <p>"It lists {other.people.size.with_noun("friend", "friends")}."</p>
+        <RemovedPeople other={other} brought_back={edit @answers.brought_back}/>
+        <section class="combining">
+          <h3>"If you combine the two"</h3>
+          if @plan is some(plan) {
+            <CombiningForm plan={plan} answers={edit @answers}/>
+          } else if state.is_sample {
+            <p>"They can’t be combined, since the book that’s open is only the sample."</p>
+          } else {
+            <p>
+              "They can’t be combined, since they have nobody in common. Books that were started separately have different people, even where the names are the same."
+            </p>
+          }
+        </section>
+        <section>
+          <h3>"If you replace the book"</h3>
+          <p>
+            "The copy takes the place of all that’s here. Requests not to be contacted will be kept."
+          </p>
+          if not state.is_sample {
+            <WishesLeftOut other={other} brought_back={@answers.brought_back}/>
+          }
+        </section>
         <footer>
           <button type="button" on.click={@found = none}>"Cancel"</button>
-          <button class="danger">"Replace the book"</button>
+          <button type="button" class.danger={@plan is none} on.click={replace()}>
+            "Replace the book"
+          </button>
+          <button class="primary" disabled={@plan is none or @plan?.shared_name is not none}>
+            "Combine the two"
+          </button>
         </footer>
       </form>
     </dialog.AlertDialog>

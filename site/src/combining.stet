@@ -1,6 +1,6 @@
 // Combining a copy with a book. In each function, `here` is the book that's open and `other` is the
 // copy, and `ours` and `theirs` are their ledgers.
-import ./book { Book, Identity }
+import ./book { Book, Identity, PersonId }
 import ./history { Stamp }
 import ./ledger { Ledger, Named }
 import ./merging { collapsed }
@@ -9,10 +9,12 @@ import ./older
 import ./removals
 import ./requests
 
-// `kept` are those who were removed and are to stay. `taken_back` are those who I say have taken
-// back their request.
 pub data Answers {
+  // Those who are to stay though they were removed: from this book, by their ids in the copy, and
+  // from the copy.
+  brought_back: List<PersonId> = [],
   kept: List<Identity> = [],
+  // Those who I say have taken back their request.
   taken_back: List<Identity> = [],
   clashes: Map<Pair, Choice> = Map(),
 }
@@ -27,13 +29,29 @@ pub data Plan {
   shared_name: Text?,
 }
 
+pub fn have_someone_in_common(here: Book, other: Book) -> Bool {
+  same = here.history.same.union(other.history.same)
+  listed = Set.of(here.people.map((_, it) => same.person(it.identity)))
+  other.people.any((_, it) => listed.has(same.person(it.identity)))
+}
+
+// Returns the combined book, or none if there can't be one with these answers. It's `here` itself
+// if the copy has nothing to add, even to its history.
+pub fn combine(here: Book, other: Book, answers: Answers, now: Stamp) -> Book? {
+  planned = plan(here, other, answers, now)
+  if not have_someone_in_common(here, other) or planned.shared_name is not none { return none }
+  if ledger.of(planned.book) == ledger.of(here) { here } else { planned.book }
+}
+
 pub fn plan(here: Book, other: Book, answers: Answers, now: Stamp) -> Plan {
   var ours = ledger.of(here), theirs = ledger.of(other)
   var same = ours.same.union(theirs.same)
   older.join_homes(edit same, ours, theirs)
   (ours, theirs) = (collapsed(ours, same), collapsed(theirs, same))
   var merged = merging.merge(ours, theirs)
-  left_out = removals.left_out(ours, theirs, answers.kept)
+  brought_back =
+    answers.brought_back.filter_map(id => same.person(try other.people.get(id)?.identity))
+  left_out = removals.left_out(ours, theirs, answers.kept + brought_back)
   removed_there = listed_and_removed(ours, theirs)
 
   clashes = namesakes.clashes(merged, ours, left_out)

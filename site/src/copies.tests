@@ -1,12 +1,14 @@
 // What becomes of people's wishes when a copy is opened, as it's seen on the page.
 import json
 import test_tabs { BrowserTab, css, open_tab }
-import ./helpers { add, choose_file, download_copy, old_book, open_book, visit_friend }
+import ./helpers {
+  add, ask, choose_file, download_copy, has_asked, listed, old_book, open_book, remove, rename,
+  request, take_back,
+}
 
 with test_tabs
 
 const stopped = "xxxxx xxxxx xxxxx ....."
-const request = "Has asked not to be contacted"
 
 // Cora always comes, and each of these friends has missed the last five Sundays.
 fn meeting_of(names: [Str]) -> Book {
@@ -28,28 +30,6 @@ fn add_friend(tab: BrowserTab, name: Str) {
   for step in ["Add to the book", "Close"] { tab.click(step) }
 }
 
-fn ask(tab: BrowserTab, name: Str) {
-  visit_friend(tab, name)
-  tab.click(request)
-}
-
-fn take_back(tab: BrowserTab, name: Str) {
-  visit_friend(tab, name)
-  for step in [request, "Yes, they have"] { tab.click(step) }
-}
-
-fn rename(tab: BrowserTab, name: Str, new_name: Str) {
-  visit_friend(tab, name)
-  tab.click("Change details")
-  tab.type("Name", new_name)
-  tab.click("Save")
-}
-
-fn remove(tab: BrowserTab, name: Str) {
-  visit_friend(tab, name)
-  for step in ["Remove from the book", "Remove"] { tab.click(step) }
-}
-
 // Returns the warnings that were given.
 fn restore(tab: BrowserTab, file: [u8]) -> ignorable List<Text> {
   choose_file(tab, file)
@@ -60,16 +40,6 @@ fn restore(tab: BrowserTab, file: [u8]) -> ignorable List<Text> {
 
 fn warning_of(name: Str) -> Text {
   "{name} asked not to be contacted, but this copy has nobody by that name. If they’re in it under another, mark their request again on their page."
-}
-
-fn has_asked(tab: BrowserTab, name: Str) -> Bool {
-  visit_friend(tab, name)
-  tab.is_checked(request)
-}
-
-fn listed(tab: BrowserTab) -> List<Text> {
-  tab.visit("/")
-  tab.texts(css(".suggestion h2"))
 }
 
 test "a request follows its maker through a change of name" {

@@ -74,7 +74,9 @@ pub fn homes(book: Book) -> List<Text> {
 pub fn records(book: Book) -> List<Text> {
   var lines: List<Text> = [book.title] + homes(book)
   for _, it in book.people {
-    lines.push("{it.details.name} {it.details.phone} {it.details.is_on_committee} {it.wants_no_contact}")
+    lines.push(
+      "{it.details.name} {it.details.phone} {it.details.is_on_committee} {it.wants_no_contact}"
+    )
     lines.extend(it.trips.map(trip => "{it.details.name} {trip.from} {trip.to} {trip.note}"))
   }
 
@@ -95,9 +97,8 @@ fn names(book: Book, ids: [PersonId]) -> Text {
 }
 
 pub fn combine(edit here: Book, other: Book, answers: Answers = Answers {}) {
-  plan = combining.plan(here, json.decode<Book>(json.encode(other)), answers, 0)
-  expect plan.shared_name is none
-  here = plan.book
+  file = json.decode<Book>(json.encode(other))
+  here = combining.combine(here, file, answers, 0) else panic("the books can be combined")
 }
 
 // Each combines the other's copy. They then have to agree, and to have nothing more to give.

@@ -145,3 +145,37 @@ pub fn open_copy(tab: BrowserTab, book: Book) {
   choose_copy(tab, book)
   tab.click("Replace the book")
 }
+
+pub const request = "Has asked not to be contacted"
+
+pub fn ask(tab: BrowserTab, name: Str) {
+  visit_friend(tab, name)
+  tab.click(request)
+}
+
+pub fn take_back(tab: BrowserTab, name: Str) {
+  visit_friend(tab, name)
+  for step in [request, "Yes, they have"] { tab.click(step) }
+}
+
+pub fn rename(tab: BrowserTab, name: Str, new_name: Str) {
+  visit_friend(tab, name)
+  tab.click("Change details")
+  tab.type("Name", new_name)
+  tab.click("Save")
+}
+
+pub fn remove(tab: BrowserTab, name: Str) {
+  visit_friend(tab, name)
+  for step in ["Remove from the book", "Remove"] { tab.click(step) }
+}
+
+pub fn has_asked(tab: BrowserTab, name: Str) -> Bool {
+  visit_friend(tab, name)
+  tab.is_checked(request)
+}
+
+pub fn listed(tab: BrowserTab) -> List<Text> {
+  tab.visit("/")
+  tab.texts(css(".suggestion h2"))
+}

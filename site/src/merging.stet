@@ -76,7 +76,15 @@ pub fn collapsed(whole: Ledger, same: Sameness) -> Ledger {
   var calls = Map<Origin, SharedCall>()
   for origin, call in whole.calls { add_call(edit calls, same.call(origin), call.given(same)) }
   wishes = collapsed_wishes(whole.wishes, same, people)
-  Ledger { title: whole.title, people, records, trips: whole.trips, calls, wishes, same }
+  Ledger {
+    title: whole.title,
+    people,
+    records,
+    trips: copy whole.trips,
+    calls,
+    wishes,
+    same: copy same,
+  }
 }
 
 // A book that has removed one of the two, and lists the other, hasn't removed that person.
@@ -88,7 +96,7 @@ fn collapsed_wishes(wishes: Wishes, same: Sameness, people: Map<Identity, Profil
 
   Wishes {
     askings: Map.of(wishes.askings.keys(), it => (it, same.person(it.maker))),
-    taken_back: wishes.taken_back,
+    taken_back: copy wishes.taken_back,
     absent_askers,
     removed: Set.of(wishes.removed.map(it => same.person(it))).filter(it => not people.has(it)),
   }

@@ -1,7 +1,5 @@
-import ./book { PersonId }
-
 // A checkbox that puts a person in `chosen`, or takes them out.
-pub view PersonCheckbox(id: PersonId, edit chosen: List<PersonId>, children: view()) {
+pub view PersonCheckbox<Id: Equal + Copy + Owned>(id: Id, edit chosen: List<Id>, children: view()) {
   fn choose(is_chosen: Bool) {
     @chosen.retain(other => other != id)
     if is_chosen { @chosen.push(id) }

@@ -105,7 +105,7 @@ fn shared_home(person: Person?) -> HouseholdId? {
   if state.book.members(home).size > 1 { home } else { none }
 }
 
-fn tidy(typed: Str) -> Text { unicode.trim(typed).words().list().join(" ") }
+pub fn tidy(typed: Str) -> Text { unicode.trim(typed).words().list().join(" ") }
 
 fn objection(name: Str, person: Person?, has_agreed: Bool) -> Text? {
   if name.is_empty() { return "Give their name." }

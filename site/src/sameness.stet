@@ -3,7 +3,11 @@ import ./book { Identity }
 import ./history { Home, Origin }
 
 // Each map leads straight to the one that stands for all the others.
-pub data Sameness { people: Map<Identity, Identity> = Map(), homes: Map<Home, Home> = Map(), calls: Map<Origin, Origin> = Map() }
+pub data Sameness {
+  people: Map<Identity, Identity> = Map(),
+  homes: Map<Home, Home> = Map(),
+  calls: Map<Origin, Origin> = Map(),
+}
 
 pub fn Sameness.person(self, identity: Identity) -> Identity { @people.get(identity) else identity }
 

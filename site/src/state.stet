@@ -6,6 +6,7 @@ import time { Date }
 import ./book { Book, PersonId }
 import ./calendar
 import ./care
+import ./combining { Answers }
 import ./copies
 import ./friend { Friend }
 import ./history { Occasion }
@@ -70,6 +71,17 @@ pub fn open(other: Book) { @saved.change(it => it = it.replaced_by(other)) }
 
 pub fn restore(found: Book, brought_back: [PersonId]) {
   @saved.change(it => it = it.replaced_by(copies.open(it.book, found, brought_back)))
+}
+
+// Combines a copy with the newest saved book. Returns false if that can't be done.
+pub fn combine(found: Book, answers: Answers) -> Bool {
+  now = Clock.now().ms()
+  @saved.change(it => {
+    if it.is_sample { return false }
+    combined = combining.combine(it.book, found, answers, now) else return false
+    if combined != it.book { it = it.replaced_by(combined) }
+    true
+  })
 }
 
 fn Saved.replaced_by(self, other: Book) -> Saved {
