@@ -15,6 +15,7 @@ import ./copies
 import ./explanation { Explanation }
 import ./person_checkbox { PersonCheckbox }
 import ./questions
+import ./replacing
 import ./state
 
 pub view BookScreen() at "/book" in Layout {
@@ -147,7 +148,7 @@ view OpenCopyButton() {
 }
 
 view RemovedPeople(other: Book, edit brought_back: List<PersonId>) {
-  removed = copies.removed_in(state.book, other)
+  removed = copies.removed_in(replacing.as_known_in(state.book, other), other)
 
   if not removed.is_empty() {
     <fieldset>
@@ -163,7 +164,9 @@ view RemovedPeople(other: Book, edit brought_back: List<PersonId>) {
 }
 
 view WishesLeftOut(other: Book, brought_back: [PersonId]) {
-  for warning in copies.warnings(state.book, other, brought_back) {
+  here = replacing.as_known_in(state.book, other)
+
+  for warning in copies.warnings(here, other, brought_back) {
     name = warning.name
 
     <p class="alert warning">
@@ -174,7 +177,7 @@ view WishesLeftOut(other: Book, brought_back: [PersonId]) {
       }
     </p>
   }
-  for removed in copies.perhaps_removed_in(state.book, other) {
+  for removed in copies.perhaps_removed_in(here, other) {
     <p class="alert warning">
       "{removed.details.name} is in this copy, but seems to have been removed from the book since. If so, remove them again, or they may be suggested."
     </p>

@@ -137,7 +137,7 @@ fn History.ask(edit self, asking: Asking) {
   @taken_back.swap_remove(asking)
 }
 
-// Notes how `now` differs from `was`, whose history has to be complete.
+// Notes how `now` differs from `was`. It has to have the history of `was`, completed.
 pub fn noted(was: Book, now: Book, occasion: Occasion) -> History {
   var history = copy now.history
   if now.title != was.title { history.title = stamp_after(history.title, occasion.time) }
@@ -183,7 +183,8 @@ fn History.note_person(edit self, was: Person, now: Person, occasion: Occasion) 
     }
   }
 
-  if now.wants_no_contact and not was.wants_no_contact {
+  // A request that was carried into a copy is already known.
+  if now.wants_no_contact and @askings_of(now.identity).is_empty() {
     @ask(Asking { maker: now.identity, number: occasion.number })
   } else if was.wants_no_contact and not now.wants_no_contact {
     ended = @askings_of(now.identity)

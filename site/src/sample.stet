@@ -4,6 +4,7 @@ import random
 import time { Date }
 import ./book { Book, Call, CallKind, Details, HouseholdId, PersonId, Trip }
 import ./calendar { Week }
+import ./history
 
 const weeks_kept = 160
 
@@ -70,6 +71,7 @@ pub fn meeting(today: Date) -> Book {
   })
 
   add_calls(edit book, now)
+  book.set_history(history.completed(book))
   book
 }
 

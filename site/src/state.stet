@@ -7,9 +7,9 @@ import ./book { Book, PersonId }
 import ./calendar
 import ./care
 import ./combining { Answers }
-import ./copies
 import ./friend { Friend }
 import ./history { Occasion }
+import ./replacing
 import ./sample
 
 // `edition` goes up each time that another book is put in place of the one that's open.
@@ -70,7 +70,8 @@ pub fn note_change(_was: ProofOnly<Book>, _now: ProofOnly<Book>) {}
 pub fn open(other: Book) { @saved.change(it => it = it.replaced_by(other)) }
 
 pub fn restore(found: Book, brought_back: [PersonId]) {
-  @saved.change(it => it = it.replaced_by(copies.open(it.book, found, brought_back)))
+  occasion = Occasion.now()
+  @saved.change(it => it = it.replaced_by(replacing.replace(it.book, found, brought_back, occasion)))
 }
 
 // Combines a copy with the newest saved book. Returns false if that can't be done.

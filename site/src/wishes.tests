@@ -4,8 +4,9 @@ import json
 import random
 import ./book { Book, Details }
 import ./care
-import ./copies
 import ./helpers { add, today }
+import ./history { Occasion }
+import ./replacing
 
 // Each of these is by phone. `waiting` has the names of absent askers who have found no namesake.
 data Model {
@@ -107,7 +108,7 @@ test "whatever is changed and whichever copies are opened, everyone's wishes are
         chosen = model.names.keys().filter(_ => luck.below(3) == 0)
         other = json.decode<Book>(text)
         ids = other.people.filter((_, it) => chosen.has(it.details.phone)).keys()
-        device.book = copies.open(device.book, other, ids)
+        device.book = replacing.replace(device.book, other, ids, Occasion.now())
         device.model = device.model.open(model, chosen)
       }
       step => device.change(step, names[luck.below(4)], names[luck.below(4)], "(555) {turn}.")
