@@ -1,0 +1,152 @@
+// What must hold of combining, tried on books with all that could confuse it: older changes, clocks
+// that tie, names that clash, people who are called one, and books that are replaced.
+import random
+import ./book { Book, Call, Details, Identity, Status, Trip, new_identity }
+import ./combining { Answers }
+import ./devices { change, records }
+import ./helpers { today }
+import ./history { Occasion }
+import ./replacing
+
+// How every question is answered.
+data Policy { keeps: Bool, confirms: Bool, makes_one: Bool, new_name: Text }
+
+fn answers_by(policy: Policy, here: Book, other: Book) -> Answers {
+  var answers = Answers {}
+  if policy.keeps {
+    answers.brought_back = other.people.keys()
+    answers.kept = combining.plan(here, other, answers, 0).removed_there.map(it => it.identity)
+  }
+
+  for at, clash in combining.plan(here, other, answers, 0).clashes {
+    answers.clashes[clash.pair()] = if policy.makes_one {
+      :one_person
+    } else {
+      :rename_second("{policy.new_name} {at}")
+    }
+  }
+
+  if policy.confirms {
+    answers.taken_back = combining.plan(here, other, answers, 0).taken_back.map(it => it.identity)
+  }
+
+  answers
+}
+
+// Returns each tick, trip and call, with whose it is.
+fn holdings(book: Book) -> List<(Identity, Text)> {
+  book.people.values().flat_map(person => {
+    weeks = book.sheets.filter((_, it) => it.present.has(person.id)).map((it, _) => "tick {it}")
+    calls = book.calls.values().filter(it => it.reached.has(person.id)).map(it => it.note)
+    (weeks + calls + person.trips.map(it => it.note)).map(it => (person.identity, it))
+  })
+}
+
+// `deleted` is all that anyone has ever deleted by hand.
+fn combined(here: Book, other: Book, policy: Policy, deleted: [(Identity, Text)]) -> Book {
+  answers = answers_by(policy, here, other)
+  result = combining.combine(here, other, answers, 0) else panic("every question was answered")
+  same = result.history.same
+  removed = (here.removed.keys() + other.removed.keys()).map(it => same.person(it))
+  accounted_for = (holdings(result) + deleted).map(((who, what)) => (same.person(who), what))
+  for (who, what) in holdings(here) + holdings(other) {
+    is_left_out = removed.has(same.person(who)) and not policy.keeps
+
+    // A call is deleted for everyone in it, even someone whom that book had removed.
+    is_deleted_call = what.starts_with("call") and deleted.any(it => it.1 == what)
+    expect is_left_out or is_deleted_call or accounted_for.has((same.person(who), what))
+  }
+
+  for asker in here.askers().map(it => same.person(it)) {
+    expect answers.taken_back.has(asker) or result.askers().any(it => same.person(it) == asker)
+  }
+
+  expect Set.of(result.people.map((_, it) => it.details.name.lower_ascii())).size
+    == result.people.size
+  expect result.sheets.all((_, it) => it.status != :finished or not it.present.is_empty())
+  result
+}
+
+// Makes a change to anyone but Cora, who keeps the books in common. A note is its `turn`.
+fn make_change(edit book: Book, dice: [Int], identity: Identity, turn: Int) {
+  people = book.people.values()
+  (one, other) = (people[dice[1] % people.size], people[dice[2] % people.size])
+  name = ["Gil", "GIL", "Dee", "Flo"][dice[3] % 4]
+  is_free = book.person_named(name) is none
+  (week, home) = (dice[3] % 2, if dice[2] % 2 == 0 { some(other.household) } else { none })
+  is_cora = one.details.name == "Cora"
+  match dice[0] % 12 {
+    0 | 1 if is_free => _ = book.add_person(identity, Details { name }, household: home)
+    2 if is_free and not is_cora =>
+      book.change_person(one.id, Details { ..one.details, name }, one.household)
+    3 => book.change_person(one.id, Details { ..one.details, phone: "{turn}" }, home)
+    4 if not is_cora => book.remove_person(one.id)
+    5 => book.set_no_contact(one.id, not one.wants_no_contact)
+    6 => book.set_status(week, Status.all[dice[2] % 3])
+    7 => book.add_trip(one.id, Trip { from: today, to: today, note: "trip {turn}" })
+    8 => for trip in one.trips { book.remove_trip(one.id, trip) }
+    9 => {
+      reached = Set.of([one.id, people[0].id]).keys()
+      book.record_call(Call {
+        reached,
+        caller: other.id,
+        day: today,
+        kind: :spoke,
+        note: "call {turn}",
+      })
+    }
+    10 if book.calls.keys().first() is some(id) => book.remove_call(id)
+    else => book.tick(week, one.id, not book.sheet(week).present.has(one.id))
+  }
+}
+
+test "nothing is lost, no request is dropped, and an exchange leaves both the same" (seed: u32) {
+  set_time_limit(120s)
+  var first = Book("Test Meeting"), luck = random.new(seed), deleted = List<(Identity, Text)>()
+  _ = first.add_person(new_identity(), Details { name: "Cora" })
+  var books = List.filled(3, first), files: List<Book> = [first]
+  for turn in 0..120 {
+    at = luck.below(3)
+    file = copy files[luck.below(files.size)]
+    dice = List.filled_by(4, _ => luck.below(1200))
+    policy = Policy {
+      keeps: luck.below(2) == 0,
+      confirms: luck.below(2) == 0,
+      makes_one: luck.below(3) > 0,
+      new_name: "Friend {turn}",
+    }
+
+    // In the first thirty turns there's no history, and no combining.
+    is_older = turn < 30
+    match luck.below(16) {
+      0 | 1 => files.push(books[at])
+      2 | 3 if is_older => books[at] = file
+      2 => books[at] = replacing.replace(books[at], file, [], Occasion.now())
+      3 | 4 if not is_older => books[at] = combined(books[at], file, policy, deleted)
+      5 | 6 if not is_older => {
+        agreeing = Policy { ..policy, confirms: true }
+        sent = copy books[(at + 1) % 3]
+        mine = combined(books[at], sent, agreeing, deleted)
+        theirs = combined(sent, mine, agreeing, deleted)
+        expect records(mine) == records(theirs)
+        for again in [sent, mine, theirs] {
+          expect combined(mine, again, agreeing, deleted) == mine
+          expect combined(theirs, again, agreeing, deleted) == theirs
+        }
+
+        (books[at], books[(at + 1) % 3]) = (mine, theirs)
+      }
+      else => {
+        (before, identity) = (holdings(books[at]), new_identity())
+        if is_older {
+          make_change(edit books[at], dice, identity, turn)
+        } else {
+          change(edit books[at], luck.below(4), it => make_change(edit it, dice, identity, turn))
+        }
+
+        after = holdings(books[at])
+        deleted.extend(before.filter(it => not after.has(it) and books[at].lists(it.0)))
+      }
+    }
+  }
+}
