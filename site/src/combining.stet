@@ -44,10 +44,8 @@ pub fn combine(here: Book, other: Book, answers: Answers, now: Stamp) -> Book? {
 }
 
 pub fn plan(here: Book, other: Book, answers: Answers, now: Stamp) -> Plan {
-  var ours = ledger.of(here), theirs = ledger.of(other)
-  var same = ours.same.union(theirs.same)
-  older.join_homes(edit same, ours, theirs)
-  (ours, theirs) = (collapsed(ours, same), collapsed(theirs, same))
+  var (ours, theirs) = ledgers(here, other)
+  same = copy ours.same
   var merged = merging.merge(ours, theirs)
   brought_back =
     answers.brought_back.filter_map(id => same.person(try other.people.get(id)?.identity))
@@ -77,6 +75,14 @@ pub fn plan(here: Book, other: Book, answers: Answers, now: Stamp) -> Plan {
 
   shared_name = namesakes.clashes(merged, ours, left_out).first()?.first.name
   Plan { book: merged.to_book(here), removed_there, taken_back, clashes, shared_name }
+}
+
+// Returns both books' ledgers, in which whatever either knows to be one is one.
+fn ledgers(here: Book, other: Book) -> (Ledger, Ledger) {
+  var same = here.history.same.union(other.history.same)
+  (ours, theirs) = (collapsed(ledger.of(here), same), collapsed(ledger.of(other), same))
+  older.join_homes(edit same, ours, theirs)
+  if same == ours.same { (ours, theirs) } else { (collapsed(ours, same), collapsed(theirs, same)) }
 }
 
 fn listed_and_removed(ours: Ledger, theirs: Ledger) -> List<Named> {

@@ -31,9 +31,7 @@ pub fn Occasion.now() -> Occasion {
 // was written down before changes were noted, which every device works out for itself.
 pub type Origin = noted(Int) | older(fingerprint: Int)
 
-pub type Home =
-  | made(founder: Identity, at: Stamp)
-  | older(id: HouseholdId, member: Identity, is_founder: Bool)
+pub type Home = noted(Int) | older(id: HouseholdId, member: Identity, is_founder: Bool)
 
 // One time that someone asked not to be contacted. An older request has the number 0.
 pub data Asking { maker: Identity, number: Int }
@@ -146,7 +144,7 @@ pub fn noted(was: Book, now: Book, occasion: Occasion) -> History {
     before = was.people.get(id) else Person { ..person, wants_no_contact: false, trips: [] }
     if person != before { history.note_person(before, person, occasion) }
     if not history.homes.has(person.household) {
-      history.homes[person.household] = :made(person.identity, occasion.time)
+      history.homes[person.household] = :noted(occasion.number + Int(person.household))
     }
   }
 

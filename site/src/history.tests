@@ -64,6 +64,16 @@ test "removing someone deletes nothing on other devices, and leaves no dates of 
   expect meeting.history.sheets.all((_, stamps) => stamps.ticks.is_empty())
 }
 
+test "moving out twice makes two households, even while the clock stands still" {
+  var (meeting, ann) = meeting_with_ann()
+  for _ in 0..2 {
+    occasion = Occasion { ..Occasion.now(), time: 100 }
+    change(edit meeting, occasion, it => it.change_person(ann, Details { name: "Ann Reed" }, none))
+  }
+
+  expect Set.of(meeting.history.homes.values()).size == 4
+}
+
 test "older calls that are alike in one book get different origins" {
   var (meeting, ann) = meeting_with_ann()
   for _ in 0..2 { call(edit meeting, ann, 3) }

@@ -51,7 +51,7 @@ fn add_call(edit calls: Map<Origin, SharedCall>, origin: Origin, theirs: SharedC
   }
 
   ours.reached = Set.of(everyone).keys()
-  if ours.caller is none { ours.caller = theirs.caller }
+  if theirs.caller is not none { ours.caller = theirs.caller }
 }
 
 // Returns a ledger with just one of each person, household and call that `same` says are one. It

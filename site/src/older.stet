@@ -1,6 +1,5 @@
 // Each device works out for itself what its older households and calls are known by, from the
 // people in them. Where two books had already drifted apart, this finds the ones that are the same.
-import ./book { Identity }
 import ./history { Origin }
 import ./ledger { Ledger, SharedCall }
 import ./sameness { Sameness }
@@ -24,19 +23,27 @@ pub fn join_homes(edit same: Sameness, ours: Ledger, theirs: Ledger) {
 
 // Two calls are one if they're alike, apart from anyone whom one of the books has removed.
 pub fn join_calls(edit same: Sameness, ours: Ledger, theirs: Ledger) {
+  removed_here = Set.of(ours.wishes.removed.map(it => same.person(it)))
+  removed_there = Set.of(theirs.wishes.removed.map(it => same.person(it)))
   var waiting = unknown_to(ours, theirs, same)
   for (origin, call) in unknown_to(theirs, ours, same) {
-    at = waiting.find_where(((_, it)) => are_alike(call, it)) else continue
+    at = waiting.find_where(
+      ((_, other)) => could_have_one_caller(call, other)
+        and are_alike(call.without(removed_there), other.without(removed_here))
+    ) else continue
     sameness.join(edit same.calls, origin, waiting.remove(at).0)
   }
 }
 
-// Returns the older calls that only `holder` has, as they would be if `other` had them.
+// Returns the older calls that only `holder` has.
 fn unknown_to(other: Ledger, holder: Ledger, same: Sameness) -> List<(Origin, SharedCall)> {
-  removed: Set<Identity> = Set.of(other.wishes.removed.map(it => same.person(it)))
   holder.calls
     .filter((origin, _) => origin is :older(_) and not other.records.has(:call(origin)))
-    .map((origin, call) => (origin, call.given(same).without(removed)))
+    .map((origin, call) => (origin, call.given(same)))
+}
+
+fn could_have_one_caller(ours: SharedCall, theirs: SharedCall) -> Bool {
+  ours.caller is none or theirs.caller is none or ours.caller == theirs.caller
 }
 
 fn are_alike(ours: SharedCall, theirs: SharedCall) -> Bool {

@@ -56,6 +56,17 @@ test "an older call counts once though one book had removed someone from it" {
   expect tablet.calls.is_empty()
 }
 
+test "older calls by different callers stay two, though each book had removed the other's" {
+  var (tablet, phone) = two_devices()
+  kept = ["Gil Hartman", "Ann Reed"].map(it => person(tablet, it).identity)
+  tablet.record_call(talk_with(tablet, ["Cora Clerk"], caller: "Gil Hartman"))
+  tablet.remove_person(id(tablet, "Ann Reed"))
+  phone.record_call(talk_with(phone, ["Cora Clerk"], caller: "Ann Reed"))
+  phone.remove_person(id(phone, "Gil Hartman"))
+  exchange(edit tablet, edit phone, answers: Answers { kept })
+  expect phone.calls_to(person(phone, "Cora Clerk").household).size == 2
+}
+
 test "older calls that are alike count once for two people who are called one" {
   var (tablet, phone) = two_devices()
   add_older(edit tablet, "Dee")

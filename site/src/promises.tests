@@ -67,8 +67,8 @@ fn combined(here: Book, other: Book, policy: Policy, deleted: [(Identity, Text)]
   result
 }
 
-// Makes a change to anyone but Cora, who keeps the books in common. A note is its `turn`.
-fn make_change(edit book: Book, dice: [Int], identity: Identity, turn: Int) {
+// Makes a change to anyone but Cora, who keeps the books in common. A call's note is `note`.
+fn make_change(edit book: Book, dice: [Int], identity: Identity, turn: Int, note: Int) {
   people = book.people.values()
   (one, other) = (people[dice[1] % people.size], people[dice[2] % people.size])
   name = ["Gil", "GIL", "Dee", "Flo"][dice[3] % 4]
@@ -92,7 +92,7 @@ fn make_change(edit book: Book, dice: [Int], identity: Identity, turn: Int) {
         caller: other.id,
         day: today,
         kind: :spoke,
-        note: "call {turn}",
+        note: "call {note}",
       })
     }
     10 if book.calls.keys().first() is some(id) => book.remove_call(id)
@@ -100,8 +100,10 @@ fn make_change(edit book: Book, dice: [Int], identity: Identity, turn: Int) {
   }
 }
 
-test "nothing is lost, no request is dropped, and an exchange leaves both the same" (seed: u32) {
-  set_time_limit(120s)
+// The first turns have no history and no combining. With an odd seed, the books drift apart like
+// that for much longer, and their calls are often alike.
+fn play(seed: u32) {
+  drifts = seed % 2 == 1
   var first = Book("Test Meeting"), luck = random.new(seed), deleted = List<(Identity, Text)>()
   _ = first.add_person(new_identity(), Details { name: "Cora" })
   var books = List.filled(3, first), files: List<Book> = [first]
@@ -116,12 +118,12 @@ test "nothing is lost, no request is dropped, and an exchange leaves both the sa
       new_name: "Friend {turn}",
     }
 
-    // In the first thirty turns there's no history, and no combining.
-    is_older = turn < 30
+    is_older = turn < if drifts { 85 } else { 30 }
+    note = if drifts { turn % 2 } else { turn }
     match luck.below(16) {
       0 | 1 => files.push(books[at])
-      2 | 3 if is_older => books[at] = file
-      2 => books[at] = replacing.replace(books[at], file, [], Occasion.now())
+      2 if turn < 50 and is_older => books[at] = file
+      2 if not is_older => books[at] = replacing.replace(books[at], file, [], Occasion.now())
       3 | 4 if not is_older => books[at] = combined(books[at], file, policy, deleted)
       5 | 6 if not is_older => {
         agreeing = Policy { ..policy, confirms: true }
@@ -139,14 +141,28 @@ test "nothing is lost, no request is dropped, and an exchange leaves both the sa
       else => {
         (before, identity) = (holdings(books[at]), new_identity())
         if is_older {
-          make_change(edit books[at], dice, identity, turn)
+          make_change(edit books[at], dice, identity, turn, note)
         } else {
-          change(edit books[at], luck.below(4), it => make_change(edit it, dice, identity, turn))
+          change(
+            edit books[at],
+            luck.below(4),
+            it => make_change(edit it, dice, identity, turn, note),
+          )
         }
 
         after = holdings(books[at])
-        deleted.extend(before.filter(it => not after.has(it) and books[at].lists(it.0)))
+        gone = before.filter(it => after.count(one => one == it) < before.count(one => one == it))
+        deleted.extend(gone.filter(it => books[at].lists(it.0)))
       }
     }
   }
+}
+
+test "nothing is lost, no request is dropped, and an exchange leaves both the same" (seed: u32) {
+  set_time_limit(120s)
+  play(seed)
+}
+
+test "older households are matched alike on both devices, where three people have become one" {
+  play(2159)
 }
