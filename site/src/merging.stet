@@ -8,9 +8,34 @@ import ./sameness { Sameness }
 
 // This leaves the wishes as ours, since those never go by the clock.
 pub fn merge(ours: Ledger, theirs: Ledger) -> Ledger {
+  claim is_merge_of(result, ours, theirs)
+
+  // Nothing that stands in either is lost, unless the other has undone it since.
+  claim every record: Record {
+    if (ours.has(record) or theirs.has(record)) and not result.has(record) {
+      is_undone_later(record, ours, theirs) or is_undone_later(record, theirs, ours)
+    }
+  }
+
+  // A call is still for everyone whom either has it for.
+  claim keeps_calls(ours.calls, result.calls) and keeps_calls(theirs.calls, result.calls)
+  claim every fingerprint: Int {
+    result.trips.has(fingerprint) == (ours.trips.has(fingerprint) or theirs.trips.has(fingerprint))
+  }
+
+  claim identical((result.wishes, result.same), (ours.wishes, ours.same))
+
   var merged = copy ours
   merged.title = later(ours.title, theirs.title)
   for identity, profile in theirs.people {
+    invariant every it: Identity {
+      is_winning_profile(
+        merged.people.get(it),
+        ours.people.get(it),
+        if _rest.has(it) { none } else { theirs.people.get(it) },
+      )
+    }
+
     edit known = merged.people.get_or_insert(identity, profile)
     known.name = later(known.name, profile.name)
     known.phone = later(known.phone, profile.phone)
@@ -18,10 +43,105 @@ pub fn merge(ours: Ledger, theirs: Ledger) -> Ledger {
     known.home = later(known.home, profile.home)
   }
 
-  for record, state in theirs.records { add_record(edit merged.records, record, state) }
-  for origin, call in theirs.calls { add_call(edit merged.calls, origin, call) }
+  for record, state in theirs.records {
+    invariant every it: Record {
+      merged.records.get(it) == winning_record(
+        ours.records.get(it),
+        if _rest.has(it) { none } else { theirs.records.get(it) },
+      )
+    }
+
+    add_record(edit merged.records, record, state)
+  }
+
+  for origin, call in theirs.calls {
+    invariant keeps_calls(ours.calls, merged.calls)
+    invariant every it, was in theirs.calls {
+      _rest.has(it) or keeps_call(was, merged.calls.get(it))
+    }
+
+    add_call(edit merged.calls, origin, call)
+  }
+
   for fingerprint, trip in theirs.trips { _ = merged.trips.get_or_insert(fingerprint, trip) }
   merged
+}
+
+spec fn is_undone_later(record: Record, holder: Ledger, other: Ledger) -> Bool {
+  other.records.get(record) is some(undone)
+    and not undone.value
+    and holder.records.get(record) is some(held)
+    and held.at < undone.at
+}
+
+spec fn keeps_calls(was: Map<Origin, SharedCall>, now: Map<Origin, SharedCall>) -> Bool {
+  every origin, call in was { keeps_call(call, now.get(origin)) }
+}
+
+spec fn keeps_call(was: SharedCall, now: SharedCall?) -> Bool {
+  now is some(kept) and (every it in was.reached { kept.reached.has(it) })
+}
+
+// It has what either has, and the later version of what both have.
+spec fn is_merge_of(merged: Ledger, ours: Ledger, theirs: Ledger) -> Bool {
+  is_winner(merged.title, ours.title, theirs.title)
+    and (every it: Identity {
+      is_winning_profile(merged.people.get(it), ours.people.get(it), theirs.people.get(it))
+    })
+    and (every it: Record {
+      merged.records.get(it) == winning_record(ours.records.get(it), theirs.records.get(it))
+    })
+}
+
+spec fn winning_record(ours: Dated<Bool>?, theirs: Dated<Bool>?) -> Dated<Bool>? {
+  (some(here), some(there)) = (ours, theirs) else return if ours is none { theirs } else { ours }
+  if here.at == there.at {
+    return Dated { value: here.value or there.value, at: here.at }
+  }
+
+  if here.at > there.at { here } else { there }
+}
+
+spec fn is_winning_profile(merged: Profile?, ours: Profile?, theirs: Profile?) -> Bool {
+  (some(here), some(there)) = (ours, theirs) else {
+    return merged == if ours is none { theirs } else { ours }
+  }
+
+  merged is some(it)
+    and is_winner(it.name, here.name, there.name)
+    and is_winner(it.phone, here.phone, there.phone)
+    and is_winner(it.is_on_committee, here.is_on_committee, there.is_on_committee)
+    and is_winner(it.home, here.home, there.home)
+}
+
+spec fn is_winner<T: Equal + Copy + Owned>(
+  merged: Dated<T>,
+  ours: Dated<T>,
+  theirs: Dated<T>,
+) -> Bool {
+  if ours.at == theirs.at and ours.value != theirs.value {
+    return merged.value == ours.value and merged.at == ours.at + 1
+  }
+
+  merged == if ours.at >= theirs.at { ours } else { theirs }
+}
+
+// If I combine a copy and its device then combines mine, both have the same, and combining either
+// copy again changes nothing.
+pub proof fn an_exchange_settles(ours: Ledger, theirs: Ledger) {
+  claim if merge(ours, theirs) returns mine and merge(theirs, mine) returns yours {
+    agree(mine, yours)
+      and (if merge(mine, theirs) returns again { agree(again, mine) })
+      and (if merge(mine, yours) returns again { agree(again, mine) })
+      and (if merge(yours, mine) returns again { agree(again, yours) })
+      and (if merge(yours, theirs) returns again { agree(again, yours) })
+  }
+}
+
+spec fn agree(one: Ledger, other: Ledger) -> Bool {
+  one.title == other.title
+    and (every it: Identity { one.people.get(it) == other.people.get(it) })
+    and (every it: Record { one.records.get(it) == other.records.get(it) })
 }
 
 // Where neither is later, ours wins, and counts as the later from then on.
@@ -43,6 +163,8 @@ fn add_record(edit records: Map<Record, Dated<Bool>>, record: Record, theirs: Da
 
 // Two versions of a call differ only where one book has removed someone who was in it.
 fn add_call(edit calls: Map<Origin, SharedCall>, origin: Origin, theirs: SharedCall) {
+  claim keeps_calls(old calls, calls) and keeps_call(theirs, calls.get(origin))
+
   edit ours = calls.get_or_insert(origin, theirs)
   everyone = if theirs.reached.size > ours.reached.size {
     theirs.reached + ours.reached
@@ -104,9 +226,31 @@ fn collapsed_wishes(wishes: Wishes, same: Sameness, people: Map<Identity, Profil
 
 // A finished sheet with no ticks would make the whole meeting absent.
 pub fn open_empty_sheets(edit ledger: Ledger) {
+  claim identical(ledger, Ledger { ..old ledger, records: ledger.records })
+  claim every record: Record {
+    record is :finish(_) or ledger.records.get(record) == (old ledger).records.get(record)
+  }
+
+  claim every week: Week {
+    ledger.has(:finish(week))
+      == ((old ledger).has(:finish(week)) and any it: Identity { ledger.has(:tick(week, it)) })
+  }
+
   var attended = Set<Week>()
   for record, state in ledger.records {
+    invariant every week in attended {
+      any it: Identity { ledger.has(:tick(week, it)) }
+    }
+
+    invariant every it, was in ledger.records {
+      if was.value and it is :tick(week, _) { _rest.has(it) or attended.has(week) }
+    }
+
     if state.value and record is :tick(week, _) { attended.add(week) }
+  }
+
+  prove every week: Week {
+    attended.has(week) == (any it: Identity { ledger.has(:tick(week, it)) })
   }
 
   for record, edit state in ledger.records {

@@ -10,17 +10,66 @@ pub fn is_taken_back(ours: Wishes, theirs: Wishes, maker: Identity) -> Bool {
 }
 
 fn standing(ours: Wishes, theirs: Wishes) -> Map<Asking, Identity> {
+  claim every it: Asking {
+    result.get(it)
+      == if ours.taken_back.has(it) or theirs.taken_back.has(it) {
+        none
+      } else if ours.askings.has(it) {
+        ours.askings.get(it)
+      } else {
+        theirs.askings.get(it)
+      }
+  }
+
   var askings = copy ours.askings
-  for asking, maker in theirs.askings { _ = askings.get_or_insert(asking, maker) }
+  for asking, maker in theirs.askings {
+    invariant every it: Asking {
+      askings.get(it)
+        == if ours.askings.has(it) or _rest.has(it) {
+          ours.askings.get(it)
+        } else {
+          theirs.askings.get(it)
+        }
+    }
+
+    _ = askings.get_or_insert(asking, maker)
+  }
+
   askings.filter((it, _) => not ours.taken_back.has(it) and not theirs.taken_back.has(it))
 }
 
 // `confirmed` are those who I say have taken their request back. This leaves the removals as ours.
 pub fn merge(ours: Wishes, theirs: Wishes, confirmed: [Identity]) -> Wishes {
+  // This book's request never goes without a yes.
+  claim every maker: Identity {
+    if ours.has_request(maker) and not confirmed.has(maker) { result.has_request(maker) }
+  }
+
+  // A request that neither book has taken back holds, and one that this book took back doesn't.
+  claim every asking: Asking {
+    if not ours.taken_back.has(asking) and not theirs.taken_back.has(asking) {
+      result.askings.has(asking) == (ours.askings.has(asking) or theirs.askings.has(asking))
+    }
+  }
+
+  claim every asking in ours.taken_back {
+    ours.askings.has(asking) or not result.askings.has(asking)
+  }
+
   var merged = copy ours
-  merged.askings = standing(ours, theirs)
+  held = standing(ours, theirs)
+  merged.askings = copy held
   merged.taken_back.add_all(theirs.taken_back)
   for asking, maker in ours.askings {
+    invariant every it, whose in held { merged.askings.get(it) == whose }
+    invariant every it, _ in merged.askings { held.has(it) or ours.askings.has(it) }
+    invariant every it, whose in ours.askings {
+      _rest.has(it)
+        or not is_taken_back(ours, theirs, whose)
+        or confirmed.has(whose)
+        or merged.askings.get(it) == whose
+    }
+
     if is_taken_back(ours, theirs, maker) and not confirmed.has(maker) {
       merged.askings[asking] = maker
       merged.taken_back.swap_remove(asking)

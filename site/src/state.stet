@@ -71,7 +71,9 @@ pub fn open(other: Book) { @saved.change(it => it = it.replaced_by(other)) }
 
 pub fn restore(found: Book, brought_back: [PersonId]) {
   occasion = Occasion.now()
-  @saved.change(it => it = it.replaced_by(replacing.replace(it.book, found, brought_back, occasion)))
+  @saved.change(
+    it => it = it.replaced_by(replacing.replace(it.book, found, brought_back, occasion))
+  )
 }
 
 // Combines a copy with the newest saved book. Returns false if that can't be done.
