@@ -226,6 +226,8 @@ pub fn Book.lists(self, identity: Identity) -> Bool {
 
 // Returns everyone whose request the book has, whether or not it lists them.
 pub fn Book.askers(self) -> List<Identity> {
+  claim every maker: Identity { result.has(maker) == has_request(self, maker) }
+
   listed = @people.values().filter(it => it.wants_no_contact)
   listed.map(it => it.identity) + @remembered.map(it => it.maker)
 }

@@ -1,6 +1,8 @@
 // Combining a copy with a book. In each function, `here` is the book that's open and `other` is the
 // copy, and `ours` and `theirs` are their ledgers.
-import ./book { Book, Identity, PersonId }
+import time { Date }
+import ./book { Book, Identity, PersonId, has_request }
+import ./care
 import ./history { Stamp }
 import ./ledger { Ledger, Named }
 import ./merging { collapsed }
@@ -8,6 +10,7 @@ import ./namesakes { Choice, Clash, Pair }
 import ./older
 import ./removals
 import ./requests
+import ./sameness
 
 pub data Answers {
   // Those who are to stay though they were removed: from this book, by their ids in the copy, and
@@ -38,12 +41,27 @@ pub fn have_someone_in_common(here: Book, other: Book) -> Bool {
 // Returns the combined book, or none if there can't be one with these answers. It's `here` itself
 // if the copy has nothing to add, even to its history.
 pub fn combine(here: Book, other: Book, answers: Answers, now: Stamp) -> Book? {
+  claim if result is some(book) and plan(here, other, answers, now) returns planned {
+    identical(book, here) or identical(book, planned.book)
+  }
+
   planned = plan(here, other, answers, now)
   if not have_someone_in_common(here, other) or planned.shared_name is not none { return none }
   if ledger.of(planned.book) == ledger.of(here) { here } else { planned.book }
 }
 
 pub fn plan(here: Book, other: Book, answers: Answers, now: Stamp) -> Plan {
+  // Whoever has a request here still has it, under whichever identity, unless I say otherwise.
+  claim every asker: Identity {
+    if has_request(here, asker) {
+      every _, it in result.book.people {
+        it.identity != result.book.history.same.person(asker)
+          or it.wants_no_contact
+          or answers.taken_back.has(it.identity)
+      }
+    }
+  }
+
   var (ours, theirs) = ledgers(here, other)
   same = copy ours.same
   var merged = merging.merge(ours, theirs)
@@ -54,6 +72,8 @@ pub fn plan(here: Book, other: Book, answers: Answers, now: Stamp) -> Plan {
 
   clashes = namesakes.clashes(merged, ours, left_out)
   for clash in clashes {
+    invariant sameness.keeps_together(same, merged.same)
+
     if answers.clashes.get(clash.pair()) is some(choice) {
       namesakes.settle(edit merged, clash, choice, now)
     }
@@ -61,9 +81,14 @@ pub fn plan(here: Book, other: Book, answers: Answers, now: Stamp) -> Plan {
 
   // The rest comes after that, since someone may now have another's calls and requests too.
   older.join_calls(edit merged.same, ours, theirs)
+  prove ledger.has_requests_of(ours.wishes, here, merged.same)
   if merged.same != same {
     (ours, theirs) = (collapsed(ours, merged.same), collapsed(theirs, merged.same))
     merged = collapsed(merged, merged.same)
+  }
+
+  prove every asker: Identity {
+    if has_request(here, asker) { ours.wishes.has_request(merged.same.person(asker)) }
   }
 
   merged.wishes = requests.merge(ours.wishes, theirs.wishes, answers.taken_back)
@@ -73,12 +98,40 @@ pub fn plan(here: Book, other: Book, answers: Answers, now: Stamp) -> Plan {
   requests.remember_absent(edit merged)
   merging.open_empty_sheets(edit merged)
 
+  prove every it: Identity {
+    if ours.wishes.has_request(it) { merged.wishes.has_request(it) or answers.taken_back.has(it) }
+  }
+
   shared_name = namesakes.clashes(merged, ours, left_out).first()?.first.name
   Plan { book: merged.to_book(here), removed_there, taken_back, clashes, shared_name }
 }
 
+// The harm that the rule for requests is there to prevent.
+pub proof fn combining_gets_no_asker_suggested(
+  here: Book,
+  other: Book,
+  answers: Answers,
+  now: Stamp,
+  asker: Identity,
+  today: Date,
+) {
+  require has_request(here, asker)
+  claim if plan(here, other, answers, now) returns planned
+      and care.review(planned.book, today) returns review {
+    who = planned.book.history.same.person(asker)
+    answers.taken_back.has(who)
+      or (every suggestion in review.suggestions {
+        (every it in suggestion.missed { it.person.identity != who })
+          and suggestion.caller?.person.identity != who
+      })
+  }
+}
+
 // Returns both books' ledgers, in which whatever either knows to be one is one.
 fn ledgers(here: Book, other: Book) -> (Ledger, Ledger) {
+  claim ledger.has_requests_of(result.0.wishes, here, result.0.same)
+    and merging.is_collapsed(result.0)
+
   var same = here.history.same.union(other.history.same)
   (ours, theirs) = (collapsed(ledger.of(here), same), collapsed(ledger.of(other), same))
   older.join_homes(edit same, ours, theirs)

@@ -77,6 +77,13 @@ pub fn SheetStamps.is_finished(self, sheet: Sheet) -> Bool {
 
 // Returns a book's history, with an entry for each older household, call and request.
 pub fn completed(book: Book) -> History {
+  claim identical(result.same, book.history.same)
+  claim every maker: Identity {
+    if book.askers().has(maker) {
+      any it in result.askings { result.same.person(it.maker) == result.same.person(maker) }
+    }
+  }
+
   var history = copy book.history
   for _, person in book.people {
     if not history.homes.has(person.household) {

@@ -4,7 +4,7 @@ import time { Date }
 import unicode
 import ./book {
   Book, Call, CallId, CallKind, Details, HouseholdId, Identity, Person, PersonId, Request, Sheet,
-  Trip,
+  Trip, has_request,
 }
 import ./calendar { Week }
 import ./history { Asking, Dated, History, Home, Origin, PersonStamps, SheetStamps }
@@ -107,7 +107,18 @@ pub fn Ledger.person_named(self, name: Str) -> Identity? {
 
 pub fn Wishes.has_request(self, maker: Identity) -> Bool { @askings.any((_, it) => it == maker) }
 
+// Each request in the book is among the wishes, made by someone who `same` says is that person.
+pub spec fn has_requests_of(wishes: Wishes, book: Book, same: Sameness) -> Bool {
+  every maker: Identity {
+    if has_request(book, maker) {
+      any it, _ in wishes.askings { same.person(it.maker) == same.person(maker) }
+    }
+  }
+}
+
 pub fn of(book: Book) -> Ledger {
+  claim has_requests_of(result.wishes, book, book.history.same)
+
   past = history.completed(book)
   people = book.people.values()
   trips = people.flat_map(it => it.trips)
@@ -224,6 +235,9 @@ fn Ids.new_id(edit self) -> Int {
 
 // Returns the ledger as a book for the device that has `here`.
 pub fn Ledger.to_book(self, here: Book) -> Book {
+  claim identical(result.history.same, @same)
+  claim every _, it in result.people { it.wants_no_contact == @wishes.has_request(it.identity) }
+
   ids = ids_for(self, here)
   book.assembled(
     @title.value,

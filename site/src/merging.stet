@@ -1,7 +1,7 @@
 // Which version wins where two ledgers differ. `ours` is this book's, and `theirs` is the copy's.
 import ./book { Identity }
 import ./calendar { Week }
-import ./history { Dated, Origin }
+import ./history { Asking, Dated, Origin }
 import ./ledger { Ledger, Profile, Record, SharedCall, Wishes }
 import ./requests
 import ./sameness { Sameness }
@@ -180,6 +180,11 @@ fn add_call(edit calls: Map<Origin, SharedCall>, origin: Origin, theirs: SharedC
 // dates nothing afresh, so a device that has called two people one always has the last word on
 // them.
 pub fn collapsed(whole: Ledger, same: Sameness) -> Ledger {
+  claim identical(result.same, same) and is_collapsed(result)
+  claim every it: Asking {
+    result.wishes.askings.has(it) == whole.wishes.askings.has(it)
+  }
+
   var people = Map<Identity, Profile>()
   for identity, profile in whole.people {
     home = Dated { ..profile.home, value: same.home(profile.home.value) }
@@ -207,6 +212,10 @@ pub fn collapsed(whole: Ledger, same: Sameness) -> Ledger {
     wishes,
     same: copy same,
   }
+}
+
+pub spec fn is_collapsed(ledger: Ledger) -> Bool {
+  every asking, whose in ledger.wishes.askings { whose == ledger.same.person(asking.maker) }
 }
 
 // A book that has removed one of the two, and lists the other, hasn't removed that person.

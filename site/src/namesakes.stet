@@ -38,6 +38,8 @@ fn name_in(ours: Ledger, person: Named) -> Text? { ours.people.get(person.identi
 
 // People who are called one are only made to agree here. `merging.collapsed` then leaves just one.
 pub fn settle(edit merged: Ledger, clash: Clash, choice: Choice, now: Stamp) {
+  claim sameness.keeps_together((old merged).same, merged.same)
+
   match choice {
     :one_person => make_one(edit merged, clash.first.identity, clash.second.identity)
     :rename_first(name) => rename(edit merged.people[clash.first.identity], name, now)
@@ -51,7 +53,7 @@ fn rename(edit profile: Profile, name: Str, now: Stamp) {
 
 fn make_one(edit merged: Ledger, first: Identity, second: Identity) {
   (ours, theirs) = (merged.people[first], merged.people[second])
-  sameness.join(edit merged.same.people, first, second)
+  merged.same.join_people(first, second)
   sameness.join(edit merged.same.homes, ours.home.value, theirs.home.value)
   one = Profile {
     name: over(ours.name, theirs.name),

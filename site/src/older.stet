@@ -7,6 +7,8 @@ import ./sameness { Sameness }
 // Two households are one if they had the same id and a member in common, unless they were begun by
 // different people.
 pub fn join_homes(edit same: Sameness, ours: Ledger, theirs: Ledger) {
+  claim identical(same.people, (old same).people)
+
   for identity, profile in ours.people {
     here = profile.home
     there = theirs.people.get(identity)?.home else continue
@@ -23,6 +25,8 @@ pub fn join_homes(edit same: Sameness, ours: Ledger, theirs: Ledger) {
 
 // Two calls are one if they're alike, apart from anyone whom one of the books has removed.
 pub fn join_calls(edit same: Sameness, ours: Ledger, theirs: Ledger) {
+  claim identical(same.people, (old same).people)
+
   removed_here = Set.of(ours.wishes.removed.map(it => same.person(it)))
   removed_there = Set.of(theirs.wishes.removed.map(it => same.person(it)))
   var waiting = unknown_to(ours, theirs, same)

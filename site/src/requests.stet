@@ -91,6 +91,9 @@ pub fn add_name(edit names: Map<Identity, Text?>, maker: Identity, theirs: Text?
 // As in replacing a book, an absent asker's request goes to a namesake, unless the book that was
 // remembering it lists them too.
 pub fn pass_to_namesakes(edit merged: Ledger, ours: Ledger, theirs: Ledger) {
+  claim identical(merged, Ledger { ..old merged, wishes: merged.wishes })
+  claim every it, whose in (old merged).wishes.askings { merged.wishes.askings.get(it) == whose }
+
   for maker, remembered_name in copy merged.wishes.absent_askers {
     name = remembered_name else continue
     namesake = merged.person_named(name) else continue
@@ -100,7 +103,9 @@ pub fn pass_to_namesakes(edit merged: Ledger, ours: Ledger, theirs: Ledger) {
     // Every device gives the same request, so that taking it back once is enough.
     for asking in merged.wishes.askings.filter((_, it) => it == maker).keys() {
       passed_on = Asking { maker: namesake, number: asking.number + 1 }
-      if not merged.wishes.taken_back.has(passed_on) { merged.wishes.askings[passed_on] = namesake }
+      if not merged.wishes.taken_back.has(passed_on) {
+        _ = merged.wishes.askings.get_or_insert(passed_on, namesake)
+      }
     }
 
     if namesake is not :in_sample(_) { merged.wishes.absent_askers[maker] = none }

@@ -15,13 +15,39 @@ pub fn Sameness.home(self, home: Home) -> Home { @homes.get(home) else home }
 
 pub fn Sameness.call(self, origin: Origin) -> Origin { @calls.get(origin) else origin }
 
+// People who were one are still one.
+pub spec fn keeps_together(was: Sameness, now: Sameness) -> Bool {
+  every one: Identity {
+    every other: Identity {
+      was.person(one) != was.person(other) or now.person(one) == now.person(other)
+    }
+  }
+}
+
 // Returns all that either knows.
 pub fn Sameness.union(self, other: Sameness) -> Sameness {
+  claim keeps_together(self, result)
+
   var both = copy self
-  for alias, identity in other.people { join(edit both.people, identity, alias) }
+  for alias, identity in other.people {
+    invariant keeps_together(self, both)
+
+    both.join_people(identity, alias)
+  }
+
   for alias, home in other.homes { join(edit both.homes, home, alias) }
   for alias, origin in other.calls { join(edit both.calls, origin, alias) }
   both
+}
+
+pub fn Sameness.join_people(edit self, first: Identity, second: Identity) {
+  spec was = old self
+  claim every it: Identity {
+    @person(it)
+      == if was.person(it) == was.person(second) { was.person(first) } else { was.person(it) }
+  }
+
+  join(edit @people, first, second)
 }
 
 pub fn join<K: Key + Copy + Owned>(edit aliases: Map<K, K>, first: K, second: K) {
@@ -32,5 +58,5 @@ pub fn join<K: Key + Copy + Owned>(edit aliases: Map<K, K>, first: K, second: K)
     if target == alias { target = copy kept }
   }
 
-  aliases[alias] = kept
+  _ = aliases.get_or_insert(alias, kept)
 }
