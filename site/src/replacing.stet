@@ -5,6 +5,14 @@ import ./copies
 import ./history { Occasion }
 
 pub fn replace(here: Book, other: Book, brought_back: [PersonId], occasion: Occasion) -> Book {
+  claim if copies.open(as_known_in(here, other), other, brought_back) returns plain {
+    book.has_same_records(plain, result)
+      and identical(
+        (result.people, result.remembered, result.removed),
+        (plain.people, plain.remembered, plain.removed),
+      )
+  }
+
   var opened = copies.open(as_known_in(here, other), other, brought_back)
 
   // Other devices still know this book's requests as the same ones, and the ones it took back.
@@ -22,9 +30,13 @@ pub fn replace(here: Book, other: Book, brought_back: [PersonId], occasion: Occa
 // The copy may be from before two people were called one, or from after. This returns `here` with
 // the identities that the copy has for them, so that their wishes reach them.
 pub fn as_known_in(here: Book, other: Book) -> Book {
-  same = here.history.same.union(other.history.same)
-  if same.people.is_empty() { return here }
+  claim if here.history.same.people.is_empty() and other.history.same.people.is_empty() {
+    identical(result, here)
+  }
 
+  if here.history.same.people.is_empty() and other.history.same.people.is_empty() { return here }
+
+  same = here.history.same.union(other.history.same)
   known = other.removed.keys() + other.people.map((_, it) => it.identity)
   in_copy = Map.of(known, it => (same.person(it), it))
   people = here.people.values()
