@@ -357,6 +357,15 @@ test "what another tab does while the dialog is open is combined too" {
   expect calls_for(other, ann) == 1 and book_on(other).people.size == 4
 }
 
+test "a question from before combining can't take back a request that came with the copy" {
+  (tablet, phone) = begin()
+  for tab in [tablet, phone] { ask(tab, gil) }
+  tablet.click(helpers.request)
+  combine_file(open_tab("/", browser: "tablet"), download_copy(phone))
+  tablet.click("Yes, they have")
+  expect has_asked(tablet, gil)
+}
+
 test "the page says how two people share the work" {
   tab = open_tab("/book")
   expect tab.is_visible("Share the work") and tab.has_text(css("main"), "“Combine the two”")
