@@ -62,6 +62,11 @@ pub fn small_meeting() -> Book {
   book
 }
 
+pub fn set_phone(edit book: Book, id: PersonId, phone: Str) {
+  person = copy book.people.get(id) else panic("they aren't in the book")
+  book.change_person(id, Details { ..person.details, phone }, person.household)
+}
+
 pub fn call(
   edit book: Book,
   id: PersonId,
