@@ -7,6 +7,7 @@ import ./calendar
 import ./calls_screen { CallsTo }
 import ./friend { Friend }
 import ./friends_screen { StandingBadge }
+import ./housemate_number { HousemateNumber }
 import ./person_dialog { PersonDialog }
 import ./questions
 import ./ribbon { Legend, Months, Ribbon }
@@ -58,6 +59,7 @@ view Heading(friend: Friend) {
         if not @person.wants_no_contact and not @person.details.phone.is_empty() {
           <a href="tel:{@person.details.phone}">{@person.details.phone}</a>
         }
+        <HousemateNumber people={[@person]}/>
       </p>
     </hgroup>
     <button on.click={@is_editing = true}><Icon name={icons.pencil}/>"Change details"</button>

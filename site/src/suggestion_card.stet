@@ -4,6 +4,7 @@ import icons { Icon }
 import ./callers { Caller }
 import ./care { Suggestion }
 import ./friend { Friend }
+import ./housemate_number { HousemateNumber }
 import ./ribbon { Months, Ribbon }
 import ./state
 import ./ticks
@@ -18,6 +19,7 @@ pub view SuggestionCard(suggestion: Suggestion, on.record) {
     for friend in suggestion.missed key friend.person.id {
       <Absence friend={friend} shows_name={suggestion.missed.size > 1}/>
     }
+    <HousemateNumber people={suggestion.missed.map(it => it.person)}/>
     if @has_private_member {
       <p class="alert warning">
         "Someone else at this home has asked not to be contacted. Ask only for {@names}."
