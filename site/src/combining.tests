@@ -316,6 +316,19 @@ test "or he's kept in both dialogs, with his visits and his card" {
   }
 }
 
+// The two headings have the same letters, so if both are bold their widths differ only by a pixel
+// or so of kerning. A plain one is over 20 pixels narrower.
+test "the questions about removals look alike, whichever book made them" {
+  set_time_limit(120s)
+  (tablet, phone) = begin()
+  remove(tablet, ann)
+  remove(phone, gil)
+  choose_file(tablet, download_copy(phone))
+  here = tablet.bounding_box(css("legend", text: "Removed from the book, but in this copy"))
+  there = tablet.bounding_box(css("legend", text: "Removed from the copy, but in this book"))
+  expect (here.width - there.width).abs() < 3.0 and here.x == there.x
+}
+
 test "the sample, or a book that was started separately, can be replaced but not combined" {
   is_sample = each(false, true)
   tab = if is_sample { open_tab("/") } else { begin().0 }
