@@ -171,6 +171,15 @@ pub fn Friend.name(self) -> Str { @person.details.name }
 pub fn Friend.first_seen(self) -> Date? { calendar.sunday(@first + try @marks.find(:present)) }
 
 pub fn Friend.last_seen(self) -> Date? {
+  claim (result is none) == not @marks.has(:present)
+  claim if result is some(day) {
+    any at, mark in @marks {
+      mark == :present
+        and day == calendar.sunday(@first + at)
+        and (every later in at + 1..@marks.size { @marks[later] != :present })
+    }
+  }
+
   calendar.sunday(@first + try @marks.find_last_where(mark => mark == :present))
 }
 
