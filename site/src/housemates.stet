@@ -119,7 +119,6 @@ proof fn came_since(it: Friend, other: Friend, book: Book, today: Date, week: We
   require week <= calendar.week_of(today) and was_present(book, other.person, week)
   claim any since in week..=calendar.week_of(today) { was_present(book, it.person, since) }
 
-  prove other.marks[week - other.first] == :present
   prove other.last_seen() is some(day) and calendar.sunday(week) <= day
   prove it.last_seen() is some(day) and calendar.sunday(week) <= day
 }
