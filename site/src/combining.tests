@@ -254,6 +254,58 @@ test "or one can be renamed, to a name that's free" {
   }
 }
 
+// Ticks someone on January 3, 10, 17 and 24.
+fn tick_in_january(tab: BrowserTab, name: Str) {
+  for day in ["03", "10", "17", "24"] {
+    tab.visit("/attendance?sunday=2027-01-{day}")
+    press(tab, [name])
+  }
+}
+
+test "an asker whose apostrophe was typed in two ways is asked about, and isn't listed" {
+  set_time_limit(120s)
+  (tablet, phone) = begin()
+  add_friend(tablet, "Pat O'Brien")
+  ask(tablet, "Pat O'Brien")
+  add_friend(phone, "Pat O’Brien")
+  tick_in_january(phone, "Pat O’Brien")
+  choose_file(tablet, download_copy(phone))
+  expect tablet.is_disabled("Combine the two")
+  tablet.type("What to do about Pat O'Brien", "Yes, they’re one person")
+  press(tablet, ["Combine the two"])
+  expect homes(book_on(tablet)) == [ann, "Cora Clerk", gil, "Pat O'Brien"]
+  expect visits(book_on(tablet), "Pat O'Brien") == 4 and has_asked(tablet, "Pat O'Brien")
+  expect listed(tablet) == [gil, ann]
+
+  for step in ["Friends", "Add a friend", "Has agreed to be listed"] { tablet.click(step) }
+  for (typed, answer) in [
+    ("pat oʼbrien", "Pat O'Brien is already in the book. If there are two, add an initial."),
+    ("Ann\u{a0}Reed", "Ann Reed is already in the book. If there are two, add an initial."),
+    ("Ánn Reed", "Ánn Reed is in the book. Is there anyone else?"),
+  ] {
+    tablet.type("Name", typed)
+    tablet.click("Add to the book")
+    expect tablet.texts(css("dialog .alert")) == [answer]
+  }
+}
+
+test "a book that already has two of one name opens, and combining asks about them" {
+  set_time_limit(120s)
+  var meeting = first_book()
+  for name in ["Pat O'Brien", "Pat O’Brien"] { _ = helpers.add(edit meeting, name, "") }
+  tab = device("tablet", meeting)
+
+  // Until then, each can still be given a number.
+  for name in ["Pat O'Brien", "Pat O’Brien"] { edit_friend(tab, name, "Phone", "555-0101") }
+  expect book_on(tab).people.count((_, it) => it.details.phone == "555-0101") == 2
+
+  choose_file(tab, download_copy(tab))
+  expect tab.is_disabled("Combine the two")
+  tab.type("What to do about Pat O'Brien", "Yes, they’re one person")
+  press(tab, ["Combine the two"])
+  expect homes(book_on(tab)) == [ann, "Cora Clerk", gil, "Pat O'Brien"]
+}
+
 test "an answer about a name still shows when its question has gone and come back" {
   (tablet, phone) = begin()
   remove(phone, gil)

@@ -158,6 +158,21 @@ test "a book from before identities is followed through a new copy, made here or
   expect restore(tab, a).is_empty() and listed(tab) == ["Ann Reed"]
 }
 
+test "someone with a curly apostrophe is still the person whom an earlier version took her for" {
+  old_copy = old_book(["Cora Clerk", "Pat O’Brien"])
+  var opened = json.decode<Book>(old_copy)
+  opened.set_no_contact(PersonId(3), true)
+
+  // This is the identity that's in the books that were saved then.
+  expect opened.people[PersonId(3)].identity == :inferred(PersonId(3), 13_904)
+  tab = open_book(opened)
+  choose_file(tab, old_copy)
+  expect tab.is_visible("There’s nothing new in this copy.")
+  expect tab.count(css("dialog fieldset")) == 0
+  tab.click("Combine the two")
+  expect restore(tab, old_copy).is_empty() and has_asked(tab, "Pat O’Brien")
+}
+
 test "a copy from before identities is matched by name" {
   tab = begin().0
   ask(tab, "Gil Hartman")

@@ -60,6 +60,20 @@ test "a household's names are together, and a search ignores accents" {
   expect tab.is_visible("Nobody by that name is listed.")
 }
 
+test "a search finds a name whichever apostrophes and spaces are typed" {
+  spellings = ["Pat O'Brien", "Pat\u{a0}O’Brien", "pat  o‘brien", "Pat \u{2003}OʼBrien"]
+  var book = Book("Test")
+  for name in ["Ann Lee", each(spellings)] { _ = add(edit book, name, "") }
+  tab = open_book(book)
+  for (address, found) in [("/attendance", ".roll span"), ("/friends", ".who a")] {
+    tab.visit(address)
+    for typed in spellings {
+      tab.type(css("input[type=search]"), typed)
+      expect tab.count(css(found)) == 1 and tab.has_text(css(found), "rien")
+    }
+  }
+}
+
 test "a Sunday that hasn't come can't be reached" {
   tab = open_tab("/attendance?sunday=2031-01-05")
   expect tab.texts(css("h1")) == ["Sunday, February 28, 2027"] and tab.is_disabled("Later Sunday")
