@@ -2,6 +2,7 @@
 import calls { CallError }
 import icons { Icon }
 import router
+import unicode
 import widgets/dialog
 import widgets/toasts
 import widgets/tooltips
@@ -15,6 +16,7 @@ import ./friends_screen
 import ./missed_screen
 import ./questions
 import ./roll_screen
+import ./spelling
 import ./state
 
 // Erasing a record can't be undone, so no screen may do it without asking, except to leave out of a
@@ -42,6 +44,9 @@ claim never uses state.combine except [book_screen.OpenCopyButton]
 // Every Undo and question is asked by code that sees whether the book was replaced meanwhile.
 claim never uses toasts.show_with_button except [questions.offer_undo]
 claim never uses dialog.confirm except [questions.confirm]
+
+// Names are compared by one rule. Only an older book's identities are still worked out by another.
+claim never uses unicode.name_key except [spelling.key, book.Person.upgrade]
 
 pub view Layout(children: view()) {
   <div class="shell">

@@ -7,6 +7,7 @@ import time { Date }
 import unicode
 import ./calendar { Week }
 import ./history { History }
+import ./spelling
 
 pub type PersonId = distinct Int
 pub type HouseholdId = distinct Int
@@ -40,7 +41,8 @@ pub Person is Json {
   version = 2
 
   // Each device has to infer the same identity by itself. That outlasts a removal, so its check is
-  // far too short to give the name back.
+  // far too short to give the name back. Saved books hold these checks, so this can't follow
+  // `spelling.key`.
   fn upgrade(take old: PersonV1) -> Person {
     name_check = u16.wrap(fnv.hash_32(unicode.name_key(old.details.name)))
     Person {
@@ -212,10 +214,12 @@ pub fn Person.back_after(self, day: Date) -> Date? {
   @trips.filter(trip => trip.from <= day <= trip.to).map(trip => trip.to).max()
 }
 
-pub fn Book.person_named(self, name: Str) -> Person? {
-  wanted = unicode.name_key(name)
-  @people.values().first_where(person => unicode.name_key(person.details.name) == wanted)
+pub fn Book.people_named(self, name: Str) -> List<Person> {
+  wanted = spelling.key(name)
+  @people.values().filter(person => spelling.key(person.details.name) == wanted)
 }
+
+pub fn Book.person_named(self, name: Str) -> Person? { @people_named(name).first() }
 
 pub fn Book.lists(self, identity: Identity) -> Bool {
   // The claims about copies rest on this.
@@ -232,9 +236,8 @@ pub fn Book.askers(self) -> List<Identity> {
   listed.map(it => it.identity) + @remembered.map(it => it.maker)
 }
 
-// Names that differ only in their capitals are the same, as they are when someone is added.
 pub fn Request.has_name_of(self, person: Person) -> Bool {
-  @name is some(name) and unicode.name_key(name) == unicode.name_key(person.details.name)
+  @name is some(name) and spelling.key(name) == spelling.key(person.details.name)
 }
 
 pub fn Book.members(self, household: HouseholdId) -> List<Person> {

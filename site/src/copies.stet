@@ -1,9 +1,9 @@
 // Opening a copy in place of a book. The copy may be older than someone's wishes, and opening it
 // mustn't undo them. In each function, `here` is the book that's open and `other` is the copy.
 import time { Date }
-import unicode
 import ./book { Book, Identity, Person, PersonId, Request, has_request }
 import ./care
+import ./spelling
 
 // Returns the book that's open afterward. `brought_back` has ids from the copy.
 pub fn open(here: Book, other: Book, brought_back: [PersonId]) -> Book {
@@ -116,7 +116,7 @@ spec fn is_owed_request(here: Book, opened: Book, person: Person) -> Bool {
 // else.
 spec fn stands_in(here: Book, opened: Book, person: Person, maker: Identity, name: Str) -> Bool {
   not opened.lists(maker)
-    and unicode.name_key(name) == unicode.name_key(person.details.name)
+    and spelling.key(name) == spelling.key(person.details.name)
     and (every _, listed in here.people { listed.identity != person.identity })
     and (if maker is :in_sample(_) { person.identity is :in_sample(_) })
 }

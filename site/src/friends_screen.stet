@@ -1,7 +1,8 @@
 // Everyone in the book, with their rhythm.
 import fields
 import time { Date }
-import extra/data_table { DataTable }
+import unicode
+import extra/data_table { DataTable, Query }
 import ./app { Layout }
 import ./book { PersonId }
 import ./friend { Friend, Standing }
@@ -25,8 +26,14 @@ fn row_for(friend: Friend) -> Row {
   }
 }
 
+// The table's search ignores capitals and apostrophes by itself, but not every kind of space.
+fn with_plain_spaces(query: Query) -> Query {
+  Query { ..query, search: unicode.split_where(query.search, it => it.is_space()).join(" ") }
+}
+
 pub view FriendsScreen() at "/friends" in Layout {
   var is_adding = false
+  var query = Query {}
   live columns = [
     data_table.column("name", "Name", also_shows: ["pace"]),
     data_table.column("year", "The past year", has_data: false),
@@ -34,7 +41,14 @@ pub view FriendsScreen() at "/friends" in Layout {
     data_table.column("standing", "Status", filter: true),
   ]
   live rows = state.review.friends.map(row_for)
-  live table = data_table.table(@rows, row => "{row.id}", @columns, default_sort: "name")
+  live table = data_table.table(
+    @rows,
+    row => "{row.id}",
+    @columns,
+    @query,
+    default_sort: "name",
+    on.query: @query = with_plain_spaces(value),
+  )
   live on_committee = state.book.people.count((_, it) => it.details.is_on_committee)
 
   <title>"Friends"</title>

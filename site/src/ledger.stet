@@ -1,7 +1,6 @@
 // A book in the terms that all its copies share, with no device's ids in it. Two books are combined
 // as ledgers, and the result is written back as a book.
 import time { Date }
-import unicode
 import ./book {
   Book, Call, CallId, CallKind, Details, HouseholdId, Identity, Person, PersonId, Request, Sheet,
   Trip, has_request,
@@ -9,6 +8,7 @@ import ./book {
 import ./calendar { Week }
 import ./history { Asking, Dated, History, Home, Origin, PersonStamps, SheetStamps }
 import ./sameness { Sameness }
+import ./spelling
 
 // Something that either stands or has been undone.
 pub type Record =
@@ -101,8 +101,8 @@ pub fn Ledger.name_of(self, identity: Identity) -> Text? {
 }
 
 pub fn Ledger.person_named(self, name: Str) -> Identity? {
-  wanted = unicode.name_key(name)
-  @people.keys().first_where(it => unicode.name_key(@people[it].name.value) == wanted)
+  wanted = spelling.key(name)
+  @people.keys().first_where(it => spelling.key(@people[it].name.value) == wanted)
 }
 
 pub fn Wishes.has_request(self, maker: Identity) -> Bool { @askings.any((_, it) => it == maker) }

@@ -109,7 +109,10 @@ pub fn tidy(typed: Str) -> Text { unicode.trim(typed).words().list().join(" ") }
 
 fn objection(name: Str, person: Person?, has_agreed: Bool) -> Text? {
   if name.is_empty() { return "Give their name." }
-  if state.book.person_named(name) is some(other) and other.id != person?.id {
+
+  // An older book may have two of one name, whose other details can still be changed.
+  if name != person?.details.name
+      and state.book.people_named(name).first_where(it => it.id != person?.id) is some(other) {
     return "{other.details.name} is already in the book. If there are two, add an initial."
   }
 

@@ -9,6 +9,7 @@ import ./book { Person, Sheet, Status }
 import ./calendar { Week }
 import ./households
 import ./person_dialog { AddFriendButton, PersonDialog }
+import ./spelling
 import ./state
 import ./sundays { Sundays }
 
@@ -64,7 +65,8 @@ fn set_status(week: Week, status: Status) { state.change(book => book.set_status
 view Roll(week: Week, sheet: Sheet, on.add) {
   var search = ""
   live people = households.of(state.book.people.values()).flat_map(home => home.members)
-  live found = @people.filter(person => text_search.contains(person.details.name, @search.trim()))
+  live wanted = spelling.key(@search)
+  live found = @people.filter(it => text_search.contains(spelling.key(it.details.name), @wanted))
 
   <div class="tools">
     <input type="search" aria-label="Find a name" placeholder="Find a name" value={edit @search}/>
