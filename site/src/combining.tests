@@ -368,6 +368,39 @@ test "or he's kept in both dialogs, with his visits and his card" {
   }
 }
 
+// Returns the tablet and the phone, each with the copy that it then downloaded.
+fn begin_with_gil_added_again() -> (BrowserTab, List<u8>, BrowserTab, List<u8>) {
+  (tablet, phone) = begin()
+  ask(phone, gil)
+  remove(tablet, gil)
+  add_friend(tablet, gil)
+  tick_in_january(tablet, gil)
+  (tablet, download_copy(tablet), phone, download_copy(phone))
+}
+
+test "the request of someone who was removed and added again reaches him on either device" {
+  set_time_limit(120s)
+  (tablet, from_tablet, phone, from_phone) = begin_with_gil_added_again()
+  for (tab, file) in [(tablet, from_phone), (phone, from_tablet)] {
+    combine_file(tab, file)
+    expect homes(book_on(tab)) == [ann, "Cora Clerk", gil] and visits(book_on(tab), gil) == 4
+    expect has_asked(tab, gil) and listed(tab) == [ann]
+  }
+
+  take_back(tablet, gil)
+  combine_file(tablet, from_phone)
+  expect listed(tablet).has(gil)
+}
+
+test "if he's kept instead, the dialog asks whether the two are one person" {
+  set_time_limit(120s)
+  (_, from_tablet, phone, _) = begin_with_gil_added_again()
+  choose_file(phone, from_tablet)
+  phone.click("Keep Gil Hartman")
+  expect said(phone).has("Is Gil Hartman in this book the same person as Gil Hartman in the copy?")
+  expect phone.is_disabled("Combine the two")
+}
+
 // The two headings have the same letters, so if both are bold their widths differ only by a pixel
 // or so of kerning. A plain one is over 20 pixels narrower.
 test "the questions about removals look alike, whichever book made them" {
