@@ -1,7 +1,7 @@
 // What must hold of combining, tried on books with all that could confuse it: older changes, clocks
 // that tie, names that clash, people who are called one, and books that are replaced.
 import random
-import ./book { Book, Call, Details, Identity, Status, Trip, new_identity }
+import ./book { Book, Call, Details, Identity, Person, Status, Trip, new_identity }
 import ./combining { Answers }
 import ./devices { change, records }
 import ./helpers { today }
@@ -42,6 +42,41 @@ fn holdings(book: Book) -> List<(Identity, Text)> {
   })
 }
 
+// Returns who each request of `holder` is about, apart from its maker, if they aren't in `result`:
+// anyone who has a name that either book has for them, unless `holder` lists them as someone else.
+fn namesakes_of_askers(holder: Book, other: Book, result: Book) -> List<(Identity, Person)> {
+  same = result.history.same
+  names = [holder, other].flat_map(book => {
+    listed = book.people.map((_, it) => (same.person(it.identity), it.details.name))
+    listed + book.remembered.filter_map(it => (same.person(it.maker), try it.name))
+  })
+
+  askers = holder.askers().map(it => same.person(it))
+  names
+    .filter(((who, _)) => askers.has(who) and not result.lists(who))
+    .filter_map(((who, name)) => (who, try result.person_named(name)))
+    .filter(
+      ((_, it)) => not holder.people.any((_, one) => same.person(one.identity) == it.identity)
+    )
+}
+
+fn expect_requests_to_reach(here: Book, other: Book, result: Book) {
+  same = result.history.same
+  took_back = result.history.taken_back.map(it => same.person(it.maker))
+  namesakes = namesakes_of_askers(here, other, result) + namesakes_of_askers(other, here, result)
+  for (asker, namesake) in namesakes {
+    if result.removed.has(asker) and result.askers().has(asker) {
+      expect namesake.wants_no_contact or took_back.has(namesake.identity)
+    }
+  }
+
+  // Nobody else is given one.
+  askers = (here.askers() + other.askers()).map(it => same.person(it))
+  for _, it in result.people {
+    expect not it.wants_no_contact or askers.has(it.identity) or namesakes.any(one => one.1 == it)
+  }
+}
+
 // `deleted` is all that anyone has ever deleted by hand.
 fn combined(here: Book, other: Book, policy: Policy, deleted: [(Identity, Text)]) -> Book {
   answers = answers_by(policy, here, other)
@@ -61,6 +96,7 @@ fn combined(here: Book, other: Book, policy: Policy, deleted: [(Identity, Text)]
     expect answers.taken_back.has(asker) or result.askers().any(it => same.person(it) == asker)
   }
 
+  expect_requests_to_reach(here, other, result)
   expect Set.of(result.people.map((_, it) => it.details.name.lower_ascii())).size
     == result.people.size
   expect result.sheets.all((_, it) => it.status != :finished or not it.present.is_empty())
