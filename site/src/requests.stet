@@ -3,6 +3,7 @@
 import ./book { Identity }
 import ./history { Asking }
 import ./ledger { Ledger, Wishes }
+import ./sameness { Sameness }
 
 // Whether the copy took back this book's request, and no other of theirs holds.
 pub fn is_taken_back(ours: Wishes, theirs: Wishes, maker: Identity) -> Bool {
@@ -88,32 +89,47 @@ pub fn add_name(edit names: Map<Identity, Text?>, maker: Identity, theirs: Text?
   }
 }
 
-// As in replacing a book, an absent asker's request goes to a namesake, unless the book that was
-// remembering it lists them too.
+// As in replacing a book, the request of an asker who is absent or left out goes to a namesake,
+// unless the book that had it lists them too.
 pub fn pass_to_namesakes(edit merged: Ledger, ours: Ledger, theirs: Ledger) {
   claim identical(merged, Ledger { ..old merged, wishes: merged.wishes })
   claim every it, whose in (old merged).wishes.askings { merged.wishes.askings.get(it) == whose }
 
-  for maker, remembered_name in copy merged.wishes.absent_askers {
-    name = remembered_name else continue
-    namesake = merged.person_named(name) else continue
-    is_owed = is_waiting(ours, maker, namesake) or is_waiting(theirs, maker, namesake)
-    if not is_owed or merged.people.has(maker) { continue }
-
-    // Every device gives the same request, so that taking it back once is enough.
-    for asking in merged.wishes.askings.filter((_, it) => it == maker).keys() {
-      passed_on = Asking { maker: namesake, number: asking.number + 1 }
-      if not merged.wishes.taken_back.has(passed_on) {
-        _ = merged.wishes.askings.get_or_insert(passed_on, namesake)
-      }
+  for maker in Set.of(merged.wishes.askings.values()).filter(it => not merged.people.has(it)) {
+    // The combined book keeps no name for someone who was removed, but one of the two may have it.
+    names: List<Text?> = if merged.wishes.removed.has(maker) {
+      [ours.name_of(maker), theirs.name_of(maker)]
+    } else {
+      [merged.name_of(maker)]
     }
 
-    if namesake is not :in_sample(_) { merged.wishes.absent_askers[maker] = none }
+    for namesake in names.filter_map(it => merged.person_named(try it)) {
+      if is_owed(ours, maker, namesake) or is_owed(theirs, maker, namesake) {
+        pass_on(edit merged.wishes, maker, namesake, merged.same)
+      }
+    }
   }
 }
 
-fn is_waiting(side: Ledger, maker: Identity, namesake: Identity) -> Bool {
-  side.wishes.absent_askers.has(maker) and not side.people.has(namesake)
+fn is_owed(side: Ledger, maker: Identity, namesake: Identity) -> Bool {
+  side.wishes.has_request(maker)
+    and not side.people.has(namesake)
+    and (maker is not :in_sample(_) or namesake is :in_sample(_))
+}
+
+// Every device gives the same request, so that taking it back once is enough, even if the namesake
+// has since been called one with someone else.
+fn pass_on(edit wishes: Wishes, maker: Identity, namesake: Identity, same: Sameness) {
+  claim every it, whose in (old wishes).askings { wishes.askings.get(it) == whose }
+
+  for asking in wishes.askings.filter((_, it) => it == maker).keys() {
+    number = asking.number + 1
+    if not wishes.taken_back.any(it => it.number == number and same.person(it.maker) == namesake) {
+      _ = wishes.askings.get_or_insert(Asking { maker: namesake, number }, namesake)
+    }
+  }
+
+  if namesake is not :in_sample(_) { wishes.absent_askers[maker] = none }
 }
 
 // Remembers each asker who isn't listed, and nobody else.

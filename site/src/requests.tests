@@ -2,6 +2,8 @@ import ./book { Book }
 import ./combining { Answers }
 import ./copies
 import ./devices { add_friend, change, combine, exchange, id, person, two_devices }
+import ./helpers { today }
+import ./sample
 
 const gil = "Gil Hartman"
 
@@ -94,4 +96,51 @@ test "it doesn't go to a namesake whom the same book lists" {
   add_friend(edit tablet, 3, "Dee Moss")
   exchange(edit phone, edit tablet)
   expect not has_asked(phone, "Dee Moss")
+}
+
+fn add_again(edit book: Book, minute: Int, name: Str) {
+  change(edit book, minute, it => it.remove_person(id(it, name)))
+  add_friend(edit book, minute, name)
+}
+
+test "a request that's only remembered reaches someone who was removed and added again" {
+  var (tablet, _, phone) = with_absent_asker()
+  add_again(edit phone, 3, "Dee Moss")
+  if each(false, true) {
+    exchange(edit tablet, edit phone)
+  } else {
+    exchange(edit phone, edit tablet)
+  }
+
+  expect has_asked(tablet, "Dee Moss") and tablet.remembered.map(it => it.name) == [none]
+}
+
+test "a left-out asker's request doesn't go to a namesake whom the asker's book lists" {
+  var (tablet, phone) = two_devices()
+  set_request(edit phone, 1, gil, true)
+  add_again(edit phone, 2, gil)
+  exchange(edit tablet, edit phone)
+  expect not has_asked(tablet, gil)
+}
+
+test "nor does it go from someone in the sample to a real namesake" {
+  var tablet = sample.meeting(today), phone = copy tablet
+  expect has_asked(phone, gil)
+  add_again(edit tablet, 1, gil)
+  exchange(edit tablet, edit phone)
+  expect not has_asked(tablet, gil)
+}
+
+test "once a namesake has taken it back, being called one with another doesn't bring it back" {
+  var (tablet, phone) = two_devices()
+  var third = copy tablet
+  set_request(edit phone, 1, gil, true)
+  add_again(edit tablet, 2, gil)
+  add_again(edit third, 3, gil)
+  combine(edit tablet, phone)
+  set_request(edit tablet, 4, gil, false)
+  pair = (person(third, gil).identity, person(tablet, gil).identity)
+  combine(edit third, tablet, answers: Answers { clashes: Map.of_pairs([(pair, :one_person)]) })
+  combine(edit third, phone)
+  expect not has_asked(third, gil)
 }
