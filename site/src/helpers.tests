@@ -107,8 +107,9 @@ pub fn old_book(names: [Str], removed: Size = 0) -> Text {
 }
 
 // Saves a book as another tab would.
-pub fn store_book(tab: BrowserTab, book: Book) {
-  tab.store(:unsent, "book", `{"is_sample":false,"book":` + json.encode(book) + "}")
+pub fn store_book(tab: BrowserTab, book: Book, is_heard: Bool = true) {
+  saved = `{"is_sample":false,"book":` + json.encode(book) + "}"
+  tab.store(:unsent, "book", saved, is_heard: is_heard)
 }
 
 // Opens the page with this book already saved in the browser.
