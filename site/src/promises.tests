@@ -9,9 +9,9 @@ import ./history { Occasion }
 import ./replacing
 
 // How every question is answered.
-data Policy { keeps: Bool, confirms: Bool, makes_one: Bool, new_name: Text }
+pub data Policy { keeps: Bool, confirms: Bool, makes_one: Bool, new_name: Text }
 
-fn answers_by(policy: Policy, here: Book, other: Book) -> Answers {
+pub fn answers_by(policy: Policy, here: Book, other: Book) -> Answers {
   var answers = Answers {}
   if policy.keeps {
     answers.brought_back = other.people.keys()
@@ -104,7 +104,7 @@ fn combined(here: Book, other: Book, policy: Policy, deleted: [(Identity, Text)]
 }
 
 // Makes a change to anyone but Cora, who keeps the books in common. A call's note is `note`.
-fn make_change(edit book: Book, dice: [Int], identity: Identity, turn: Int, note: Int) {
+pub fn make_change(edit book: Book, dice: [Int], identity: Identity, turn: Int, note: Int) {
   people = book.people.values()
   (one, other) = (people[dice[1] % people.size], people[dice[2] % people.size])
   name = ["Gil", "GIL", "Dee", "Flo"][dice[3] % 4]
