@@ -12,10 +12,13 @@ import ./book { Book, PersonId }
 import ./combining { Answers }
 import ./combining_form { CombiningForm }
 import ./copies
+import ./differences
 import ./explanation { Explanation }
+import ./history { Occasion }
 import ./person_checkbox { PersonCheckbox }
 import ./questions
 import ./replacing
+import ./replacing_form { ReplacingForm }
 import ./state
 
 pub view BookScreen() at "/book" in Layout {
@@ -76,6 +79,15 @@ view OpenCopyButton() {
     none
   }
 
+  // This is apart from the other answers, so that typing a name doesn't count everything again.
+  live brought_back = @answers.brought_back
+  live counted = if @found is some(other) and not state.is_sample {
+    replaced = replacing.replace(state.book, other, @brought_back, Occasion { time: 0, number: 0 })
+    some(differences.in_replacing(state.book, replaced))
+  } else {
+    none
+  }
+
   action read(file: File) {
     restart if running
 
@@ -99,8 +111,15 @@ view OpenCopyButton() {
   }
 
   fn replace() {
-    state.restore(@found.take() else return, @answers.brought_back)
-    toasts.show("The copy is open.", kind: :success)
+    shown = copy @counted
+    if state.restore(@found.take() else return, @brought_back, shown) {
+      toasts.show("The copy is open.", kind: :success)
+    } else {
+      toasts.show(
+        "The book has just changed, so it wasn’t replaced. Open the copy again.",
+        kind: :error,
+      )
+    }
   }
 
   <uploads.FileButton accept=".json" multiple={false} on.files={for file in value { read(file) }}>
@@ -124,18 +143,22 @@ view OpenCopyButton() {
             </p>
           }
         </section>
-        <section>
+        <section class="replacing">
           <h3>"If you replace the book"</h3>
           <p>
             "The copy takes the place of all that’s here. Requests not to be contacted will be kept."
           </p>
-          if not state.is_sample {
-            <WishesLeftOut other={other} brought_back={@answers.brought_back}/>
+          if @counted is some(counted) {
+            <ReplacingForm other={other} brought_back={@brought_back} counted={counted}/>
           }
         </section>
         <footer>
           <button type="button" on.click={@found = none}>"Cancel"</button>
-          <button type="button" class.danger={@plan is none} on.click={replace()}>
+          <button
+            type="button"
+            class.danger={@plan is none or @counted?.changes_or_deletes == true}
+            on.click={replace()}
+          >
             "Replace the book"
           </button>
           <button class="primary" disabled={@plan is none or @plan?.shared_name is not none}>
@@ -160,27 +183,6 @@ view RemovedPeople(other: Book, edit brought_back: List<PersonId>) {
         </PersonCheckbox>
       }
     </fieldset>
-  }
-}
-
-view WishesLeftOut(other: Book, brought_back: [PersonId]) {
-  here = replacing.as_known_in(state.book, other)
-
-  for warning in copies.warnings(here, other, brought_back) {
-    name = warning.name
-
-    <p class="alert warning">
-      if warning.perhaps is some(earlier) {
-        "{name} asked not to be contacted. If they’re the {earlier.details.name} in this copy, mark their request again on their page."
-      } else {
-        "{name} asked not to be contacted, but this copy has nobody by that name. If they’re in it under another, mark their request again on their page."
-      }
-    </p>
-  }
-  for removed in copies.perhaps_removed_in(here, other) {
-    <p class="alert warning">
-      "{removed.details.name} is in this copy, but seems to have been removed from the book since. If so, remove them again, or they may be suggested."
-    </p>
   }
 }
 

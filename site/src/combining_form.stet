@@ -7,7 +7,7 @@ import ./person_dialog { tidy }
 import ./state
 
 pub view CombiningForm(plan: Plan, edit answers: Answers) {
-  lines = differences.between(state.book, plan.book)
+  lines = differences.between(state.book, plan.book).lines
 
   if not lines.is_empty() {
     <ul class="differences">

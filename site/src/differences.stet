@@ -1,11 +1,19 @@
-// Counts what combining would do to a book, whose people and calls keep their ids through it.
+// Counts what combining or replacing would do to a book.
 import ./book { Book, Person, PersonId, Sheet, Trip }
 import ./calendar { Week }
+import ./renumbering
 
 data Count { added: Int, changed: Int, deleted: Int }
 
-// Returns a line for each kind of thing that differs, and none if there's nothing new.
-pub fn between(was: Book, now: Book) -> List<Text> {
+// There's a line for each kind of thing that differs, and none if there's nothing new.
+pub data Differences { lines: List<Text>, changes_or_deletes: Bool }
+
+pub fn in_replacing(was: Book, now: Book) -> Differences {
+  between(was, renumbering.with_ids_of(was, now))
+}
+
+// People and calls have to have the same ids in both, as they do after combining.
+pub fn between(was: Book, now: Book) -> Differences {
   friends = count(was.people, now.people, (before, after) => is_changed(before, was, after, now))
   sundays = count(recorded(was), recorded(now), (before, after) => before != after)
   trips = count(trips_in(was), trips_in(now), (_, _) => false)
@@ -16,7 +24,11 @@ pub fn between(was: Book, now: Book) -> List<Text> {
     + trips.lines("trip", "trips")
     + calls.lines("call", "calls")
   if now.title != was.title { lines.push("The meeting’s name to change to {now.title}") }
-  lines
+  Differences {
+    lines,
+    changes_or_deletes: now.title != was.title
+      or [friends, sundays, trips, calls].any(it => it.changed + it.deleted > 0),
+  }
 }
 
 fn count<K: Key + Copy, V>(was: Map<K, V>, now: Map<K, V>, differ: fn(V, V) -> Bool) -> Count {

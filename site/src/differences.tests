@@ -7,7 +7,7 @@ import ./helpers { days_ago, today }
 fn counted(here: Book, other: Book) -> List<Text> {
   var combined = copy here
   combine(edit combined, other)
-  between(here, combined)
+  between(here, combined).lines
 }
 
 test "each kind of thing is counted as it's added, changed or deleted" {

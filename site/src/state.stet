@@ -7,6 +7,7 @@ import ./book { Book, PersonId }
 import ./calendar
 import ./care
 import ./combining { Answers }
+import ./differences { Differences }
 import ./friend { Friend }
 import ./history { Occasion }
 import ./replacing
@@ -69,11 +70,16 @@ pub fn note_change(_was: ProofOnly<Book>, _now: ProofOnly<Book>) {}
 // Puts another book in place of the one that's open.
 pub fn open(other: Book) { @saved.change(it => it = it.replaced_by(other)) }
 
-pub fn restore(found: Book, brought_back: [PersonId]) {
+// Replaces the newest saved book with a copy. Returns false, and doesn't, if that would do anything
+// but what was `counted`, as it may if this tab hasn't heard of another's change.
+pub fn restore(found: Book, brought_back: [PersonId], counted: Differences?) -> Bool {
   occasion = Occasion.now()
-  @saved.change(
-    it => it = it.replaced_by(replacing.replace(it.book, found, brought_back, occasion))
-  )
+  @saved.change(it => {
+    replaced = replacing.replace(it.book, found, brought_back, occasion)
+    if not it.is_sample and differences.in_replacing(it.book, replaced) != counted { return false }
+    it = it.replaced_by(replaced)
+    true
+  })
 }
 
 // Combines a copy with the newest saved book. Returns false if that can't be done.

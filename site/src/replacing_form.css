@@ -1,0 +1,1 @@
+li { margin: 0; }
