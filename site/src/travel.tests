@@ -1,5 +1,7 @@
 import test_tabs { css, open_tab }
-import ./helpers { visit_friend }
+import ./book { Trip }
+import ./devices { first_book, id }
+import ./helpers { days_ago, listed, open_book, visit_friend }
 
 with test_tabs
 
@@ -38,6 +40,24 @@ test "removing travel makes its Sundays count, until that's undone" {
   expect tab.texts(css(".facts .badge")) == ["Missed"]
   tab.click("Undo")
   expect tab.texts(css(".facts .badge")) == ["Traveling"]
+}
+
+test "a double click removes just that trip, and its one notice says which" {
+  set_time_limit(120s)
+  var meeting = first_book()
+  gil = id(meeting, "Gil Hartman")
+  meeting.add_trip(gil, Trip { from: days_ago(34), to: days_ago(1) })
+  meeting.add_trip(gil, Trip { from: days_ago(-61), to: days_ago(-69) })
+  tab = open_book(meeting, address: "/friends/{gil}")
+  (may, winter) = ("May 1, 2027 to May 9, 2027", "Jan 26, 2027 to Feb 28, 2027")
+
+  // With a layout, the second click lands on the row that has moved up.
+  expect tab.bounding_box("Remove the travel from {may}").height > 0.0
+  tab.double_click("Remove the travel from {may}")
+  expect tab.texts(css(".trip strong")) == [winter]
+  expect tab.count("Undo") == 1 and tab.is_visible("The travel from {may} is removed.")
+  tab.click("Undo")
+  expect tab.texts(css(".trip strong")) == [may, winter] and listed(tab) == ["Ann Reed"]
 }
 
 test "a housemate who stays home is still missed" {
