@@ -1,5 +1,8 @@
 import test_tabs { css, open_blank_tab, open_tab, wait }
-import ./helpers { clock_near_end_of, today }
+import ./book { Trip }
+import ./helpers {
+  add, call, clock_near_end_of, days_ago, open_book, small_meeting, store_book, today,
+}
 
 with test_tabs
 
@@ -47,5 +50,32 @@ test "whenever the date changes, the page has caught up two seconds later" {
     expect tab.texts(css(".eyebrow")) == ["Willow Run Friends Meeting · March 1, 2027"]
     wait(left + 2s)
     expect tab.texts(css(".eyebrow")) == ["Willow Run Friends Meeting · March 2, 2027"]
+  }
+}
+
+test "a double click on any row's × removes that row and no other" {
+  set_time_limit(240s)
+  var meeting = small_meeting()
+  ann = add(edit meeting, "Ann Lee", "xxxx....")
+  for days in [10, 20, 30] {
+    meeting.add_trip(ann, Trip { from: days_ago(days), to: days_ago(days) })
+    call(edit meeting, ann, days)
+  }
+
+  tab = open_book(meeting)
+  expect tab.bounding_box(css("main")).height > 0.0  // This gives the test a real layout.
+  for (address, row) in [
+    ("/calls", ".call"),
+    ("/friends/{ann}", ".call"),
+    ("/friends/{ann}", ".trip"),
+  ] {
+    for at in 0..3 {
+      store_book(tab, meeting)
+      tab.visit(address)
+      var rows = tab.texts(css(row))
+      tab.double_click(css("{row}:nth-child({at + 1}) button"))
+      _ = rows.remove(at)
+      expect tab.texts(css(row)) == rows and tab.count("Undo") == 1
+    }
   }
 }
