@@ -18,16 +18,16 @@ pub view Travel(person: Person) {
       <p class="hint">"Sundays spent traveling never count as absences."</p>
     }
     <ul class="entries" tabindex="-1">
-      for at, trip in person.trips.sorted_by(it => -it.from.day_number()) key at {
-        dates = "{locale.date(trip.from)} to {locale.date(trip.to)}"
-
+      // Each trip keeps its own ×, so a double click isn't taken as a press on the next one's.
+      for trip in Set.of(person.trips).keys().sorted_by(it => -it.from.day_number()) key trip {
         <li class="trip">
           <div>
-            <strong>{dates}</strong> if not trip.note.is_empty() { <small>{trip.note}</small> }
+            <strong>{dates(trip)}</strong>
+            if not trip.note.is_empty() { <small>{trip.note}</small> }
           </div>
           <button
             class="ghost icon"
-            aria-label="Remove the travel from {dates}"
+            aria-label="Remove the travel from {dates(trip)}"
             on.click={remove(person.id, trip)}
           >
             <Icon name={icons.x}/>
@@ -41,6 +41,8 @@ pub view Travel(person: Person) {
     }
   </section>
 }
+
+fn dates(trip: Trip) -> Text { "{locale.date(trip.from)} to {locale.date(trip.to)}" }
 
 view TripDialog(person: Person, on.close) {
   var from: Date? = state.today
@@ -94,7 +96,7 @@ action remove(id: PersonId, trip: Trip) {
   overlap if running
 
   state.change(book => book.remove_trip(id, trip))
-  if await questions.offer_undo("The travel is removed.") {
+  if await questions.offer_undo("The travel from {dates(trip)} is removed.") {
     state.change(book => book.add_trip(id, trip))
   }
 }

@@ -1,5 +1,6 @@
+import json
 import test_tabs { css, open_tab }
-import ./book { Trip }
+import ./book { Book, Trip }
 import ./devices { first_book, id }
 import ./helpers { days_ago, listed, open_book, visit_friend }
 
@@ -58,6 +59,17 @@ test "a double click removes just that trip, and its one notice says which" {
   expect tab.count("Undo") == 1 and tab.is_visible("The travel from {may} is removed.")
   tab.click("Undo")
   expect tab.texts(css(".trip strong")) == [may, winter] and listed(tab) == ["Ann Reed"]
+}
+
+test "a trip that a mended file has twice is shown once" {
+  var meeting = first_book()
+  gil = id(meeting, "Gil Hartman")
+  for note in ["Ohio", "Iowa"] {
+    meeting.add_trip(gil, Trip { from: days_ago(9), to: days_ago(1), note })
+  }
+
+  mended = json.decode<Book>(json.encode(meeting).replace("Iowa", "Ohio"))
+  expect open_book(mended, address: "/friends/{gil}").texts(css(".trip small")) == ["Ohio"]
 }
 
 test "a housemate who stays home is still missed" {
