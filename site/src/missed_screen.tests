@@ -1,5 +1,7 @@
 import test_tabs { css, open_tab }
-import ./helpers { add, open_book, small_meeting }
+import ./book { Book }
+import ./calendar
+import ./helpers { add, open_book, small_meeting, today }
 
 with test_tabs
 
@@ -61,4 +63,18 @@ test "a number that's typed in can be dialed from the list" {
   tab.type("Phone", "610-555-0199")
   for step in ["Save", "Missed"] { tab.click(step) }
   expect tab.attribute("610-555-0199", "href") == "tel:610-555-0199"
+}
+
+test "a monthly friend who is away every winter isn't listed in her fifth" {
+  sundays = calendar.weeks_ending(calendar.week_of(today), 261).map(it => calendar.sunday(it))
+  expect "{sundays[0]}" == "2022-03-06"
+  var book = Book("Test Meeting")
+  _ = add(edit book, "Cora Clerk", "x".repeat(261))
+  line = sundays.map(it => if it.day <= 7 and it.month >= 3 { "x" } else { "." }).join("")
+  mo = add(edit book, "Mo Lake", line)
+  tab = open_book(book)
+  expect tab.texts(css("h1")) == ["There’s nobody to call just now"]
+  tab.visit("/friends/{mo}")
+  expect tab.texts(css(".facts .badge")) == ["Away for the season"]
+  expect tab.has_text(css(".reason"), "Last with us on December 6")
 }

@@ -146,6 +146,18 @@ test "someone who comes monthly can have a season too" {
   expect rhythm.season is not none and rhythm.pace == :monthly and rhythm.usual_gap == 3
 }
 
+// Writes three runs of this many visits, each `gap` meetings apart, with `away` missed between
+// runs.
+fn three_runs(visits: Size, gap: Size, away: Size) -> Text {
+  List.filled(3, with_gaps(List.filled(visits - 1, gap))).join(".".repeat(away))
+}
+
+test "a season takes six weeks, and twice the gap that they mostly leave, plus three" {
+  (fay, hal, ivy) = (three_runs(11, 3, 11), three_runs(23, 1, 7), three_runs(12, 3, 7))
+  expect [fay, hal, ivy].map(it => absences_until_noticed(it)) == [22, 14, 9]
+  expect rhythm_of(ivy).season is none
+}
+
 test "within a year, weeks that don't count change nothing that's learned" (drawn: List<Mark>) {
   marks = drawn[..min(drawn.size, 50)]
   counted = marks.filter(mark => mark is :present | :absent)
