@@ -158,6 +158,18 @@ test "a season takes six weeks, and twice the gap that they mostly leave, plus t
   expect rhythm_of(ivy).season is none
 }
 
+// This doesn't say what makes a season. Either the time away is one, or it isn't unusual for them.
+test "whatever their pace, the same six weeks or more away each year are no cause for a call" {
+  for gap in 0..13 {
+    for visits in 3..=46 {
+      at_home = with_gaps(List.filled(visits - 1, gap))
+      if not (6 <= 52 - at_home.size <= 40) { continue }
+      years = read_marks(at_home.pad_end(52, fill: '.').repeat(5))
+      for weeks in 105..=years.size { expect learn(years[..weeks])?.is_broken() == false }
+    }
+  }
+}
+
 test "within a year, weeks that don't count change nothing that's learned" (drawn: List<Mark>) {
   marks = drawn[..min(drawn.size, 50)]
   counted = marks.filter(mark => mark is :present | :absent)
