@@ -96,11 +96,13 @@ spec fn time_away(marks: [Mark], gap: Gap) -> Int {
   range_list(gap.from, gap.to).count(at => was_away(marks, at))
 }
 
-// They were away in `spell` for at least twice as long as in most of their gaps, plus six weeks.
+// They were away in `spell` for at least six weeks, and at least twice as long as in most of their
+// gaps, plus three.
 spec fn is_long_spell(marks: [Mark], spell: Gap) -> Bool {
   gaps = attendance.gaps(marks)
   attendance.is_gap(spell, marks)
-    and gaps.count(gap => 2 * time_away(marks, gap) + 6 <= time_away(marks, spell)) > gaps.size / 2
+    and time_away(marks, spell) >= 6
+    and gaps.count(gap => 2 * time_away(marks, gap) + 3 <= time_away(marks, spell)) > gaps.size / 2
 }
 
 // Without its grace, `season` is inside `spell`, once it's moved back by this many years.
@@ -124,13 +126,13 @@ fn long_spells(marks: [Mark]) -> List<Gap> {
   prove lengths.count(length => length <= typical) > gaps.size / 2
   prove gaps.map(gap => time_away(marks, gap)).count(length => length <= typical) > gaps.size / 2
   prove every spell in gaps {
-    if time_away(marks, spell) >= 2 * typical + 6 { is_long_spell(marks, spell) }
+    if time_away(marks, spell) >= max(6, 2 * typical + 3) { is_long_spell(marks, spell) }
   } by {
-    prove gaps.count(gap => 2 * time_away(marks, gap) + 6 <= time_away(marks, spell))
+    prove gaps.count(gap => 2 * time_away(marks, gap) + 3 <= time_away(marks, spell))
       >= gaps.count(gap => time_away(marks, gap) <= typical)
   }
 
-  gaps.filter(gap => weeks_away(marks, gap) >= 2 * typical + least_overlap)
+  gaps.filter(gap => weeks_away(marks, gap) >= max(least_overlap, 2 * typical + 3))
 }
 
 fn weeks_away(marks: [Mark], gap: Gap) -> Size {

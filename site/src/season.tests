@@ -122,7 +122,7 @@ fn possible_seasons(marks: [Mark]) -> List<(Int, Int)> {
   }
 
   if lengths.is_empty() { return [] }
-  long = 2 * lengths.sorted()[lengths.size / 2] + 6
+  long = max(6, 2 * lengths.sorted()[lengths.size / 2] + 3)
 
   // For each week of a long spell, this has the visit that ended it.
   var ends = Map<Int, Int>()
