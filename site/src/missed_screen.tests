@@ -78,3 +78,30 @@ test "a monthly friend who is away every winter isn't listed in her fifth" {
   expect tab.texts(css(".facts .badge")) == ["Away for the season"]
   expect tab.has_text(css(".reason"), "Last with us on December 6")
 }
+
+test "a shared card shortens names only where that leaves them plain" {
+  (first, second, heading, labels) = each(
+    (
+      "Maria de la Cruz",
+      "José de la Cruz",
+      "Maria de la Cruz and José de la Cruz",
+      "Maria de la Cruz: José de la Cruz:",
+    ),
+    (
+      "John Smith Sr.",
+      "John Smith Jr.",
+      "John Smith Sr. and John Smith Jr.",
+      "John Smith Sr.: John Smith Jr.:",
+    ),
+    ("John Smith", "John Reed", "John Smith and John Reed", "John Smith: John Reed:"),
+    ("Ruth Pemberton", "Amos Pemberton", "Ruth and Amos Pemberton", "Ruth: Amos:"),
+    ("Ann Lee", "Ben Ray", "Ann Lee and Ben Ray", "Ann: Ben:"),
+  )
+  var book = small_meeting()
+  for name in [first, second] { _ = add(edit book, name, "xxxx...", home: 1) }
+  tab = open_book(book)
+  expect tab.texts(css(".suggestion h2")) == [heading]
+  expect tab.texts(css(".reason strong")).join(" ") == labels
+  tab.click("Record a call to {heading}")
+  expect tab.texts(css("dialog h2")) == ["A call to {heading}"]
+}
