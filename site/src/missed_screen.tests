@@ -1,7 +1,7 @@
-import test_tabs { css, open_tab }
+import test_tabs { BrowserTab, css, open_tab }
 import ./book { Book }
 import ./calendar
-import ./helpers { add, open_book, small_meeting, today }
+import ./helpers { add, open_book, small_meeting, store_book, today }
 
 with test_tabs
 
@@ -104,4 +104,48 @@ test "a shared card shortens names only where that leaves them plain" {
   expect tab.texts(css(".reason strong")).join(" ") == labels
   tab.click("Record a call to {heading}")
   expect tab.texts(css("dialog h2")) == ["A call to {heading}"]
+}
+
+// Each name is given with its two words, in one spelling, if it has just two.
+const awkward_names: List<(Text, (Text, Text)?)> = [
+  ("Cher", none),
+  ("Mary Ann Reed", none),
+  ("Mary\u{a0}Beth Reed", none),
+  ("Tom van Dyke", none),
+  ("Ann Dyke", ("ann", "dyke")),
+  ("Ann Reed", ("ann", "reed")),
+  ("ANN O'Neil", ("ann", "o'neil")),
+  ("Sam\u{a0}Reed", ("sam", "reed")),
+  ("D'Arcy Reed", ("d'arcy", "reed")),
+  ("D’Arcy O’Neil", ("d'arcy", "o'neil")),
+]
+
+fn expect_plain_names(tab: BrowserTab, home: [(Text, (Text, Text)?)]) {
+  var book = small_meeting()
+  for (name, _) in home { _ = add(edit book, name, "xxxx...", home: 1) }
+  store_book(tab, book)
+  names = home.map(it => it.0.replace("\u{a0}", " "))
+  parts = home.filter_map(it => it.1)
+  can_shorten = Set.of(parts.map(it => it.0)).size == home.size
+  labels = names.map(it => "{if can_shorten { it.cut(' ').0 } else { it }}:")
+  expect tab.texts(css(".reason strong")).map(it => it.replace("\u{a0}", " ")) == labels
+
+  // Only a last name that they all have may be left out, and it's then said at the end.
+  heading = tab.texts(css(".suggestion h2"))[0].replace("\u{a0}", " ")
+  is_short = can_shorten and parts.all(it => it.1 == parts[0].1)
+  for at, name in names {
+    expect heading.contains(name) == (not is_short or at == names.size - 1)
+    expect heading.contains(name.cut(' ').0)
+  }
+}
+
+test "whoever shares a card, each can be told apart, and their whole name read from it" {
+  set_time_limit(120s)
+  tab = open_book(small_meeting())
+  for at, one in awkward_names {
+    for later, other in awkward_names[at + 1..] {
+      expect_plain_names(tab, [one, other])
+      for third in awkward_names[at + later + 2..] { expect_plain_names(tab, [other, third, one]) }
+    }
+  }
 }
