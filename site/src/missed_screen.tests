@@ -149,3 +149,14 @@ test "whoever shares a card, each can be told apart, and their whole name read f
     }
   }
 }
+
+test "whole names on a shared card fit a phone" {
+  var book = small_meeting()
+  for name in ["Maria de la {"Cruz".repeat(12)}", "José de la Cruz"] {
+    _ = add(edit book, name, "xxxx...", home: 1)
+  }
+
+  tab = open_book(book)
+  tab.resize(320, 640)
+  expect tab.count(css(".reason strong")) == 2 and not tab.overflows_horizontally(css("html"))
+}

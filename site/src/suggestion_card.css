@@ -2,6 +2,7 @@
 h2 { font-size: 1.55rem; }
 
 .absence { display: grid; grid-template-columns: 1fr auto; gap: 0.6rem 1.5rem; align-items: start; }
+.reason { overflow-wrap: anywhere; }
 .year { display: grid; grid-column: 1 / -1; gap: 0.25rem; text-decoration: none; }
 .phone { display: inline-flex; gap: 0.4rem; align-items: center; white-space: nowrap; text-decoration: none; }
 

@@ -11,13 +11,15 @@ import ./ticks
 import ./words
 
 pub view SuggestionCard(suggestion: Suggestion, on.record) {
-  live names = words.names(suggestion.missed.map(it => it.person.details.name))
+  live whole_names = suggestion.missed.map(it => it.person.details.name)
+  live names = words.names(@whole_names)
+  live labels = words.labels(@whole_names)
   live has_private_member = state.book.members(suggestion.household).any(it => it.wants_no_contact)
 
   <article class="card suggestion">
     <h2>{@names}</h2>
-    for friend in suggestion.missed key friend.person.id {
-      <Absence friend={friend} shows_name={suggestion.missed.size > 1}/>
+    for at, friend in suggestion.missed key friend.person.id {
+      <Absence friend={friend} label={if @labels.size > 1 { @labels.get(at) } else { none }}/>
     }
     <HousemateNumber people={suggestion.missed.map(it => it.person)}/>
     if @has_private_member {
@@ -34,13 +36,13 @@ pub view SuggestionCard(suggestion: Suggestion, on.record) {
   </article>
 }
 
-view Absence(friend: Friend, shows_name: Bool) {
+view Absence(friend: Friend, label: Text?) {
   phone = friend.person.details.phone
   weeks = ticks.past_year(state.this_week)
 
   <div class="absence">
     <p class="reason">
-      if shows_name { <strong>"{words.first_name(friend.name())}: "</strong> }
+      if label is some(name) { <strong>"{name}: "</strong> }
       "{words.habit(friend)} {words.absence(friend, state.today)}"
     </p>
     if not phone.is_empty() {
