@@ -10,7 +10,7 @@ import ./namesakes { Choice, Clash, Pair }
 import ./older
 import ./removals
 import ./requests
-import ./sameness
+import ./sameness { Sameness }
 
 pub data Answers {
   // Those who are to stay though they were removed: from this book, by their ids in the copy, and
@@ -62,6 +62,18 @@ pub fn plan(here: Book, other: Book, answers: Answers, now: Stamp) -> Plan {
     }
   }
 
+  // So does whoever has one in the copy, unless one of the books says that they took a request
+  // back.
+  claim every asker: Identity {
+    if has_request(other, asker) {
+      every _, it in result.book.people {
+        it.identity != result.book.history.same.person(asker)
+          or it.wants_no_contact
+          or has_taken_back(here, other, result.book.history.same, it.identity)
+      }
+    }
+  }
+
   var (ours, theirs) = ledgers(here, other)
   same = copy ours.same
   var merged = merging.merge(ours, theirs)
@@ -82,6 +94,7 @@ pub fn plan(here: Book, other: Book, answers: Answers, now: Stamp) -> Plan {
   // The rest comes after that, since someone may now have another's calls and requests too.
   older.join_calls(edit merged.same, ours, theirs)
   prove ledger.has_requests_of(ours.wishes, here, merged.same)
+  prove ledger.has_requests_of(theirs.wishes, other, merged.same)
   if merged.same != same {
     (ours, theirs) = (collapsed(ours, merged.same), collapsed(theirs, merged.same))
     merged = collapsed(merged, merged.same)
@@ -91,7 +104,23 @@ pub fn plan(here: Book, other: Book, answers: Answers, now: Stamp) -> Plan {
     if has_request(here, asker) { ours.wishes.has_request(merged.same.person(asker)) }
   }
 
+  prove every it, whose in ours.wishes.askings { whose == merged.same.person(it.maker) }
+  prove every it, whose in theirs.wishes.askings { whose == merged.same.person(it.maker) }
+  prove ledger.has_requests_of(theirs.wishes, other, merged.same)
+  prove every it in ours.wishes.taken_back { here.history.taken_back.has(it) }
+  prove every it in theirs.wishes.taken_back { other.history.taken_back.has(it) }
   merged.wishes = requests.merge(ours.wishes, theirs.wishes, answers.taken_back)
+  prove every it, whose in theirs.wishes.askings {
+    merged.wishes.askings.get(it) == whose or has_taken_back(here, other, merged.same, whose)
+  }
+
+  prove every asker: Identity {
+    who = merged.same.person(asker)
+    if has_request(other, asker) {
+      merged.wishes.has_request(who) or has_taken_back(here, other, merged.same, who)
+    }
+  }
+
   taken_back = take_backs(ours, theirs, merged)
   removals.leave_out(edit merged, left_out)
   requests.pass_to_namesakes(edit merged, ours, theirs)
@@ -102,8 +131,20 @@ pub fn plan(here: Book, other: Book, answers: Answers, now: Stamp) -> Plan {
     if ours.wishes.has_request(it) { merged.wishes.has_request(it) or answers.taken_back.has(it) }
   }
 
+  prove every asker: Identity {
+    who = merged.same.person(asker)
+    if has_request(other, asker) {
+      merged.wishes.has_request(who) or has_taken_back(here, other, merged.same, who)
+    }
+  }
+
   shared_name = namesakes.clashes(merged, ours, left_out).first()?.first.name
   Plan { book: merged.to_book(here), removed_there, taken_back, clashes, shared_name }
+}
+
+spec fn has_taken_back(here: Book, other: Book, same: Sameness, who: Identity) -> Bool {
+  (any it in here.history.taken_back { same.person(it.maker) == who })
+    or (any it in other.history.taken_back { same.person(it.maker) == who })
 }
 
 // The harm that the rule for requests is there to prevent.
@@ -115,11 +156,15 @@ pub proof fn combining_gets_no_asker_suggested(
   asker: Identity,
   today: Date,
 ) {
-  require has_request(here, asker)
+  require has_request(here, asker) or has_request(other, asker)
   claim if plan(here, other, answers, now) returns planned
       and care.review(planned.book, today) returns review {
     who = planned.book.history.same.person(asker)
-    answers.taken_back.has(who)
+    (if has_request(here, asker) {
+      answers.taken_back.has(who)
+    } else {
+      has_taken_back(here, other, planned.book.history.same, who)
+    })
       or (every suggestion in review.suggestions {
         (every it in suggestion.missed { it.person.identity != who })
           and suggestion.caller?.person.identity != who
@@ -131,6 +176,11 @@ pub proof fn combining_gets_no_asker_suggested(
 fn ledgers(here: Book, other: Book) -> (Ledger, Ledger) {
   claim ledger.has_requests_of(result.0.wishes, here, result.0.same)
     and merging.is_collapsed(result.0)
+  claim ledger.has_requests_of(result.1.wishes, other, result.0.same)
+    and merging.is_collapsed(result.1)
+    and identical(result.1.same, result.0.same)
+  claim every it in result.0.wishes.taken_back { here.history.taken_back.has(it) }
+  claim every it in result.1.wishes.taken_back { other.history.taken_back.has(it) }
 
   var same = here.history.same.union(other.history.same)
   (ours, theirs) = (collapsed(ledger.of(here), same), collapsed(ledger.of(other), same))

@@ -78,6 +78,7 @@ pub fn SheetStamps.is_finished(self, sheet: Sheet) -> Bool {
 // Returns a book's history, with an entry for each older household, call and request.
 pub fn completed(book: Book) -> History {
   claim identical(result.same, book.history.same)
+  claim every it in result.taken_back { book.history.taken_back.has(it) }
   claim every maker: Identity {
     if book.askers().has(maker) {
       any it in result.askings { result.same.person(it.maker) == result.same.person(maker) }

@@ -118,6 +118,7 @@ pub spec fn has_requests_of(wishes: Wishes, book: Book, same: Sameness) -> Bool 
 
 pub fn of(book: Book) -> Ledger {
   claim has_requests_of(result.wishes, book, book.history.same)
+  claim every it in result.wishes.taken_back { book.history.taken_back.has(it) }
 
   past = history.completed(book)
   people = book.people.values()

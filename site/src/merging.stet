@@ -181,6 +181,7 @@ fn add_call(edit calls: Map<Origin, SharedCall>, origin: Origin, theirs: SharedC
 // them.
 pub fn collapsed(whole: Ledger, same: Sameness) -> Ledger {
   claim identical(result.same, same) and is_collapsed(result)
+  claim identical(result.wishes.taken_back, whole.wishes.taken_back)
   claim every it: Asking {
     result.wishes.askings.has(it) == whole.wishes.askings.has(it)
   }

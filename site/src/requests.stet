@@ -53,6 +53,12 @@ pub fn merge(ours: Wishes, theirs: Wishes, confirmed: [Identity]) -> Wishes {
     }
   }
 
+  claim every asking, maker in theirs.askings {
+    if not ours.taken_back.has(asking) and not theirs.taken_back.has(asking) {
+      result.askings.get(asking) == (ours.askings.get(asking) else maker)
+    }
+  }
+
   claim every asking in ours.taken_back {
     ours.askings.has(asking) or not result.askings.has(asking)
   }

@@ -26,11 +26,14 @@ pub spec fn keeps_together(was: Sameness, now: Sameness) -> Bool {
 
 // Returns all that either knows.
 pub fn Sameness.union(self, other: Sameness) -> Sameness {
-  claim keeps_together(self, result)
+  claim keeps_together(self, result) and keeps_together(other, result)
 
   var both = copy self
   for alias, identity in other.people {
     invariant keeps_together(self, both)
+    invariant every it, whom in other.people {
+      _rest.has(it) or both.person(it) == both.person(whom)
+    }
 
     both.join_people(identity, alias)
   }

@@ -28,8 +28,8 @@ fn initial(word: Str) -> Text {
   ""
 }
 
-// Names can be shortened only if each is two words, and no two have the same first word. If so, this
-// returns each one's first name and last name.
+// Names can be shortened only if each is two words, and no two have the same first word. If so,
+// this returns each one's first name and last name.
 fn in_parts(people: [Text]) -> List<(Text, Text)>? {
   var parts = List<(Text, Text)>(), first_names = Set<Text>()
   for name in people {
