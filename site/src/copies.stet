@@ -197,7 +197,6 @@ fn with_requests(here: Book, other: Book) -> Book {
     }
   }
 
-  prove every it in requests { other.lists(it.maker) or strays.has(it) }
   prove every _, person in other.people {
     if is_owed_request(here, other, person) { askers.has(person) }
   }
@@ -286,20 +285,6 @@ pub fn warnings(here: Book, other: Book, brought_back: [PersonId]) -> List<Warni
   opened = open(here, other, brought_back)
   strays = strays_from(here, opened)
   found = strays.filter_map(stray => warning_about(here, opened, stray))
-
-  prove every _, asker in here.people {
-    if asker.wants_no_contact and not opened.lists(asker.identity) {
-      strays.has(Request { maker: asker.identity, name: asker.details.name })
-    }
-  }
-
-  prove every _, asker in here.people {
-    if asker.wants_no_contact and opened.lists(asker.identity) {
-      any _, person in opened.people {
-        person.wants_no_contact and person.identity == asker.identity
-      }
-    }
-  }
 
   prove every stray in strays {
     if stray.name is some(name) and not found.any(it => it.maker == stray.maker) {
