@@ -1,5 +1,7 @@
 # Reviews
 
+Since these were written, the first review's bugs 4 and 5 and both of the second's have been fixed, and the second's question 1 has been answered: replacing now counts what it would erase. The rest still stand.
+
 ## January 9, 2027, of commit 4c81b7c
 
 ### What was tried
