@@ -1,5 +1,7 @@
 import test_tabs { BrowserTab, css, open_tab }
-import ./helpers { add, choose_file, download_copy, open_book, small_meeting, visit_friend }
+import ./helpers {
+  add, cards, choose_file, download_copy, open_book, request, small_meeting, visit_friend,
+}
 
 with test_tabs
 
@@ -16,11 +18,11 @@ test "an older copy doesn't undo a request for no contact" {
   tab = open_tab("/")
   saved = download_copy(tab)
   visit_friend(tab, "Theo Okafor")
-  tab.click("Has asked not to be contacted")
+  tab.click(request)
   choose_file(tab, saved)
   tab.click("Replace the book")
   tab.click("Missed")
-  expect tab.texts(css(".suggestion h2")) == ["Ruth and Amos Pemberton", "June Satterthwaite"]
+  expect cards(tab) == ["Ruth and Amos Pemberton", "June Satterthwaite"]
 }
 
 // Takes a copy, and then has Theo ask for no contact under this name. Returns with the copy chosen.
@@ -33,7 +35,7 @@ fn choose_copy_from_before(new_name: Str) -> BrowserTab {
   tab.click("Change details")
   tab.type("Name", new_name)
   tab.click("Save")
-  tab.click("Has asked not to be contacted")
+  tab.click(request)
   choose_file(tab, saved)
   tab
 }
@@ -56,7 +58,7 @@ test "a copy keeps its own requests, and the sample's aren't warned about" {
   expect phone.count(css("dialog .alert")) == 0
   phone.click("Replace the book")
   phone.visit("/friends/{ann}")
-  expect phone.is_checked("Has asked not to be contacted")
+  expect phone.is_checked(request)
 }
 
 test "a file that isn't a book, or a copy that's declined, changes nothing" {

@@ -1,21 +1,19 @@
 import test_tabs { BrowserTab, css, open_tab, wait }
-import ./helpers { clock_near_end_of, today, visit_friend }
+import ./helpers { cards, clock_near_end_of, request, today, visit_friend }
 
 with test_tabs
 
 const pembertons = "Ruth and Amos Pemberton"
-
-fn listed(tab: BrowserTab) -> List<Text> { tab.texts(css(".suggestion h2")) }
 
 test "a call takes a household off the list, and Undo puts it back" {
   tab = open_tab("/")
   tab.click("Record a call to {pembertons}")
   expect tab.is_visible("If they stay away, they won’t be suggested for 6 weeks from that day.")
   tab.click("Save the call")
-  expect listed(tab) == ["Theo Okafor", "June Satterthwaite"]
+  expect cards(tab) == ["Theo Okafor", "June Satterthwaite"]
   expect tab.is_focused(css(".suggestions"))
   tab.click("Undo")
-  expect listed(tab) == [pembertons, "Theo Okafor", "June Satterthwaite"]
+  expect cards(tab) == [pembertons, "Theo Okafor", "June Satterthwaite"]
 }
 
 test "after a message, they come back in a week, at the end, with whoever left it"
@@ -27,11 +25,11 @@ test "after a message, they come back in a week, at the end, with whoever left i
   tab.type("What happened", "Left a message")
   expect tab.is_visible("If they stay away, they won’t be suggested for 1 week from that day.")
   tab.click("Save the call")
-  expect not listed(tab).has(pembertons)
+  expect not cards(tab).has(pembertons)
 
   // The page is left open past midnight.
   wait(62s)
-  expect listed(tab) == ["Theo Okafor", "June Satterthwaite", pembertons]
+  expect cards(tab) == ["Theo Okafor", "June Satterthwaite", pembertons]
   expect tab.texts(css(".caller strong")).last() == "Lucía Ferrer might call"
   expect tab.texts(css(".caller small")).last() == "Was last in touch on February 23"
 }
@@ -44,7 +42,7 @@ test "a request for no contact outlasts the call's rest, and covers only who mad
   tab.click("Save the call")
   expect not tab.is_visible("Undo")
   tab.reload()
-  expect listed(tab) == ["Theo Okafor", "June Satterthwaite", "Ruth Pemberton"]
+  expect cards(tab) == ["Theo Okafor", "June Satterthwaite", "Ruth Pemberton"]
 }
 
 test "a call needs a day that has come, and a canceled form leaves nothing behind" {
@@ -73,5 +71,5 @@ test "a call that's half written stays when its household leaves the list" {
   tab.click("Save the call")
   visit_friend(tab, "Theo Okafor")
   expect tab.is_visible("He would rather we didn’t call.")
-  expect tab.is_checked("Has asked not to be contacted")
+  expect tab.is_checked(request)
 }

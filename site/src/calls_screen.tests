@@ -1,5 +1,5 @@
 import test_tabs { css, open_tab }
-import ./helpers { open_book, small_meeting, visit_friend }
+import ./helpers { cards, open_book, small_meeting, visit_friend }
 
 with test_tabs
 
@@ -30,9 +30,9 @@ test "removing a call puts its household back on the list, until that's undone" 
   tab = open_tab("/calls")
   tab.click("Remove the call to Walter Brinton on Feb 17, 2027")
   tab.click("Missed")
-  expect tab.texts(css(".suggestion h2")).has("Walter Brinton")
+  expect cards(tab).has("Walter Brinton")
   tab.click("Undo")
-  expect not tab.texts(css(".suggestion h2")).has("Walter Brinton")
+  expect not cards(tab).has("Walter Brinton")
 }
 
 test "no call is offered for someone who asked for no contact" {

@@ -6,14 +6,14 @@ const always = "xxxxxxxxxx"
 const gone = "xxxxxx...."
 
 // Writes each suggestion as its people, and then its caller.
-fn listed(book: Book) -> List<Text> {
+fn suggested(book: Book) -> List<Text> {
   review(book, today).suggestions.map(suggestion => {
     names = suggestion.missed.map(it => "{it.name()}").join(" & ")
     "{names}: {suggestion.caller?.person.details.name else "nobody"}"
   })
 }
 
-expect listed(Book("Empty")).is_empty()
+expect suggested(Book("Empty")).is_empty()
 
 test "a household is listed once, with just the members who are missed" {
   var book = small_meeting()
@@ -21,7 +21,7 @@ test "a household is listed once, with just the members who are missed" {
   _ = add(edit book, "Dot", gone)
   _ = add(edit book, "Ben", gone, home: 1)
   _ = add(edit book, "Cy", always, home: 1)
-  expect listed(book) == ["Ann & Ben: nobody", "Dot: nobody"]
+  expect suggested(book) == ["Ann & Ben: nobody", "Dot: nobody"]
 }
 
 test "someone who asked for no contact isn't listed after ten years, though a housemate is" {
@@ -29,9 +29,9 @@ test "someone who asked for no contact isn't listed after ten years, though a ho
   _ = add(edit book, "Cora", "x".repeat(530))
   ann = add(edit book, "Ann", "xxxxxx" + ".".repeat(520), home: 1)
   _ = add(edit book, "Ben", gone, home: 1)
-  expect listed(book) == ["Ann & Ben: nobody"]
+  expect suggested(book) == ["Ann & Ben: nobody"]
   book.set_no_contact(ann, true)
-  expect listed(book) == ["Ben: nobody"]
+  expect suggested(book) == ["Ben: nobody"]
 }
 
 test "the most unusual absence comes first, and someone who has had a call comes last" {
@@ -40,7 +40,7 @@ test "the most unusual absence comes first, and someone who has had a call comes
   _ = add(edit book, "Monthly", "x...x...x..........")
   _ = add(edit book, "Weekly", gone)
   call(edit book, called, 60)
-  expect listed(book) == ["Weekly: nobody", "Monthly: nobody", "Called: nobody"]
+  expect suggested(book) == ["Weekly: nobody", "Monthly: nobody", "Called: nobody"]
 }
 
 test "the caller is whoever was last in touch, as long as they're able to call" {
@@ -53,13 +53,13 @@ test "the caller is whoever was last in touch, as long as they're able to call" 
   call(edit book, housemate, 100, caller: later)
   call(edit book, ann, 200, caller: earlier)
   call(edit book, ann, 50, caller: housemate)
-  expect listed(book) == ["Ann: Later"]
+  expect suggested(book) == ["Ann: Later"]
 
   book.add_trip(later, Trip { from: today, to: today })
-  expect listed(book) == ["Ann: Earlier"]
+  expect suggested(book) == ["Ann: Earlier"]
 
   book.set_no_contact(earlier, true)
-  expect listed(book) == ["Ann: New"]
+  expect suggested(book) == ["Ann: New"]
 }
 
 test "a caller who has been in touch twice is judged by their latest call" {
@@ -71,7 +71,7 @@ test "a caller who has been in touch twice is judged by their latest call" {
     call(edit book, ann, days, caller: caller)
   }
 
-  expect listed(book) == ["Ann: Twice"]
+  expect suggested(book) == ["Ann: Twice"]
 }
 
 test "households that nobody has called are shared out, starting with who has called least" {
@@ -81,7 +81,7 @@ test "households that nobody has called are shared out, starting with who has ca
   call(edit book, free, 30, caller: busy)
   _ = add(edit book, "Ann", gone, is_on_committee: true)
   for name in ["Ben", "Cy"] { _ = add(edit book, name, gone) }
-  expect listed(book) == ["Ann: Free", "Ben: Busy", "Cy: Free"]
+  expect suggested(book) == ["Ann: Free", "Ben: Busy", "Cy: Free"]
 }
 
 type Name = ann | ben | cy | dot

@@ -2,42 +2,19 @@
 import clock { FakeClock }
 import json
 import test_tabs { BrowserTab, css, open_tab, wait }
-import ./devices { first_book, homes, records, visits }
+import ./devices { homes, records, visits }
 import ./helpers {
-  ask, choose_file, download_copy, has_asked, listed, remove, rename, take_back, visit_friend,
+  add_friend, ann, ask, book_on, choose_file, device, download_copy, edit_friend, first_book, gil,
+  has_asked, listed, on_sunday, press, remove, rename, take_back, visit_friend,
 }
 
 with test_tabs
 
-const gil = "Gil Hartman"
-const ann = "Ann Reed"
 const nothing_new = "There’s nothing new in this copy."
-
-// Opens a device on this book, as the version from before combining saved it.
-fn device(name: Str, meeting: Book) -> BrowserTab {
-  older = json.encode(meeting).cut_text(`,"history":`).0
-  tab = open_tab("/", browser: name)
-  saved = `{"is_sample":false,"book":` + older + `,"next_id":` + "{meeting.unused_id()}}}"
-  tab.store(:unsent, "book", saved)
-  tab.reload()
-  tab
-}
 
 fn begin() -> (BrowserTab, BrowserTab) {
   meeting = first_book()
   (device("tablet", meeting), device("phone", meeting))
-}
-
-fn book_on(tab: BrowserTab) -> Book { json.decode<Book>(download_copy(tab)) }
-
-fn press(tab: BrowserTab, steps: [Str]) {
-  wait(1m)
-  for step in steps { tab.click(step) }
-}
-
-fn on_sunday(tab: BrowserTab, day: Str, steps: [Str]) {
-  tab.visit("/attendance?sunday=2027-02-{day}")
-  press(tab, steps)
 }
 
 fn record_talk(tab: BrowserTab) {
@@ -45,22 +22,6 @@ fn record_talk(tab: BrowserTab) {
   tab.click("Record a call")
   tab.type("Note", "Hip is mending")
   press(tab, ["Save the call"])
-}
-
-fn edit_friend(tab: BrowserTab, name: Str, field: Str, typed: Str) {
-  visit_friend(tab, name)
-  tab.click("Change details")
-  tab.type(field, typed)
-  press(tab, ["Save"])
-}
-
-fn add_friend(tab: BrowserTab, name: Str, lives_with: Str? = none, phone: Str = "") {
-  tab.visit("/friends")
-  for step in ["Add a friend", "Has agreed to be listed"] { tab.click(step) }
-  tab.type("Name", name)
-  tab.type("Phone", phone)
-  if lives_with is some(other) { tab.type("Lives with", other) }
-  press(tab, ["Add to the book", "Close"])
 }
 
 // Returns all that the open dialog counts and asks about combining.

@@ -2,32 +2,16 @@
 import json
 import test_tabs { BrowserTab, css, open_tab }
 import ./helpers {
-  add, ask, choose_file, download_copy, has_asked, listed, old_book, open_book, remove, rename,
-  request, take_back,
+  add, add_friend, ask, book_on, choose_file, download_copy, has_asked, listed, meeting_of,
+  old_book, open_book, open_old_book, remove, rename, request, take_back, until_january_24,
 }
 
 with test_tabs
-
-const stopped = "xxxxx xxxxx xxxxx ....."
-
-// Cora always comes, and each of these friends has missed the last five Sundays.
-fn meeting_of(names: [Str]) -> Book {
-  var meeting = Book("Test Meeting")
-  _ = add(edit meeting, "Cora Clerk", "x".repeat(20), is_on_committee: true)
-  for name in names { _ = add(edit meeting, name, stopped) }
-  meeting
-}
 
 // Returns a tab in which Gil and Ann are listed, and a copy of its book.
 fn begin() -> (BrowserTab, List<u8>) {
   tab = open_book(meeting_of(["Gil Hartman", "Ann Reed"]))
   (tab, download_copy(tab))
-}
-
-fn add_friend(tab: BrowserTab, name: Str) {
-  for step in ["Friends", "Add a friend", "Has agreed to be listed"] { tab.click(step) }
-  tab.type("Name", name)
-  for step in ["Add to the book", "Close"] { tab.click(step) }
 }
 
 // Returns the warnings that were given.
@@ -78,7 +62,7 @@ test "nor does it go to his father in a copy without him, and the page says so" 
 test "a request outlasts a copy without its maker, here or in a fresh browser" {
   var meeting = meeting_of(["Ann Reed"])
   z = download_copy(open_book(meeting))
-  _ = add(edit meeting, "Gil Hartman", stopped)
+  _ = add(edit meeting, "Gil Hartman", until_january_24)
   var tab = open_book(meeting)
   a = download_copy(tab)
   ask(tab, "Gil Hartman")
@@ -142,13 +126,6 @@ test "a request waits for a namesake, even through the sample, and they can take
   expect listed(tab) == ["GIL HARTMAN"]
 }
 
-fn open_old_book(text: Str, browser: Str = "desk") -> BrowserTab {
-  tab = open_tab("/", browser: browser)
-  tab.store(:unsent, "book", `{"is_sample":false,"book":` + text + "}")
-  tab.reload()
-  tab
-}
-
 test "a book from before identities is followed through a new copy, made here or elsewhere" {
   saved = old_book(["Cora Clerk", "Gil Hartman", "Ann Reed"])
   tab = open_old_book(saved)
@@ -201,7 +178,7 @@ fn offers(tab: BrowserTab, file: [u8]) -> List<Text> {
 }
 
 fn ticks_in(tab: BrowserTab) -> Int {
-  json.decode<Book>(download_copy(tab)).sheets.values().sum(sheet => sheet.present.size)
+  book_on(tab).sheets.values().sum(sheet => sheet.present.size)
 }
 
 test "someone who was removed stays removed, unless they're brought back with their request" {

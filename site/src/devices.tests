@@ -3,20 +3,10 @@ import json
 import ./book { Book, Call, Details, Person, PersonId, new_identity }
 import ./calendar
 import ./combining { Answers }
-import ./helpers { add, call, today }
+import ./helpers { first_book, today }
 import ./history { Occasion }
 
 pub const last_sunday = calendar.week_of(today)
-
-// The book that the tablet and the phone begin with. It has no history, as if it were an older one.
-pub fn first_book() -> Book {
-  var meeting = Book("Test Meeting")
-  cora = add(edit meeting, "Cora Clerk", "x".repeat(20), is_on_committee: true)
-  gil = add(edit meeting, "Gil Hartman", "xxxxx xxxxx xxxxx .....")
-  _ = add(edit meeting, "Ann Reed", "xxxxx xxxxx xxxxx .....")
-  call(edit meeting, gil, 90, caller: cora, kind: :wrote)
-  meeting
-}
 
 pub fn two_devices() -> (Book, Book) {
   meeting = first_book()
@@ -49,6 +39,10 @@ pub fn add_friend(edit book: Book, minute: Int, name: Str, lives_with: Str? = no
   identity = new_identity()
   home = lives_with.map(it => person(book, it).household)
   change(edit book, minute, it => _ = it.add_person(identity, Details { name }, household: home))
+}
+
+pub fn set_request(edit book: Book, minute: Int, name: Str, is_wanted: Bool) {
+  change(edit book, minute, it => it.set_no_contact(id(it, name), is_wanted))
 }
 
 pub fn tick(edit book: Book, minute: Int, name: Str, ago: Int, is_present: Bool = true) {

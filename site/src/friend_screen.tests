@@ -1,15 +1,8 @@
 import test_tabs { BrowserTab, css, open_tab }
 import ./book { Book }
-import ./helpers { add, open_book, small_meeting, visit_friend }
+import ./helpers { add, listed, open_book, request, small_meeting, visit_friend }
 
 with test_tabs
-
-const no_contact = "Has asked not to be contacted"
-
-fn listed(tab: BrowserTab) -> List<Text> {
-  tab.visit("/")
-  tab.texts(css(".suggestion h2"))
-}
 
 test "a friend's page says what's unusual for them, and draws each year since they first came" {
   var book = small_meeting()
@@ -45,7 +38,7 @@ test "a newcomer who came back after a year, and then stopped, is listed after t
     expect tab.count(css(".years .tick-absent")) == (if missed < 3 { 52 + missed } else { 52 })
     expect tab.count(css(".years .tick-missed")) == (if missed < 3 { 0 } else { missed })
 
-    tab.click(no_contact)
+    tab.click(request)
     expect listed(tab).is_empty()
     tab.close()
   }
@@ -55,15 +48,15 @@ test "a request for no contact hides their number, and is taken back only on pur
   tab = open_tab("/")
   tab.click("More about Theo Okafor")
   expect tab.is_visible("(610) 555-0108") and tab.count(css(".years .tick-missed")) == 14
-  tab.click(no_contact)
+  tab.click(request)
   expect not tab.is_visible("(610) 555-0108") and tab.count(css(".years .tick-missed")) == 0
 
-  tab.click(no_contact)
+  tab.click(request)
   tab.click("Cancel")
-  expect tab.is_checked(no_contact) and not listed(tab).has("Theo Okafor")
+  expect tab.is_checked(request) and not listed(tab).has("Theo Okafor")
 
   visit_friend(tab, "Theo Okafor")
-  tab.click(no_contact)
+  tab.click(request)
   tab.click("Yes, they have")
   expect listed(tab).has("Theo Okafor")
 }
@@ -87,9 +80,9 @@ test "a form that was open in another tab doesn't undo a request for no contact"
   for tab in [first, second] { visit_friend(tab, "Theo Okafor") }
   first.click("Change details")
   first.type("Name", "Theodore Okafor")
-  second.click(no_contact)
+  second.click(request)
   first.click("Save")
-  expect first.is_checked(no_contact) and second.texts(css("h1")) == ["Theodore Okafor"]
+  expect first.is_checked(request) and second.texts(css("h1")) == ["Theodore Okafor"]
 }
 
 test "removing someone asks first, and then their page is gone" {

@@ -1,6 +1,6 @@
 import clock { FakeClock }
 import json
-import test_tabs { BrowserTab, css, open_tab }
+import test_tabs { BrowserTab, css, open_tab, wait }
 import time { Date }
 import ./attendance { Mark }
 import ./book { Book, Call, CallKind, Details, HouseholdId, PersonId, new_identity }
@@ -55,11 +55,34 @@ pub fn add(
   id
 }
 
+pub const gil = "Gil Hartman"
+pub const ann = "Ann Reed"
+
+// Each of these is twenty Sundays.
+pub const every_sunday = "x".repeat(20)
+pub const until_january_24 = "xxxxx xxxxx xxxxx ....."
+
 // Returns a book whose last twenty Sundays are finished, with only Cora Clerk at them.
-pub fn small_meeting() -> Book {
+pub fn small_meeting(has_committee: Bool = false) -> Book {
   var book = Book("Test Meeting")
-  _ = add(edit book, "Cora Clerk", "x".repeat(20))
+  _ = add(edit book, "Cora Clerk", every_sunday, is_on_committee: has_committee)
   book
+}
+
+// Cora is on the committee, and each of these friends lives alone and has missed five Sundays.
+pub fn meeting_of(names: [Str]) -> Book {
+  var meeting = small_meeting(has_committee: true)
+  for name in names { _ = add(edit meeting, name, until_january_24) }
+  meeting
+}
+
+// Gil and Ann are listed, and Cora sent Gil a card on December 1. The book has no history, as if it
+// were an older one.
+pub fn first_book() -> Book {
+  var meeting = meeting_of([gil, ann])
+  ids = meeting.people.keys()
+  call(edit meeting, ids[1], 90, caller: ids[0], kind: :wrote)
+  meeting
 }
 
 pub fn set_phone(edit book: Book, id: PersonId, phone: Str) {
@@ -106,10 +129,27 @@ pub fn old_book(names: [Str], removed: Size = 0) -> Text {
     + "{2 * (names.size + removed) + 1}}"
 }
 
+fn store_text(tab: BrowserTab, book: Str, is_heard: Bool = true) {
+  tab.store(:unsent, "book", `{"is_sample":false,"book":` + book + "}", is_heard: is_heard)
+}
+
 // Saves a book as another tab would.
 pub fn store_book(tab: BrowserTab, book: Book, is_heard: Bool = true) {
-  saved = `{"is_sample":false,"book":` + json.encode(book) + "}"
-  tab.store(:unsent, "book", saved, is_heard: is_heard)
+  store_text(tab, json.encode(book), is_heard: is_heard)
+}
+
+// Opens the page on a book that an earlier version saved as this text.
+pub fn open_old_book(text: Str, browser: Str = "desk") -> BrowserTab {
+  tab = open_tab("/", browser: browser)
+  store_text(tab, text)
+  tab.reload()
+  tab
+}
+
+// Opens a device on this book, as the version from before combining saved it.
+pub fn device(name: Str, meeting: Book) -> BrowserTab {
+  older = json.encode(meeting).cut_text(`,"history":`).0
+  open_old_book(older + `,"next_id":` + "{meeting.unused_id()}}", browser: name)
 }
 
 // Opens the page with this book already saved in the browser.
@@ -134,17 +174,18 @@ pub fn download_copy(tab: BrowserTab) -> List<u8> {
   file.body
 }
 
-pub fn choose_file(tab: BrowserTab, contents: [u8]) {
-  tab.visit("/book")
+pub fn book_on(tab: BrowserTab) -> Book { json.decode<Book>(download_copy(tab)) }
+
+// Chooses this file as the copy to open, and the page then asks about it.
+pub fn choose_file(tab: BrowserTab, contents: [u8], reloads: Bool = true) {
+  if reloads { tab.visit("/book") } else { tab.click("The book") }
   tab.add_file("copy.json", "application/json", contents)
   tab.type(css("input[type=file]"), "copy.json")
 }
 
-// Chooses this book as the copy to open, without reloading the page, which then asks about it.
+// This doesn't reload the page, so any notice stays.
 pub fn choose_copy(tab: BrowserTab, book: Book) {
-  tab.click("The book")
-  tab.add_file("copy.json", "application/json", json.encode(book).bytes)
-  tab.type(css("input[type=file]"), "copy.json")
+  choose_file(tab, json.encode(book), reloads: false)
 }
 
 pub fn open_copy(tab: BrowserTab, book: Book) {
@@ -164,11 +205,35 @@ pub fn take_back(tab: BrowserTab, name: Str) {
   for step in [request, "Yes, they have"] { tab.click(step) }
 }
 
-pub fn rename(tab: BrowserTab, name: Str, new_name: Str) {
+// Lets a minute pass first, so that a change is later than those before it.
+pub fn press(tab: BrowserTab, steps: [Str]) {
+  wait(1m)
+  for step in steps { tab.click(step) }
+}
+
+pub fn add_friend(tab: BrowserTab, name: Str, lives_with: Str? = none, phone: Str = "") {
+  for step in ["Friends", "Add a friend", "Has agreed to be listed"] { tab.click(step) }
+  tab.type("Name", name)
+  tab.type("Phone", phone)
+  if lives_with is some(other) { tab.type("Lives with", other) }
+  press(tab, ["Add to the book", "Close"])
+}
+
+pub fn edit_friend(tab: BrowserTab, name: Str, field: Str, typed: Str) {
   visit_friend(tab, name)
   tab.click("Change details")
-  tab.type("Name", new_name)
-  tab.click("Save")
+  tab.type(field, typed)
+  press(tab, ["Save"])
+}
+
+pub fn rename(tab: BrowserTab, name: Str, new_name: Str) {
+  edit_friend(tab, name, "Name", new_name)
+}
+
+// `day` is in February, as in "07".
+pub fn on_sunday(tab: BrowserTab, day: Str, steps: [Str]) {
+  tab.visit("/attendance?sunday=2027-02-{day}")
+  press(tab, steps)
 }
 
 pub fn remove(tab: BrowserTab, name: Str) {
@@ -181,7 +246,10 @@ pub fn has_asked(tab: BrowserTab, name: Str) -> Bool {
   tab.is_checked(request)
 }
 
+// Returns the headings of the cards that are showing.
+pub fn cards(tab: BrowserTab) -> List<Text> { tab.texts(css(".suggestion h2")) }
+
 pub fn listed(tab: BrowserTab) -> List<Text> {
   tab.visit("/")
-  tab.texts(css(".suggestion h2"))
+  cards(tab)
 }

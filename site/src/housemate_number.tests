@@ -1,28 +1,25 @@
 import test_tabs { BrowserTab, css, open_tab }
 import ./book { Book }
-import ./helpers { add, ask, listed, open_book, remove, set_phone, take_back, visit_friend }
+import ./devices { id }
+import ./helpers {
+  add, add_friend, ann, ask, edit_friend, every_sunday, gil, listed, meeting_of, on_sunday,
+  open_book, remove, set_phone, take_back, until_january_24, visit_friend,
+}
 
 with test_tabs
 
-const gil = "Gil Hartman"
-const ann = "Ann Reed"
 const ben = "Ben Hartman"
 const try_ann = "Try Ann Reed, who lives there: 555-0101"
 const try_ben = "Try Ben Hartman, who lives there: 555-0102"
 
-const every_sunday = "x".repeat(20)
-const until_january_24 = "x".repeat(15) + "....."
-
-fn meeting(ann_came: Str = every_sunday, has_ben: Bool = false) -> Book {
-  var book = Book("Test Meeting")
-  cora = add(edit book, "Cora Clerk", every_sunday, is_on_committee: true)
-  set_phone(edit book, cora, "555-0100")
+// Gil, who is missed and has no number, lives with Ann.
+fn gil_at_home(ann_came: Str = every_sunday, has_ben: Bool = false) -> Book {
+  var book = meeting_of([])
+  set_phone(edit book, id(book, "Cora Clerk"), "555-0100")
   _ = add(edit book, gil, until_january_24, home: 1)
-  ann_id = add(edit book, ann, ann_came, home: 1)
-  set_phone(edit book, ann_id, "555-0101")
+  set_phone(edit book, add(edit book, ann, ann_came, home: 1), "555-0101")
   if has_ben {
-    ben_id = add(edit book, ben, every_sunday, home: 1)
-    set_phone(edit book, ben_id, "555-0102")
+    set_phone(edit book, add(edit book, ben, every_sunday, home: 1), "555-0102")
   }
 
   book
@@ -56,30 +53,18 @@ fn expect_for_gil(tab: BrowserTab, expected: List<Text>) {
   expect on_page(tab, gil) == expected
 }
 
-fn change(tab: BrowserTab, name: Str, field: Str, typed: Str) {
-  visit_friend(tab, name)
-  tab.click("Change details")
-  tab.type(field, typed)
-  tab.click("Save")
-}
-
-fn untick(tab: BrowserTab, name: Str, day: Str) {
-  tab.visit("/attendance?sunday=2027-02-{day}")
-  tab.click(name)
-}
-
 test "Gil's card and his page offer Ann's number" {
-  expect_for_gil(open_book(meeting()), [try_ann])
+  expect_for_gil(open_book(gil_at_home()), [try_ann])
 }
 
 test "the offer fits a phone, even with a long name and a long number" {
   set_time_limit(120s)
-  tab = open_book(meeting())
+  tab = open_book(gil_at_home())
   tab.resize(360, 740)
   for is_long in [false, true] {
     if is_long {
-      change(tab, ann, "Phone", "(610) 555-0101 in the daytime, or (610) 555-0199 after six")
-      change(tab, ann, "Name", "Ann " + "Satterthwaite".repeat(4))
+      edit_friend(tab, ann, "Phone", "(610) 555-0101 in the daytime, or (610) 555-0199 after six")
+      edit_friend(tab, ann, "Name", "Ann " + "Satterthwaite".repeat(4))
     }
 
     expect on_cards(tab).size == 1 and not tab.overflows_horizontally(css("html"))
@@ -88,48 +73,43 @@ test "the offer fits a phone, even with a long name and a long number" {
 }
 
 test "a number of his own is the only one shown, until it's cleared" {
-  tab = open_book(meeting())
-  change(tab, gil, "Phone", "555-0109")
+  tab = open_book(gil_at_home())
+  edit_friend(tab, gil, "Phone", "555-0109")
   expect_for_gil(tab, ["555-0109"])
-  change(tab, gil, "Phone", "")
+  edit_friend(tab, gil, "Phone", "")
   expect_for_gil(tab, [try_ann])
 }
 
 test "the housemate who came most recently is offered, and a tie goes by alphabet" {
-  tab = open_book(meeting(has_ben: true))
+  tab = open_book(gil_at_home(has_ben: true))
   expect_for_gil(tab, [try_ann])
-  untick(tab, ann, "28")
+  on_sunday(tab, "28", [ann])
   expect_for_gil(tab, [try_ben])
-  for day in ["21", "28"] { untick(tab, ben, day) }
+  for day in ["21", "28"] { on_sunday(tab, day, [ben]) }
   expect_for_gil(tab, [try_ann])
 }
 
 test "a housemate who has never come is offered only if no other has a number" {
-  tab = open_book(meeting())
-  change(tab, ann, "Phone", "")
+  tab = open_book(gil_at_home())
+  edit_friend(tab, ann, "Phone", "")
   expect_for_gil(tab, [])
 
-  tab.visit("/friends")
-  for step in ["Add a friend", "Has agreed to be listed"] { tab.click(step) }
-  tab.type("Name", "Dee Moss")
-  tab.type("Phone", "555-0104")
-  tab.type("Lives with", "Gil Hartman and Ann Reed")
-  for step in ["Add to the book", "Close"] { tab.click(step) }
+  add_friend(tab, "Dee Moss", lives_with: "Gil Hartman and Ann Reed", phone: "555-0104")
   expect_for_gil(tab, ["Try Dee Moss, who lives there: 555-0104"])
-  change(tab, ann, "Phone", "555-0101")
+  edit_friend(tab, ann, "Phone", "555-0101")
   expect_for_gil(tab, [try_ann])
 }
 
 test "a shared card offers a number only if nobody on it has one, and then once" {
-  tab = open_book(meeting(ann_came: until_january_24, has_ben: true))
+  tab = open_book(gil_at_home(ann_came: until_january_24, has_ben: true))
   expect listed(tab) == ["Gil Hartman and Ann Reed"] and on_cards(tab) == ["555-0101"]
   expect on_page(tab, gil) == [try_ben]
-  change(tab, ann, "Phone", "")
+  edit_friend(tab, ann, "Phone", "")
   expect listed(tab) == ["Gil Hartman and Ann Reed"] and on_cards(tab) == [try_ben]
 }
 
 test "a housemate who's traveling is offered, but not one who has moved out" {
-  tab = open_book(meeting())
+  tab = open_book(gil_at_home())
   visit_friend(tab, ann)
   tab.click("Add travel")
   tab.type("First day", "2027-03-01")
@@ -137,12 +117,12 @@ test "a housemate who's traveling is offered, but not one who has moved out" {
   tab.click("Save the travel")
   expect tab.has_text(css(".facts"), "Traveling")
   expect_for_gil(tab, [try_ann])
-  change(tab, ann, "Lives with", "Nobody else in the book")
+  edit_friend(tab, ann, "Lives with", "Nobody else in the book")
   expect_for_gil(tab, [])
 }
 
 test "a call that's recorded from the card is only for Gil" {
-  tab = open_book(meeting())
+  tab = open_book(gil_at_home())
   for step in ["Record a call to Gil Hartman", "Save the call"] { tab.click(step) }
   expect listed(tab).is_empty()
   expect on_page(tab, gil) == [try_ann] and tab.count(css(".call")) == 1
@@ -150,7 +130,7 @@ test "a call that's recorded from the card is only for Gil" {
 }
 
 test "a request for no contact keeps a housemate's number off the card and the page" {
-  tab = open_book(meeting(has_ben: true))
+  tab = open_book(gil_at_home(has_ben: true))
   ask(tab, ann)
   expect_for_gil(tab, [try_ben])
   ask(tab, ben)
@@ -160,7 +140,7 @@ test "a request for no contact keeps a housemate's number off the card and the p
 }
 
 test "the page of someone who asked for no contact offers no way to call them" {
-  tab = open_book(meeting(has_ben: true))
+  tab = open_book(gil_at_home(has_ben: true))
   for name in [gil, ann] {
     expect on_page(tab, name).size == 1
     ask(tab, name)
@@ -169,7 +149,7 @@ test "the page of someone who asked for no contact offers no way to call them" {
 }
 
 test "a card that's open follows what another tab does to the housemates" {
-  tab = open_book(meeting(has_ben: true))
+  tab = open_book(gil_at_home(has_ben: true))
   other = open_tab("/")
   expect numbers(tab) == [try_ann]
   ask(other, ann)

@@ -1,15 +1,14 @@
 import test_tabs { BrowserTab, css, open_tab }
 import ./book { Book }
 import ./calendar
-import ./helpers { add, open_book, small_meeting, store_book, today }
+import ./helpers { add, cards, open_book, small_meeting, store_book, today }
 
 with test_tabs
 
 test "the first visit shows the sample's list, with a reason and a caller for each household" {
   tab = open_tab("/")
   expect tab.texts(css("h1")) == ["Three households might welcome a call"]
-  expect tab.texts(css(".suggestion h2"))
-    == ["Ruth and Amos Pemberton", "Theo Okafor", "June Satterthwaite"]
+  expect cards(tab) == ["Ruth and Amos Pemberton", "Theo Okafor", "June Satterthwaite"]
 
   // Meeting was canceled on February 7, and December 27 wasn't recorded.
   expect tab.texts(css(".reason")) == [
@@ -41,7 +40,7 @@ test "a housemate who asked for no contact isn't named, and the caller is warned
   var book = small_meeting()
   ann = add(edit book, "Ann Lee", "xxxx......", home: 1)
   _ = add(edit book, "Ben Ray", "xxxx...", home: 1)
-  expect open_book(book).texts(css(".suggestion h2")) == ["Ann Lee and Ben Ray"]
+  expect cards(open_book(book)) == ["Ann Lee and Ben Ray"]
 
   book.set_no_contact(ann, true)
   tab = open_book(book)
@@ -100,7 +99,7 @@ test "a shared card shortens names only where that leaves them plain" {
   var book = small_meeting()
   for name in [first, second] { _ = add(edit book, name, "xxxx...", home: 1) }
   tab = open_book(book)
-  expect tab.texts(css(".suggestion h2")) == [heading]
+  expect cards(tab) == [heading]
   expect tab.texts(css(".reason strong")).join(" ") == labels
   tab.click("Record a call to {heading}")
   expect tab.texts(css("dialog h2")) == ["A call to {heading}"]
@@ -131,7 +130,7 @@ fn expect_plain_names(tab: BrowserTab, home: [(Text, (Text, Text)?)]) {
   expect tab.texts(css(".reason strong")).map(it => it.replace("\u{a0}", " ")) == labels
 
   // Only a last name that they all have may be left out, and it's then said at the end.
-  heading = tab.texts(css(".suggestion h2"))[0].replace("\u{a0}", " ")
+  heading = cards(tab)[0].replace("\u{a0}", " ")
   is_short = can_shorten and parts.all(it => it.1 == parts[0].1)
   for at, name in names {
     expect heading.contains(name) == (not is_short or at == names.size - 1)

@@ -1,9 +1,8 @@
 // Here a change that's made straight to a book stands for one from before changes were noted.
 import ./book { Book, Details, new_identity }
 import ./combining { Answers }
-import ./devices {
-  change, exchange, first_book, homes, id, move, person, records, talk_with, two_devices,
-}
+import ./devices { change, exchange, homes, id, move, person, records, talk_with, two_devices }
+import ./helpers { first_book }
 
 fn add_older(edit book: Book, name: Str, lives_with: Str? = none) {
   home = lives_with.map(it => person(book, it).household)

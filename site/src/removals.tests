@@ -4,9 +4,7 @@ import ./combining { Answers }
 import ./devices {
   change, combine, exchange, id, move, person, records, talk_with, tick, two_devices,
 }
-import ./helpers { today }
-
-const gil = "Gil Hartman"
+import ./helpers { gil, today }
 
 // Gil has one of everything in both books, and the phone then removes him.
 fn with_gil_removed() -> (Book, Book) {

@@ -1,22 +1,19 @@
 import json
 import ./book { Details }
 import ./combining { Answers }
-import ./devices { add_friend, change, combine, exchange, id, person, set_details, two_devices }
-
-const gil = "Gil Hartman"
+import ./devices {
+  add_friend, change, combine, exchange, id, person, set_details, set_request, two_devices,
+}
+import ./helpers { gil }
 
 fn open(edit here: Book, other: Book) { here = replace(here, other, [], Occasion.now()) }
-
-fn set_request(edit book: Book, name: Str, is_wanted: Bool) {
-  change(edit book, 1, it => it.set_no_contact(id(it, name), is_wanted))
-}
 
 test "a request that's carried into a copy is still the one that another device takes back" {
   var (tablet, phone) = two_devices()
   early = copy tablet
-  set_request(edit tablet, gil, true)
+  set_request(edit tablet, 1, gil, true)
   exchange(edit phone, edit tablet)
-  set_request(edit phone, gil, false)
+  set_request(edit phone, 1, gil, false)
   open(edit tablet, if each(false, true) { early } else { phone })
   expect person(tablet, gil).wants_no_contact
   expect combining.plan(tablet, phone, Answers {}, 0).taken_back.map(it => it.name) == [gil]
@@ -25,9 +22,9 @@ test "a request that's carried into a copy is still the one that another device 
 test "what was taken back here doesn't return by combining, after the book has been replaced" {
   var (tablet, phone) = two_devices()
   early = copy tablet
-  set_request(edit phone, gil, true)
+  set_request(edit phone, 1, gil, true)
   exchange(edit tablet, edit phone)
-  set_request(edit tablet, gil, false)
+  set_request(edit tablet, 1, gil, false)
   open(edit tablet, early)
   combine(edit tablet, phone)
   expect not person(tablet, gil).wants_no_contact
@@ -47,13 +44,13 @@ fn with_one_dee() -> (Book, Book) {
 test "the request of two who were called one reaches her, whichever book has heard of that" {
   var (tablet, phone) = with_one_dee()
   if each(false, true) {
-    set_request(edit tablet, "Dee Moss", true)
+    set_request(edit tablet, 1, "Dee Moss", true)
     expect copies.warnings(as_known_in(tablet, phone), phone, []).is_empty()
     if each(false, true) { open(edit tablet, two_devices().0) }
     open(edit tablet, phone)
     expect person(tablet, "Deirdre").wants_no_contact and tablet.remembered.is_empty()
   } else {
-    set_request(edit phone, "Deirdre", true)
+    set_request(edit phone, 1, "Deirdre", true)
     open(edit phone, tablet)
     expect person(phone, "Dee Moss").wants_no_contact and phone.remembered.is_empty()
   }
@@ -80,7 +77,7 @@ test "a copy that still lists her twice gives the request to both" {
   set_details(edit phone, 3, "Deirdre", Details { name: "Dee Moss" })
   pair = (person(both, "Dee Moss").identity, person(both, "Deirdre").identity)
   combine(edit tablet, phone, answers: Answers { clashes: Map.of_pairs([(pair, :one_person)]) })
-  set_request(edit tablet, "Dee Moss", true)
+  set_request(edit tablet, 1, "Dee Moss", true)
   open(edit tablet, both)
   expect ["Dee Moss", "Deirdre"].all(it => person(tablet, it).wants_no_contact)
 }

@@ -1,9 +1,10 @@
 // What the dialog says that replacing the book would do.
-import json
 import test_tabs { BrowserTab, css, open_tab }
 import ./book { Book }
-import ./devices { add_friend, change, first_book, id, talk_with, tick }
-import ./helpers { choose_copy, choose_file, download_copy, open_book, store_book }
+import ./devices { add_friend, change, id, talk_with, tick }
+import ./helpers {
+  book_on, choose_copy, choose_file, download_copy, first_book, open_book, store_book,
+}
 import ./renumbering
 
 with test_tabs
@@ -101,7 +102,7 @@ test "if this tab hadn't heard of that, it replaces nothing" {
   expect tab.is_visible("The book has just changed, so it wasn’t replaced. Open the copy again.")
   choose_copy(tab, meeting)
   expect said(tab).has("1 friend to delete")
-  expect json.decode<Book>(download_copy(tab)) == later
+  expect book_on(tab) == later
 }
 
 test "the dialog counts what its button then does" {
@@ -112,10 +113,5 @@ test "the dialog counts what its button then does" {
   lines = said(tab)
   expect looks_dangerous(tab) == lines.has(no_undo)
   tab.click("Replace the book")
-  renumbering.expect_true_counts(
-    lines,
-    lines.has(no_undo),
-    here,
-    json.decode<Book>(download_copy(tab)),
-  )
+  renumbering.expect_true_counts(lines, lines.has(no_undo), here, book_on(tab))
 }

@@ -1,15 +1,9 @@
 import ./book { Book }
 import ./combining { Answers }
 import ./copies
-import ./devices { add_friend, change, combine, exchange, id, person, two_devices }
-import ./helpers { today }
+import ./devices { add_friend, change, combine, exchange, id, person, set_request, two_devices }
+import ./helpers { gil, today }
 import ./sample
-
-const gil = "Gil Hartman"
-
-fn set_request(edit book: Book, minute: Int, name: Str, is_wanted: Bool) {
-  change(edit book, minute, it => it.set_no_contact(id(it, name), is_wanted))
-}
 
 fn has_asked(book: Book, name: Str) -> Bool { person(book, name).wants_no_contact }
 

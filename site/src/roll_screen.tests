@@ -1,6 +1,6 @@
 import test_tabs { BrowserTab, css, open_tab, wait }
 import ./book { Book }
-import ./helpers { add, clock_near_end_of, days_ago, open_book }
+import ./helpers { add, cards, clock_near_end_of, days_ago, open_book }
 
 with test_tabs
 
@@ -15,7 +15,7 @@ fn open_roll() -> BrowserTab {
 
 fn is_ann_missed(tab: BrowserTab) -> Bool {
   tab.click("Missed")
-  is_missed = tab.texts(css(".suggestion h2")) == ["Ann Lee"]
+  is_missed = cards(tab) == ["Ann Lee"]
   tab.back()
   is_missed
 }

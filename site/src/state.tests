@@ -1,7 +1,8 @@
 import test_tabs { BrowserTab, css, open_tab, wait }
 import ./book { Trip }
 import ./helpers {
-  add, call, clock_near_end_of, days_ago, open_book, open_copy, small_meeting, store_book,
+  add, call, cards, clock_near_end_of, days_ago, open_book, open_copy, request, small_meeting,
+  store_book,
 }
 
 with test_tabs
@@ -22,7 +23,7 @@ test "Undo doesn't give one book's travel to someone in another" {
   open_copy(tab, meeting_with("Ben").0)
   tab.click("Undo")
   tab.click("Missed")
-  expect tab.texts(css(".suggestion h2")) == ["Ben"]
+  expect cards(tab) == ["Ben"]
 }
 
 test "agreeing to remove someone doesn't erase a person in a book that's since been opened" {
@@ -32,7 +33,7 @@ test "agreeing to remove someone doesn't erase a person in a book that's since b
   open_copy(open_tab("/"), meeting_with("Ben").0)
   tab.click("Remove")
   tab.click("Missed")
-  expect tab.texts(css(".suggestion h2")) == ["Ben"]
+  expect cards(tab) == ["Ben"]
 }
 
 // Everything that's begun with one press and takes effect with a later one.
@@ -56,7 +57,7 @@ fn begin(tab: BrowserTab, begun: Begun) {
     :undo_call => ["Record a call", "Save the call"]
     :undo_removal => ["Remove the call to Ann on Nov 21, 2026"]
     :remove => ["Remove from the book"]
-    :take_back => ["Has asked not to be contacted", "Has asked not to be contacted"]
+    :take_back => [request, request]
     :details => ["Change details", "Serves on the care committee"]
     :trip => ["Add travel"]
     :call => ["Record a call"]

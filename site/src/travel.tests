@@ -1,8 +1,8 @@
 import json
 import test_tabs { css, open_tab }
 import ./book { Book, Trip }
-import ./devices { first_book, id }
-import ./helpers { days_ago, listed, open_book, visit_friend }
+import ./devices { id }
+import ./helpers { cards, days_ago, first_book, listed, open_book, visit_friend }
 
 with test_tabs
 
@@ -18,7 +18,7 @@ test "travel that's announced late takes those Sundays out of an absence" {
   expect tab.texts(css(".trip strong, .trip small")) == ["Jan 17, 2027 to Feb 14, 2027", "Ohio"]
   expect tab.has_text(css(".reason"), "and has missed 2 meetings since")
   tab.visit("/")
-  expect tab.texts(css(".suggestion h2")) == ["Theo Okafor", "June Satterthwaite"]
+  expect cards(tab) == ["Theo Okafor", "June Satterthwaite"]
 }
 
 test "travel needs both of its days, in order" {
@@ -79,5 +79,5 @@ test "a housemate who stays home is still missed" {
   tab.type("Last day", "2027-03-10")
   tab.click("Save the travel")
   tab.visit("/")
-  expect tab.texts(css(".suggestion h2")).first() == "Amos Pemberton"
+  expect cards(tab).first() == "Amos Pemberton"
 }
