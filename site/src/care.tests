@@ -1,5 +1,4 @@
-import ./book { Details, Trip }
-import ./copies
+import ./book { Trip }
 import ./helpers { add, call, small_meeting, today }
 
 const always = "xxxxxxxxxx"
@@ -82,34 +81,6 @@ test "households that nobody has called are shared out, starting with who has ca
   _ = add(edit book, "Ann", gone, is_on_committee: true)
   for name in ["Ben", "Cy"] { _ = add(edit book, name, gone) }
   expect suggested(book) == ["Ann: Free", "Ben: Busy", "Cy: Free"]
-}
-
-type Name = ann | ben | cy | dot
-type Since = rename(Name, Name) | ask(Name) | remove(Name)
-
-test "whatever has changed since a copy, nobody's wishes are undone" (changes: List<Since>) {
-  var book = small_meeting()
-  ids = [Name.ann, :ben, :cy].map(name => add(edit book, name.name, "xxxxxx...."))
-  older = copy book
-  for change in changes {
-    match change {
-      :rename(from, to) => if book.person_named(from.name) is some(person)
-          and book.person_named(to.name) is none {
-        book.change_person(person.id, Details { name: to.name }, none)
-      }
-      :ask(who) => if book.person_named(who.name) is some(it) { book.set_no_contact(it.id, true) }
-      :remove(who) => if book.person_named(who.name) is some(it) { book.remove_person(it.id) }
-    }
-  }
-
-  expect copies.warnings(book, older, []).is_empty()
-  expect copies.removed_in(book, older).map(it => it.id)
-    == ids.filter(id => not book.people.has(id))
-  listed = review(copies.open(book, older, []), today).suggestions
-    .flat_map(it => it.missed.map(one => one.person.id))
-  for id in ids {
-    expect listed.has(id) == (book.people.get(id)?.wants_no_contact == false)
-  }
 }
 
 // Nan drifts off for 52 Sundays and then 30, with some visits between, comes back, and stops again.

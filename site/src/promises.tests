@@ -1,37 +1,12 @@
 // What must hold of combining, tried on books with all that could confuse it: older changes, clocks
 // that tie, names that clash, people who are called one, and books that are replaced.
 import random
-import ./book { Book, Call, Details, Identity, Person, Status, Trip, new_identity }
-import ./combining { Answers }
+import ./book { Book, Details, Identity, Person, new_identity }
+import ./combining
 import ./devices { change, records }
-import ./helpers { today }
+import ./drifting { Policy, answers_by, make_change }
 import ./history { Occasion }
 import ./replacing
-
-// How every question is answered.
-pub data Policy { keeps: Bool, confirms: Bool, makes_one: Bool, new_name: Text }
-
-pub fn answers_by(policy: Policy, here: Book, other: Book) -> Answers {
-  var answers = Answers {}
-  if policy.keeps {
-    answers.brought_back = other.people.keys()
-    answers.kept = combining.plan(here, other, answers, 0).removed_there.map(it => it.identity)
-  }
-
-  for at, clash in combining.plan(here, other, answers, 0).clashes {
-    answers.clashes[clash.pair()] = if policy.makes_one {
-      :one_person
-    } else {
-      :rename_second("{policy.new_name} {at}")
-    }
-  }
-
-  if policy.confirms {
-    answers.taken_back = combining.plan(here, other, answers, 0).taken_back.map(it => it.identity)
-  }
-
-  answers
-}
 
 // Returns each tick, trip and call, with whose it is.
 fn holdings(book: Book) -> List<(Identity, Text)> {
@@ -101,39 +76,6 @@ fn combined(here: Book, other: Book, policy: Policy, deleted: [(Identity, Text)]
     == result.people.size
   expect result.sheets.all((_, it) => it.status != :finished or not it.present.is_empty())
   result
-}
-
-// Makes a change to anyone but Cora, who keeps the books in common. A call's note is `note`.
-pub fn make_change(edit book: Book, dice: [Int], identity: Identity, turn: Int, note: Int) {
-  people = book.people.values()
-  (one, other) = (people[dice[1] % people.size], people[dice[2] % people.size])
-  name = ["Gil", "GIL", "Dee", "Flo"][dice[3] % 4]
-  is_free = book.person_named(name) is none
-  (week, home) = (dice[3] % 2, if dice[2] % 2 == 0 { some(other.household) } else { none })
-  is_cora = one.details.name == "Cora"
-  match dice[0] % 12 {
-    0 | 1 if is_free => _ = book.add_person(identity, Details { name }, household: home)
-    2 if is_free and not is_cora =>
-      book.change_person(one.id, Details { ..one.details, name }, one.household)
-    3 => book.change_person(one.id, Details { ..one.details, phone: "{turn}" }, home)
-    4 if not is_cora => book.remove_person(one.id)
-    5 => book.set_no_contact(one.id, not one.wants_no_contact)
-    6 => book.set_status(week, Status.all[dice[2] % 3])
-    7 => book.add_trip(one.id, Trip { from: today, to: today, note: "trip {turn}" })
-    8 => for trip in one.trips { book.remove_trip(one.id, trip) }
-    9 => {
-      reached = Set.of([one.id, people[0].id]).keys()
-      book.record_call(Call {
-        reached,
-        caller: other.id,
-        day: today,
-        kind: :spoke,
-        note: "call {note}",
-      })
-    }
-    10 if book.calls.keys().first() is some(id) => book.remove_call(id)
-    else => book.tick(week, one.id, not book.sheet(week).present.has(one.id))
-  }
 }
 
 // The first turns have no history and no combining. With an odd seed, the books drift apart like

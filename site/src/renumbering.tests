@@ -1,110 +1,9 @@
 // What's counted for replacing, beside a slow model that uses no ids.
-import random
-import ./book { Details, Identity, Status, new_identity }
-import ./devices { change, combine }
+import ./counts_model { expect_true_counts }
 import ./differences
+import ./drifting { drifted }
 import ./history { Occasion }
-import ./promises { Policy }
 import ./replacing
-
-// Returns two books that began as one and drifted apart, first with no history and then with it.
-// One may then have combined the other's copy, and called two people one.
-pub fn drifted(seed: u32) -> (Book, Book) {
-  var first = Book("Test Meeting"), luck = random.new(seed)
-  _ = first.add_person(new_identity(), Details { name: "Cora" })
-  var books = List.filled(2, first)
-  (parting, history_begins) = (luck.below(40), luck.below(50))
-  for turn in 0..parting + luck.below(25) {
-    (dice, identity) = (List.filled_by(4, _ => luck.below(1200)), new_identity())
-    edit book = books[if turn < parting { 0 } else { luck.below(2) }]
-    if turn < history_begins {
-      promises.make_change(edit book, dice, identity, turn, turn)
-    } else {
-      change(edit book, turn, it => promises.make_change(edit it, dice, identity, turn, turn))
-    }
-
-    if turn < parting { books[1] = books[0] }
-  }
-
-  var (one, other) = (books[0], books[1])
-  if luck.below(2) == 0 {
-    policy = Policy { keeps: luck.below(2) == 0, confirms: true, makes_one: true, new_name: "" }
-    combine(edit one, other, answers: promises.answers_by(policy, one, other))
-  }
-
-  if luck.below(2) == 0 { (one, other) } else { (other, one) }
-}
-
-// Who someone is, and whether both books list them by that very identity.
-type Who = (Identity, Bool)
-
-// A slow model of all that a book shows, with no ids. A trip or a call is known by its note.
-data Shown {
-  friends: Map<Who, (Details, Bool)> = Map(),
-  housemates: Map<Who, Set<Who>> = Map(),
-  sundays: Map<Int, (Status, Set<Who>)> = Map(),
-  trips: Map<(Who, Text), Bool> = Map(),
-  calls: Map<Text, (Who?, Set<Who>)> = Map(),
-}
-
-fn shown(book: Book, was: Book, now: Book) -> Shown {
-  who = Map.of(book.people.values(), it => {
-    is_in_both = was.lists(it.identity) and now.lists(it.identity)
-    (
-      it.id,
-      (if is_in_both { it.identity } else { now.history.same.person(it.identity) }, is_in_both),
-    )
-  })
-
-  var seen = Shown {}
-  for id, it in book.people {
-    seen.friends[who[id]] = (it.details, it.wants_no_contact)
-    seen.housemates[who[id]] = Set.of(book.members(it.household).map(one => who[one.id]))
-    for trip in it.trips { seen.trips[(who[id], trip.note)] = true }
-  }
-
-  for week, it in book.sheets {
-    if it.status == :open and it.present.is_empty() { continue }
-    seen.sundays[week] = (it.status, Set.of(it.present.map(id => who[id])))
-  }
-
-  for _, it in book.calls {
-    seen.calls[it.note] = (it.caller.map(id => who[id]), Set.of(it.reached.map(id => who[id])))
-  }
-
-  seen
-}
-
-// Returns how many were added, changed and deleted.
-fn really<K: Key + Copy, V: Equal + Copy>(was: Map<K, V>, now: Map<K, V>) -> (Int, Int, Int) {
-  kept = was.count((key, _) => now.has(key))
-  (now.size - kept, kept - was.count((key, it) => now.get(key) == it), was.size - kept)
-}
-
-fn counted(lines: [Text], noun: Str) -> (Int, Int, Int) {
-  [added, changed, deleted] = ["add", "change", "delete"].map(
-    verb => lines
-      .filter(it => it.contains(noun) and it.ends_with(verb))
-      .sum(it => it.cut(' ').0.to_int() else panic("a count begins with its number"))
-  ) else panic("there are three verbs")
-  (added, changed, deleted)
-}
-
-pub fn expect_true_counts(lines: [Text], warns: Bool, here: Book, replaced: Book) {
-  (was, now) = (shown(here, here, replaced), shown(replaced, here, replaced))
-  expect counted(lines, "Sunday") == really(was.sundays, now.sundays)
-  expect counted(lines, "trip") == really(was.trips, now.trips)
-  expect counted(lines, "call") == really(was.calls, now.calls)
-
-  // A move is counted for whoever moved, which what's shown can't tell.
-  (added, changed, deleted) = counted(lines, "friend")
-  (really_added, really_changed, really_deleted) = really(was.friends, now.friends)
-  rehoused = really(was.housemates, now.housemates).1
-  expect (added, deleted) == (really_added, really_deleted)
-  expect really_changed <= changed <= really_changed + rehoused
-  expect rehoused == 0 or added + changed + deleted > 0
-  expect warns == lines.any(it => it.ends_with("change") or it.ends_with("delete"))
-}
 
 test "whatever the two books are, all that replacing does is counted" (seed: u32) {
   (here, other) = drifted(seed)

@@ -1,10 +1,11 @@
 import json
 import ./book { Details }
+import ./care
 import ./combining { Answers }
 import ./devices {
   add_friend, change, combine, exchange, id, person, set_details, set_request, two_devices,
 }
-import ./helpers { gil }
+import ./helpers { add, gil, small_meeting, today }
 
 fn open(edit here: Book, other: Book) { here = replace(here, other, [], Occasion.now()) }
 
@@ -80,4 +81,32 @@ test "a copy that still lists her twice gives the request to both" {
   set_request(edit tablet, 1, "Dee Moss", true)
   open(edit tablet, both)
   expect ["Dee Moss", "Deirdre"].all(it => person(tablet, it).wants_no_contact)
+}
+
+type Name = ann | ben | cy | dot
+type Since = rename(Name, Name) | ask(Name) | remove(Name)
+
+test "whatever has changed since a copy, nobody's wishes are undone" (changes: List<Since>) {
+  var book = small_meeting()
+  ids = [Name.ann, :ben, :cy].map(name => add(edit book, name.name, "xxxxxx...."))
+  older = copy book
+  for change in changes {
+    match change {
+      :rename(from, to) => if book.person_named(from.name) is some(person)
+          and book.person_named(to.name) is none {
+        book.change_person(person.id, Details { name: to.name }, none)
+      }
+      :ask(who) => if book.person_named(who.name) is some(it) { book.set_no_contact(it.id, true) }
+      :remove(who) => if book.person_named(who.name) is some(it) { book.remove_person(it.id) }
+    }
+  }
+
+  expect copies.warnings(book, older, []).is_empty()
+  expect copies.removed_in(book, older).map(it => it.id)
+    == ids.filter(id => not book.people.has(id))
+  listed = care.review(copies.open(book, older, []), today).suggestions
+    .flat_map(it => it.missed.map(one => one.person.id))
+  for id in ids {
+    expect listed.has(id) == (book.people.get(id)?.wants_no_contact == false)
+  }
 }

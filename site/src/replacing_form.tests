@@ -1,11 +1,12 @@
 // What the dialog says that replacing the book would do.
 import test_tabs { BrowserTab, css, open_tab }
 import ./book { Book }
+import ./counts_model { expect_true_counts }
 import ./devices { add_friend, change, id, talk_with, tick }
+import ./drifting { drifted }
 import ./helpers {
   book_on, choose_copy, choose_file, download_copy, first_book, open_book, store_book,
 }
-import ./renumbering
 
 with test_tabs
 
@@ -107,11 +108,11 @@ test "if this tab hadn't heard of that, it replaces nothing" {
 
 test "the dialog counts what its button then does" {
   set_time_limit(120s)
-  (here, other) = renumbering.drifted(u32(each(10..20)))
+  (here, other) = drifted(u32(each(10..20)))
   tab = open_book(here)
   choose_copy(tab, other)
   lines = said(tab)
   expect looks_dangerous(tab) == lines.has(no_undo)
   tab.click("Replace the book")
-  renumbering.expect_true_counts(lines, lines.has(no_undo), here, book_on(tab))
+  expect_true_counts(lines, lines.has(no_undo), here, book_on(tab))
 }
