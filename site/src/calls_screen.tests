@@ -1,5 +1,5 @@
 import test_tabs { css, open_tab }
-import ./helpers { cards, open_book, small_meeting, visit_friend }
+import ./helpers { ann, cards, first_book, gil, listed, open_book, small_meeting, visit_friend }
 
 with test_tabs
 
@@ -53,4 +53,16 @@ test "a call from the list is the suggested caller's, and is on the page of ever
   visit_friend(tab, "Amos Pemberton")
   expect tab.texts(css(".call small"))
     == ["Mar 1, 2027 · Hannah Yarnall · Spoke with them", "Apr 29, 2026 · Hannah Yarnall · Visited"]
+}
+
+test "once the committee's only member is removed, her card is someone else's and nobody can call" {
+  tab = open_book(first_book())
+  helpers.remove(tab, "Cora Clerk")
+  tab.click("Calls")
+  expect tab.texts(css(".call strong, .call small"))
+    == [gil, "Dec 1, 2026 · Someone else · Sent a card or a note"]
+  expect listed(tab) == [gil, ann]
+  expect tab.texts(css(".caller strong")) == List.filled(2, "No caller to suggest")
+  expect tab.texts(css(".caller small"))
+    == List.filled(2, "Nobody on the care committee is free to call")
 }

@@ -2,7 +2,8 @@
 import clock { FakeClock }
 import json
 import test_tabs { BrowserTab, css, open_tab, wait }
-import ./devices { homes, records, visits }
+import ./copy_helpers { combine_file, exchange, said_of_combining, tablet_and_phone }
+import ./devices { homes, visits }
 import ./helpers {
   add_friend, ann, ask, book_on, choose_file, device, download_copy, edit_friend, first_book, gil,
   has_asked, listed, on_sunday, press, remove, rename, take_back, visit_friend,
@@ -12,37 +13,11 @@ with test_tabs
 
 const nothing_new = "There’s nothing new in this copy."
 
-fn begin() -> (BrowserTab, BrowserTab) {
-  meeting = first_book()
-  (device("tablet", meeting), device("phone", meeting))
-}
-
 fn record_talk(tab: BrowserTab) {
   visit_friend(tab, ann)
   tab.click("Record a call")
   tab.type("Note", "Hip is mending")
   press(tab, ["Save the call"])
-}
-
-// Returns all that the open dialog counts and asks about combining.
-fn said(tab: BrowserTab) -> List<Text> {
-  tab.texts(css(".differences li, .combining > p, dialog label, .combining legend"))
-}
-
-// Returns what the dialog said before any of these choices was made.
-fn combine_file(tab: BrowserTab, file: [u8], choices: [Str] = []) -> ignorable List<Text> {
-  choose_file(tab, file)
-  lines = said(tab)
-  for choice in choices { tab.click(choice) }
-  press(tab, ["Combine the two"])
-  lines
-}
-
-fn exchange(tablet: BrowserTab, phone: BrowserTab) -> ignorable (List<Text>, List<Text>) {
-  on_tablet = combine_file(tablet, download_copy(phone))
-  on_phone = combine_file(phone, download_copy(tablet))
-  expect records(book_on(tablet)) == records(book_on(phone))
-  (on_tablet, on_phone)
 }
 
 fn calls_for(tab: BrowserTab, name: Str) -> Int {
@@ -57,7 +32,7 @@ fn has_missed(tab: BrowserTab, name: Str, meetings: Int) -> Bool {
 
 test "a call from one device and a tick from the other both count, once" {
   set_time_limit(120s)
-  (tablet, phone) = begin()
+  (tablet, phone) = tablet_and_phone()
   record_talk(phone)
   on_sunday(tablet, "28", [gil])
   expect exchange(tablet, phone) == (["1 call to add"], ["1 Sunday to change"])
@@ -70,7 +45,7 @@ test "a call from one device and a tick from the other both count, once" {
 }
 
 test "the very same talk, recorded on both, is two calls" {
-  (tablet, phone) = begin()
+  (tablet, phone) = tablet_and_phone()
   for tab in [phone, tablet] { record_talk(tab) }
   exchange(tablet, phone)
   expect calls_for(phone, ann) == 2
@@ -78,7 +53,7 @@ test "the very same talk, recorded on both, is two calls" {
 
 test "unticking and deleting travel, and a late copy undoes neither" {
   set_time_limit(120s)
-  (tablet, phone) = begin()
+  (tablet, phone) = tablet_and_phone()
   record_talk(phone)
   on_sunday(tablet, "28", [gil])
   exchange(tablet, phone)
@@ -96,7 +71,7 @@ test "unticking and deleting travel, and a late copy undoes neither" {
 }
 
 test "a call that's deleted and put back by Undo is still the one call" {
-  (tablet, phone) = begin()
+  (tablet, phone) = tablet_and_phone()
   delete = "Remove the call to Gil Hartman on Dec 1, 2026"
   for tab in [tablet, phone] {
     tab.visit("/calls")
@@ -109,7 +84,7 @@ test "a call that's deleted and put back by Undo is still the one call" {
 
 test "a cancellation outlasts a finish, until the meeting was held after all" {
   set_time_limit(120s)
-  (tablet, phone) = begin()
+  (tablet, phone) = tablet_and_phone()
   on_sunday(tablet, "07", ["Mark as canceled"])
   for step in ["Mark as unfinished", "Finish this Sunday"] { on_sunday(phone, "07", [step]) }
   visit_friend(phone, ann)
@@ -136,7 +111,7 @@ fn clock_set_back_after(time: Duration) -> FakeClock {
 test "the later number wins, and so does one that replaces it when the clock is wrong"
     with Clock = clock_set_back_after(6m) {
   set_time_limit(120s)
-  (tablet, phone) = begin()
+  (tablet, phone) = tablet_and_phone()
   start = Clock.now()
   edit_friend(tablet, gil, "Name", "Gilbert Hartman")
   edit_friend(tablet, "Gilbert Hartman", "Phone", "555-0101")
@@ -171,14 +146,15 @@ test "new friends and a move reach both devices, and a third through either" {
 
 // Returns with the phone's copy chosen on the tablet.
 fn begin_with_two_dees() -> (BrowserTab, BrowserTab) {
-  (tablet, phone) = begin()
+  (tablet, phone) = tablet_and_phone()
   add_friend(tablet, "Dee Moss", lives_with: ann)
   on_sunday(tablet, "21", ["Dee Moss"])
   add_friend(phone, "dee moss", phone: "555-0104")
   on_sunday(phone, "28", ["dee moss"])
   ask(phone, "dee moss")
   choose_file(tablet, download_copy(phone))
-  expect said(tablet).has("Is Dee Moss in this book the same person as dee moss in the copy?")
+  expect said_of_combining(tablet)
+    .has("Is Dee Moss in this book the same person as dee moss in the copy?")
   expect tablet.is_disabled("Combine the two")
   (tablet, phone)
 }
@@ -225,7 +201,7 @@ fn tick_in_january(tab: BrowserTab, name: Str) {
 
 test "an asker whose apostrophe was typed in two ways is asked about, and isn't listed" {
   set_time_limit(120s)
-  (tablet, phone) = begin()
+  (tablet, phone) = tablet_and_phone()
   add_friend(tablet, "Pat O'Brien")
   ask(tablet, "Pat O'Brien")
   add_friend(phone, "Pat O’Brien")
@@ -268,7 +244,7 @@ test "a book that already has two of one name opens, and combining asks about th
 }
 
 test "an answer about a name still shows when its question has gone and come back" {
-  (tablet, phone) = begin()
+  (tablet, phone) = tablet_and_phone()
   remove(phone, gil)
   add_friend(phone, gil)
   choose_file(tablet, download_copy(phone))
@@ -288,7 +264,7 @@ test "the dialog and its questions fit a phone" {
 
 test "a request that the copy took back stays unless I say yes" {
   set_time_limit(120s)
-  (tablet, phone) = begin()
+  (tablet, phone) = tablet_and_phone()
   ask(phone, gil)
   exchange(tablet, phone)
   expect listed(tablet) == [ann] and listed(phone) == [ann]
@@ -302,7 +278,7 @@ test "a request that the copy took back stays unless I say yes" {
 }
 
 test "a request that a take-back hadn't seen holds, with no question" {
-  (tablet, phone) = begin()
+  (tablet, phone) = tablet_and_phone()
   for tab in [phone, tablet] { ask(tab, gil) }
   take_back(tablet, gil)
   expect exchange(tablet, phone) == (["1 friend to change"], [nothing_new])
@@ -310,7 +286,7 @@ test "a request that a take-back hadn't seen holds, with no question" {
 }
 
 test "someone who was removed is named, and then is in neither book" {
-  (tablet, phone) = begin()
+  (tablet, phone) = tablet_and_phone()
   remove(phone, gil)
   (on_tablet, on_phone) = exchange(tablet, phone)
   expect on_tablet.has("Keep Gil Hartman") and on_phone == [nothing_new]
@@ -320,7 +296,7 @@ test "someone who was removed is named, and then is in neither book" {
 }
 
 test "or he's kept in both dialogs, with his visits and his card" {
-  (tablet, phone) = begin()
+  (tablet, phone) = tablet_and_phone()
   remove(phone, gil)
   combine_file(tablet, download_copy(phone), choices: ["Keep Gil Hartman"])
   combine_file(phone, download_copy(tablet), choices: ["Bring back Gil Hartman"])
@@ -331,7 +307,7 @@ test "or he's kept in both dialogs, with his visits and his card" {
 
 // Returns the tablet and the phone, each with the copy that it then downloaded.
 fn begin_with_gil_added_again() -> (BrowserTab, List<u8>, BrowserTab, List<u8>) {
-  (tablet, phone) = begin()
+  (tablet, phone) = tablet_and_phone()
   ask(phone, gil)
   remove(tablet, gil)
   add_friend(tablet, gil)
@@ -358,7 +334,8 @@ test "if he's kept instead, the dialog asks whether the two are one person" {
   (_, from_tablet, phone, _) = begin_with_gil_added_again()
   choose_file(phone, from_tablet)
   phone.click("Keep Gil Hartman")
-  expect said(phone).has("Is Gil Hartman in this book the same person as Gil Hartman in the copy?")
+  expect said_of_combining(phone)
+    .has("Is Gil Hartman in this book the same person as Gil Hartman in the copy?")
   expect phone.is_disabled("Combine the two")
 }
 
@@ -366,7 +343,7 @@ test "if he's kept instead, the dialog asks whether the two are one person" {
 // or so of kerning. A plain one is over 20 pixels narrower.
 test "the questions about removals look alike, whichever book made them" {
   set_time_limit(120s)
-  (tablet, phone) = begin()
+  (tablet, phone) = tablet_and_phone()
   remove(tablet, ann)
   remove(phone, gil)
   choose_file(tablet, download_copy(phone))
@@ -377,7 +354,7 @@ test "the questions about removals look alike, whichever book made them" {
 
 test "the sample, or a book that was started separately, can be replaced but not combined" {
   is_sample = each(false, true)
-  tab = if is_sample { open_tab("/") } else { begin().0 }
+  tab = if is_sample { open_tab("/") } else { tablet_and_phone().0 }
   choose_file(
     tab,
     if is_sample { download_copy(tab) } else { json.encode(first_book()).into_bytes() },
@@ -392,7 +369,7 @@ test "the sample, or a book that was started separately, can be replaced but not
 }
 
 test "Cancel changes nothing, and its answers are forgotten" {
-  (tablet, phone) = begin()
+  (tablet, phone) = tablet_and_phone()
   record_talk(phone)
   remove(phone, gil)
   before = tablet.stored(:unsent, "book")
@@ -404,7 +381,7 @@ test "Cancel changes nothing, and its answers are forgotten" {
 }
 
 test "what another tab does while the dialog is open is combined too" {
-  (tablet, phone) = begin()
+  (tablet, phone) = tablet_and_phone()
   add_friend(phone, "Dee Moss")
   choose_file(tablet, download_copy(phone))
   other = open_tab("/", browser: "tablet")
@@ -417,7 +394,7 @@ test "what another tab does while the dialog is open is combined too" {
 }
 
 test "a question from before combining can't take back a request that came with the copy" {
-  (tablet, phone) = begin()
+  (tablet, phone) = tablet_and_phone()
   for tab in [tablet, phone] { ask(tab, gil) }
   tablet.click(helpers.request)
   combine_file(open_tab("/", browser: "tablet"), download_copy(phone))

@@ -1,6 +1,8 @@
 import test_tabs { BrowserTab, css, open_tab }
 import ./book { Book }
-import ./helpers { add, listed, open_book, request, small_meeting, visit_friend }
+import ./helpers {
+  add, add_friend, ask, first_book, gil, listed, open_book, request, small_meeting, visit_friend,
+}
 
 with test_tabs
 
@@ -59,6 +61,23 @@ test "a request for no contact hides their number, and is taken back only on pur
   tab.click(request)
   tab.click("Yes, they have")
   expect listed(tab).has("Theo Okafor")
+}
+
+test "a newcomer's page says that a housemate has asked for no contact, and so does his own" {
+  tab = open_book(first_book())
+  add_friend(tab, "Dee Moss", lives_with: gil)
+  ask(tab, gil)
+  expect tab.texts(css(".reason")) == [
+    "Last with us on January 24, and has missed 5 meetings since. They won’t be suggested for a call.",
+  ]
+
+  visit_friend(tab, "Dee Moss")
+  expect tab.texts(css(".facts > span, .history h2, .reason")) == [
+    "Still learning",
+    "Lives with Gil Hartman (asked for no contact)",
+    "Hasn’t come often enough yet to show a rhythm.",
+    "Not ticked off yet. A rhythm takes 3 visits to learn.",
+  ]
 }
 
 test "someone who moves in joins that household's place on the list" {

@@ -1,6 +1,7 @@
 // What the dialog says that replacing the book would do.
-import test_tabs { BrowserTab, css, open_tab }
+import test_tabs { css, open_tab }
 import ./book { Book }
+import ./copy_helpers { looks_dangerous, no_undo, said_of_replacing }
 import ./counts_model { expect_true_counts }
 import ./devices { add_friend, change, id, talk_with, tick }
 import ./drifting { drifted }
@@ -9,15 +10,6 @@ import ./helpers {
 }
 
 with test_tabs
-
-const no_undo = "This can’t be undone."
-
-// Returns the counts, and then the sentence that follows them if anything would be lost.
-fn said(tab: BrowserTab) -> List<Text> { tab.texts(css(".replacing li, .replacing strong")) }
-
-fn looks_dangerous(tab: BrowserTab) -> Bool {
-  tab.texts(css("dialog button.danger")) == ["Replace the book"]
-}
 
 fn with_later_work(meeting: Book) -> Book {
   var later = copy meeting
@@ -34,12 +26,13 @@ test "an old copy has nothing to combine, but replacing says what it would erase
   tab.resize(320, 640)
   choose_copy(tab, meeting)
   expect tab.is_visible("There’s nothing new in this copy.")
-  expect said(tab) == ["1 friend to delete", "1 Sunday to change", "1 call to delete", no_undo]
+  expect said_of_replacing(tab)
+    == ["1 friend to delete", "1 Sunday to change", "1 call to delete", no_undo]
   expect looks_dangerous(tab) and not tab.overflows_horizontally(css("dialog"))
 
   tab.click("Cancel")
   choose_file(tab, download_copy(tab))
-  expect said(tab).is_empty() and not looks_dangerous(tab)
+  expect said_of_replacing(tab).is_empty() and not looks_dangerous(tab)
 }
 
 test "a copy that only adds is counted, with no warning" {
@@ -48,13 +41,14 @@ test "a copy that only adds is counted, with no warning" {
   add_friend(edit meeting, 1, "Dee Moss")
   tick(edit meeting, 2, "Dee Moss", -1)
   choose_copy(tab, meeting)
-  expect said(tab) == ["1 friend to add", "1 Sunday to add"] and not looks_dangerous(tab)
+  expect said_of_replacing(tab) == ["1 friend to add", "1 Sunday to add"]
+    and not looks_dangerous(tab)
 }
 
 test "everyone is deleted by a book that was started separately, even with the same names" {
   tab = open_book(first_book())
   choose_copy(tab, first_book())
-  expect said(tab) == [
+  expect said_of_replacing(tab) == [
     "3 friends to add",
     "3 friends to delete",
     "20 Sundays to change",
@@ -67,7 +61,7 @@ test "everyone is deleted by a book that was started separately, even with the s
 test "nothing is counted while the sample is open" {
   tab = open_tab("/")
   choose_copy(tab, first_book())
-  expect tab.is_visible("If you replace the book") and said(tab).is_empty()
+  expect tab.is_visible("If you replace the book") and said_of_replacing(tab).is_empty()
 }
 
 test "a request that's kept isn't counted, and nor is a removal until it's undone" {
@@ -80,9 +74,10 @@ test "a request that's kept isn't counted, and nor is a removal until it's undon
 
   tab = open_book(later)
   choose_copy(tab, meeting)
-  expect said(tab).is_empty()
+  expect said_of_replacing(tab).is_empty()
   tab.click("Bring back Gil Hartman")
-  expect said(tab) == ["1 friend to add", "15 Sundays to change", "1 call to add", no_undo]
+  expect said_of_replacing(tab)
+    == ["1 friend to add", "15 Sundays to change", "1 call to add", no_undo]
 }
 
 test "what another tab does while the dialog is open is counted too" {
@@ -90,7 +85,7 @@ test "what another tab does while the dialog is open is counted too" {
   tab = open_book(meeting)
   choose_copy(tab, meeting)
   store_book(tab, with_later_work(meeting))
-  expect said(tab).has("1 friend to delete")
+  expect said_of_replacing(tab).has("1 friend to delete")
 }
 
 test "if this tab hadn't heard of that, it replaces nothing" {
@@ -102,7 +97,7 @@ test "if this tab hadn't heard of that, it replaces nothing" {
   tab.click("Replace the book")
   expect tab.is_visible("The book has just changed, so it wasn’t replaced. Open the copy again.")
   choose_copy(tab, meeting)
-  expect said(tab).has("1 friend to delete")
+  expect said_of_replacing(tab).has("1 friend to delete")
   expect book_on(tab) == later
 }
 
@@ -111,7 +106,7 @@ test "the dialog counts what its button then does" {
   (here, other) = drifted(u32(each(10..20)))
   tab = open_book(here)
   choose_copy(tab, other)
-  lines = said(tab)
+  lines = said_of_replacing(tab)
   expect looks_dangerous(tab) == lines.has(no_undo)
   tab.click("Replace the book")
   expect_true_counts(lines, lines.has(no_undo), here, book_on(tab))

@@ -1,8 +1,8 @@
 import test_tabs { BrowserTab, css, open_tab, wait }
 import ./book { Trip }
 import ./helpers {
-  add, call, cards, clock_near_end_of, days_ago, open_book, open_copy, request, small_meeting,
-  store_book,
+  add, book_on, call, cards, clock_near_end_of, days_ago, first_book, open_book, open_copy, request,
+  small_meeting, store_book,
 }
 
 with test_tabs
@@ -24,6 +24,18 @@ test "Undo doesn't give one book's travel to someone in another" {
   tab.click("Undo")
   tab.click("Missed")
   expect cards(tab) == ["Ben"]
+}
+
+test "Undo doesn't add a call again once a copy has brought it back, and says why" {
+  tab = open_book(first_book())
+  before = book_on(tab)
+  for step in ["Calls", "Remove the call to Gil Hartman on Dec 1, 2026"] { tab.click(step) }
+  open_copy(tab, before)
+  expect tab.is_visible("The call is removed.")
+  tab.click("Undo")
+  expect tab.is_visible("Another book has been opened since, so nothing was changed.")
+  tab.click("Calls")
+  expect tab.texts(css(".call strong")) == ["Gil Hartman"]
 }
 
 test "agreeing to remove someone doesn't erase a person in a book that's since been opened" {
