@@ -10,11 +10,11 @@ import ./beginning { SampleNotice }
 import ./book
 import ./book_screen { UnreadableNotice }
 import ./calls_screen
-import ./copies
 import ./friend_screen
 import ./friends_screen
 import ./missed_screen
 import ./questions
+import ./replacing
 import ./roll_screen
 import ./spelling
 import ./state
@@ -23,7 +23,7 @@ import ./state
 // copy someone who was removed before.
 claim before book.Book.remove_person(_, id) {
   dialog.confirm returned true
-    or (any copies.removed_in(_, _) returned removed { removed.any(it => it.id == id) })
+    or (any replacing.removed_in(_, _) returned removed { removed.any(it => it.id == id) })
 }
 
 claim before state.erase_unread_book() { dialog.confirm returned true }
@@ -37,8 +37,8 @@ claim before state.note_change(was, now) {
 }
 
 // Starting a new book and opening a copy don't go through that, so each has just one way in.
-claim never uses state.open except [beginning.NewBookDialog]
-claim never uses state.restore except [book_screen.OpenCopyButton]
+claim never uses state.start_book except [beginning.NewBookDialog]
+claim never uses state.replace except [book_screen.OpenCopyButton]
 claim never uses state.combine except [book_screen.OpenCopyButton]
 
 // Every Undo and question is asked by code that sees whether the book was replaced meanwhile.

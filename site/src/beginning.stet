@@ -3,7 +3,6 @@ import icons { Icon }
 import router
 import unicode
 import widgets/dialog
-import ./book { Book }
 import ./rhythm
 import ./state
 
@@ -29,7 +28,7 @@ view NewBookDialog(on.close) {
 
   fn start() {
     on.close()
-    state.open(Book(unicode.trim(@title)))
+    state.start_book(unicode.trim(@title))
     router.push("/")
   }
 

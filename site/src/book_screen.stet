@@ -11,7 +11,6 @@ import ./beginning { NewBookButton }
 import ./book { Book, PersonId }
 import ./combining { Answers }
 import ./combining_form { CombiningForm }
-import ./copies
 import ./differences
 import ./explanation { Explanation }
 import ./history { Occasion }
@@ -112,7 +111,7 @@ view OpenCopyButton() {
 
   fn replace() {
     shown = copy @counted
-    if state.restore(@found.take() else return, @brought_back, shown) {
+    if state.replace(@found.take() else return, @brought_back, shown) {
       toasts.show("The copy is open.", kind: :success)
     } else {
       toasts.show(
@@ -171,7 +170,7 @@ view OpenCopyButton() {
 }
 
 view RemovedPeople(other: Book, edit brought_back: List<PersonId>) {
-  removed = copies.removed_in(replacing.as_known_in(state.book, other), other)
+  removed = replacing.could_bring_back(state.book, other)
 
   if not removed.is_empty() {
     <fieldset>

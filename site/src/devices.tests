@@ -5,6 +5,7 @@ import ./calendar
 import ./combining { Answers }
 import ./helpers { first_book, today }
 import ./history { Occasion }
+import ./replacing
 
 pub const last_sunday = calendar.week_of(today)
 
@@ -88,6 +89,13 @@ pub fn records(book: Book) -> List<Text> {
 
 fn names(book: Book, ids: [PersonId]) -> Text {
   ids.map(it => book.people[it].details.name).sorted().join(", ")
+}
+
+// Returns what replacing gave before books had a history, when it carried none into the copy.
+pub fn replaced_as_older(here: Book, other: Book) -> Book {
+  var opened = replacing.replace(here, other, [], Occasion.now())
+  opened.set_history(other.history)
+  opened
 }
 
 pub fn combine(edit here: Book, other: Book, answers: Answers = Answers {}) {

@@ -1,13 +1,12 @@
 import json
 import ./book { Details }
-import ./care
 import ./combining { Answers }
 import ./devices {
   add_friend, change, combine, exchange, id, person, set_details, set_request, two_devices,
 }
 import ./helpers { add, gil, small_meeting, today }
 
-fn open(edit here: Book, other: Book) { here = replace(here, other, [], Occasion.now()) }
+fn open_copy(edit here: Book, other: Book) { here = replace(here, other, [], Occasion.now()) }
 
 test "a request that's carried into a copy is still the one that another device takes back" {
   var (tablet, phone) = two_devices()
@@ -15,7 +14,7 @@ test "a request that's carried into a copy is still the one that another device 
   set_request(edit tablet, 1, gil, true)
   exchange(edit phone, edit tablet)
   set_request(edit phone, 1, gil, false)
-  open(edit tablet, if each(false, true) { early } else { phone })
+  open_copy(edit tablet, if each(false, true) { early } else { phone })
   expect person(tablet, gil).wants_no_contact
   expect combining.plan(tablet, phone, Answers {}, 0).taken_back.map(it => it.name) == [gil]
 }
@@ -26,7 +25,7 @@ test "what was taken back here doesn't return by combining, after the book has b
   set_request(edit phone, 1, gil, true)
   exchange(edit tablet, edit phone)
   set_request(edit tablet, 1, gil, false)
-  open(edit tablet, early)
+  open_copy(edit tablet, early)
   combine(edit tablet, phone)
   expect not person(tablet, gil).wants_no_contact
 }
@@ -46,13 +45,13 @@ test "the request of two who were called one reaches her, whichever book has hea
   var (tablet, phone) = with_one_dee()
   if each(false, true) {
     set_request(edit tablet, 1, "Dee Moss", true)
-    expect copies.warnings(as_known_in(tablet, phone), phone, []).is_empty()
-    if each(false, true) { open(edit tablet, two_devices().0) }
-    open(edit tablet, phone)
+    expect warnings(tablet, phone, []).requests.is_empty()
+    if each(false, true) { open_copy(edit tablet, two_devices().0) }
+    open_copy(edit tablet, phone)
     expect person(tablet, "Deirdre").wants_no_contact and tablet.remembered.is_empty()
   } else {
     set_request(edit phone, 1, "Deirdre", true)
-    open(edit phone, tablet)
+    open_copy(edit phone, tablet)
     expect person(phone, "Dee Moss").wants_no_contact and phone.remembered.is_empty()
   }
 }
@@ -60,11 +59,11 @@ test "the request of two who were called one reaches her, whichever book has hea
 test "she stays removed under either identity, unless she's brought back" {
   var (tablet, phone) = with_one_dee()
   change(edit tablet, 4, it => it.remove_person(id(it, "Dee Moss")))
-  open(edit tablet, phone)
+  open_copy(edit tablet, phone)
   expect not json.encode(tablet).contains("Deirdre")
 
   tablet = replace(tablet, phone, [id(phone, "Deirdre")], Occasion.now())
-  expect copies.removed_in(as_known_in(tablet, phone), phone).is_empty()
+  expect could_bring_back(tablet, phone).is_empty()
   combine(edit tablet, phone)
   expect tablet.person_named("Deirdre") is not none
 }
@@ -79,7 +78,7 @@ test "a copy that still lists her twice gives the request to both" {
   pair = (person(both, "Dee Moss").identity, person(both, "Deirdre").identity)
   combine(edit tablet, phone, answers: Answers { clashes: Map.of_pairs([(pair, :one_person)]) })
   set_request(edit tablet, 1, "Dee Moss", true)
-  open(edit tablet, both)
+  open_copy(edit tablet, both)
   expect ["Dee Moss", "Deirdre"].all(it => person(tablet, it).wants_no_contact)
 }
 
@@ -101,10 +100,9 @@ test "whatever has changed since a copy, nobody's wishes are undone" (changes: L
     }
   }
 
-  expect copies.warnings(book, older, []).is_empty()
-  expect copies.removed_in(book, older).map(it => it.id)
-    == ids.filter(id => not book.people.has(id))
-  listed = care.review(copies.open(book, older, []), today).suggestions
+  expect warnings(book, older, []).requests.is_empty()
+  expect could_bring_back(book, older).map(it => it.id) == ids.filter(id => not book.people.has(id))
+  listed = care.review(replace(book, older, [], Occasion.now()), today).suggestions
     .flat_map(it => it.missed.map(one => one.person.id))
   for id in ids {
     expect listed.has(id) == (book.people.get(id)?.wants_no_contact == false)

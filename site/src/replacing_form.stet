@@ -1,6 +1,5 @@
 // The part of a copy's dialog that says what replacing would do.
 import ./book { Book, PersonId }
-import ./copies
 import ./differences { Differences }
 import ./replacing
 import ./state
@@ -16,9 +15,9 @@ pub view ReplacingForm(other: Book, brought_back: [PersonId], counted: Differenc
 }
 
 view WishesLeftOut(other: Book, brought_back: [PersonId]) {
-  here = replacing.as_known_in(state.book, other)
+  warnings = replacing.warnings(state.book, other, brought_back)
 
-  for warning in copies.warnings(here, other, brought_back) {
+  for warning in warnings.requests {
     name = warning.name
 
     <p class="alert warning">
@@ -29,7 +28,7 @@ view WishesLeftOut(other: Book, brought_back: [PersonId]) {
       }
     </p>
   }
-  for removed in copies.perhaps_removed_in(here, other) {
+  for removed in warnings.perhaps_removed {
     <p class="alert warning">
       "{removed.details.name} is in this copy, but seems to have been removed from the book since. If so, remove them again, or they may be suggested."
     </p>

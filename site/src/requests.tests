@@ -1,7 +1,8 @@
 import ./book { Book }
 import ./combining { Answers }
-import ./copies
-import ./devices { add_friend, change, combine, exchange, id, person, set_request, two_devices }
+import ./devices {
+  add_friend, change, combine, exchange, id, person, replaced_as_older, set_request, two_devices,
+}
 import ./helpers { gil, today }
 import ./sample
 
@@ -58,7 +59,7 @@ fn with_absent_asker() -> (Book, Book, Book) {
   add_friend(edit tablet, 1, "Dee Moss")
   with_dee = copy tablet
   set_request(edit tablet, 2, "Dee Moss", true)
-  (copies.open(tablet, phone, []), phone, with_dee)
+  (replaced_as_older(tablet, phone), phone, with_dee)
 }
 
 test "a remembered request travels, and reaches its maker when a copy brings her" {

@@ -2,8 +2,7 @@
 import random
 import ./book { Book }
 import ./combining { Answers }
-import ./copies
-import ./devices { add_friend, change, combine }
+import ./devices { add_friend, change, combine, replaced_as_older }
 
 const names = ["pat o'brien", "pat obrien", "pát o'brien", "pato' brien", "ka'ahu d'arcy o'neil"]
 
@@ -43,10 +42,10 @@ test "two names are the same everywhere or nowhere, however they're typed" (one:
       phone = with_friend(meeting, typed(second, other))
       expect (tablet.person_named(typed(second, other)) is not none) == is_same
       expect combining.plan(tablet, phone, Answers {}, 0).clashes.is_empty() != is_same
-      expect has_asked(copies.open(tablet, phone, [])) == is_same
+      expect has_asked(replaced_as_older(tablet, phone)) == is_same
 
       // A request that's only remembered finds a namesake, and loses its name if one is removed.
-      waiting = copies.open(tablet, meeting, [])
+      waiting = replaced_as_older(tablet, meeting)
       var found = copy waiting
       combine(edit found, phone)
       expect has_asked(found) == is_same

@@ -67,12 +67,12 @@ fn apply<R: Owned>(edit book: Book, make_change: pure fn(edit Book) -> R) -> R {
 // This does nothing. It shows each change to the claim about requests in app.stet.
 pub fn note_change(_was: ProofOnly<Book>, _now: ProofOnly<Book>) {}
 
-// Puts another book in place of the one that's open.
-pub fn open(other: Book) { @saved.change(it => it = it.replaced_by(other)) }
+// Puts an empty book in place of the one that's open.
+pub fn start_book(title: Str) { @saved.change(it => it = it.replaced_by(Book(title))) }
 
 // Replaces the newest saved book with a copy. Returns false, and doesn't, if that would do anything
 // but what was `counted`, as it may if this tab hasn't heard of another's change.
-pub fn restore(found: Book, brought_back: [PersonId], counted: Differences?) -> Bool {
+pub fn replace(found: Book, brought_back: [PersonId], counted: Differences?) -> Bool {
   occasion = Occasion.now()
   @saved.change(it => {
     replaced = replacing.replace(it.book, found, brought_back, occasion)

@@ -1,6 +1,7 @@
-// What becomes of people's wishes when a copy is opened, as it's seen on the page.
+// What becomes of people's wishes when a copy replaces the book, as it's seen on the page.
 import json
 import test_tabs { BrowserTab, css, open_tab }
+import ./book { Book, PersonId }
 import ./helpers {
   add, add_friend, ask, book_on, choose_file, download_copy, has_asked, listed, meeting_of,
   old_book, open_book, open_old_book, remove, rename, request, take_back, until_january_24,
