@@ -9,7 +9,7 @@ data Count { added: Int, changed: Int, deleted: Int }
 pub data Differences { lines: List<Text>, changes_or_deletes: Bool }
 
 pub fn in_replacing(was: Book, now: Book) -> Differences {
-  between(was, renumbering.with_ids_of(was, now))
+  between(was, renumbering.for_counting(was, now))
 }
 
 // People and calls have to have the same ids in both, as they do after combining.

@@ -2,11 +2,11 @@
 // as ledgers, and the result is written back as a book.
 import time { Date }
 import ./book {
-  Book, Call, CallId, CallKind, Details, HouseholdId, Identity, Person, PersonId, Request, Sheet,
-  Trip, has_request,
+  Book, Call, CallKind, Details, Identity, Person, PersonId, Request, Sheet, Trip, has_request,
 }
 import ./calendar { Week }
 import ./history { Asking, Dated, History, Home, Origin, PersonStamps, SheetStamps }
+import ./renumbering { Ids }
 import ./sameness { Sameness }
 import ./spelling
 
@@ -192,54 +192,12 @@ fn records_of(book: Book, past: History) -> Map<Record, Dated<Bool>> {
   records
 }
 
-// The ids that one device uses.
-data Ids {
-  people: Map<Identity, PersonId>,
-  homes: Map<Home, HouseholdId>,
-  calls: Map<Origin, CallId>,
-  next: Size,
-}
-
-// Whatever `here` has keeps its id, and the rest get new ones.
-fn ids_for(ledger: Ledger, here: Book) -> Ids {
-  past = history.completed(here)
-  same = ledger.same
-
-  // Of two who have become one, the one who stands for both comes last, and so keeps their id.
-  listed = here.people.values().sorted_by(it => same.person(it.identity) == it.identity)
-  people = Map.of(listed, it => (same.person(it.identity), it.id))
-  homes = Map.of(listed, it => (same.home(past.homes[it.household]), it.household))
-  calls = Map.of(here.calls.keys(), id => (same.call(past.origins[id]), id))
-
-  var ids = Ids { people: Map(), homes: Map(), calls: Map(), next: here.unused_id() }
-  for identity, profile in ledger.people {
-    ids.people[identity] = people.get(identity) else PersonId(ids.new_id())
-    home = profile.home.value
-    if not ids.homes.has(home) {
-      ids.homes[home] = homes.get(home) else HouseholdId(ids.new_id())
-    }
-  }
-
-  for origin, _ in ledger.calls {
-    if ledger.has(:call(origin)) {
-      ids.calls[origin] = calls.get(origin) else CallId(ids.new_id())
-    }
-  }
-
-  ids
-}
-
-fn Ids.new_id(edit self) -> Int {
-  @next += 1
-  @next - 1
-}
-
 // Returns the ledger as a book for the device that has `here`.
 pub fn Ledger.to_book(self, here: Book) -> Book {
   claim identical(result.history.same, @same)
   claim every _, it in result.people { it.wants_no_contact == @wishes.has_request(it.identity) }
 
-  ids = ids_for(self, here)
+  ids = renumbering.for_ledger(self, here)
   book.assembled(
     @title.value,
     people: @people_with(ids),

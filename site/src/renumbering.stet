@@ -1,10 +1,54 @@
-// Two books may have different ids for one person, or one id for two. This gives a copy the ids of
-// the book that's open, so that the two can be compared. The result is never saved.
-import ./book { Book, Call, CallId, HouseholdId, Person, PersonId }
-import ./history { History }
+// Two books may have different ids for one person, or one id for two. This gives another's people,
+// households and calls the ids of `here`, the book that's open. Whatever `here` has too gets its id
+// there, and the rest get ids that `here` hasn't used.
+//
+// It's done in two ways, since they begin with different things.
+// - `for_ledger` is for combining, which has already settled what's the same as what. So it only
+//   looks each one up. Its ids are saved.
+// - `for_counting` is for replacing, which settles nothing, and keeps the copy's own ids. So it has
+//   to find the matches itself, one for one. Its ids are only compared, and never saved.
+import ./book { Book, Call, CallId, HouseholdId, Identity, Person, PersonId }
+import ./history { History, Home, Origin }
+import ./ledger { Ledger }
 
-// Whatever `here` has too gets its id there, and the rest get ids that `here` hasn't used.
-pub fn with_ids_of(here: Book, other: Book) -> Book {
+// The ids that one device uses.
+pub data Ids {
+  people: Map<Identity, PersonId>,
+  homes: Map<Home, HouseholdId>,
+  calls: Map<Origin, CallId>,
+  next: Size,
+}
+
+pub fn for_ledger(ledger: Ledger, here: Book) -> Ids {
+  past = history.completed(here)
+  same = ledger.same
+
+  // Of two who have become one, the one who stands for both comes last, and so keeps their id.
+  listed = here.people.values().sorted_by(it => same.person(it.identity) == it.identity)
+  people = Map.of(listed, it => (same.person(it.identity), it.id))
+  homes = Map.of(listed, it => (same.home(past.homes[it.household]), it.household))
+  calls = Map.of(here.calls.keys(), id => (same.call(past.origins[id]), id))
+
+  var ids = Ids { people: Map(), homes: Map(), calls: Map(), next: here.unused_id() }
+  for identity, profile in ledger.people {
+    ids.people[identity] = people.get(identity) else PersonId(new_id(edit ids.next))
+    home = profile.home.value
+    if not ids.homes.has(home) {
+      ids.homes[home] = homes.get(home) else HouseholdId(new_id(edit ids.next))
+    }
+  }
+
+  for origin, _ in ledger.calls {
+    if ledger.has(:call(origin)) {
+      ids.calls[origin] = calls.get(origin) else CallId(new_id(edit ids.next))
+    }
+  }
+
+  ids
+}
+
+// Returns `other` with its new ids, and without what it remembers.
+pub fn for_counting(here: Book, other: Book) -> Book {
   (ours, theirs) = (history.completed(here), history.completed(other))
   same = ours.same.union(theirs.same)
 
