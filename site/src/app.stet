@@ -8,7 +8,7 @@ import widgets/toasts
 import widgets/tooltips
 import ./beginning { SampleNotice }
 import ./book
-import ./book_screen { UnreadableNotice }
+import ./book_screen
 import ./calls_screen
 import ./friend_screen
 import ./friends_screen
@@ -18,6 +18,7 @@ import ./replacing
 import ./roll_screen
 import ./spelling
 import ./state
+import ./unreadable { UnreadableNotice }
 
 // Erasing a record can't be undone, so no screen may do it without asking, except to leave out of a
 // copy someone who was removed before.

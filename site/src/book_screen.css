@@ -1,6 +1,3 @@
-.unreadable { flex-wrap: wrap; align-items: center; }
-.unreadable p { flex: 1 1 16rem; }
-
 .copy section { display: grid; grid-template-columns: minmax(0, 1fr); gap: 0.6rem; padding-top: 0.9rem; border-top: 1px solid var(--border); overflow-wrap: anywhere; }
 .copy h3 { margin: 0; font-size: 1rem; }
 .copy footer { flex-wrap: wrap; }

@@ -15,7 +15,6 @@ import ./differences
 import ./explanation { Explanation }
 import ./history { Occasion }
 import ./person_checkbox { PersonCheckbox }
-import ./questions
 import ./replacing
 import ./replacing_form { ReplacingForm }
 import ./state
@@ -183,27 +182,4 @@ view RemovedPeople(other: Book, edit brought_back: List<PersonId>) {
       }
     </fieldset>
   }
-}
-
-pub view UnreadableNotice() {
-  <div class="alert danger unreadable" role="alert">
-    <p>
-      if state.is_unreadable {
-        "The book that was saved in this browser can’t be read, so the sample is showing instead. Download what was saved, and keep it safe."
-      } else {
-        "A book that was saved in this browser couldn’t be read, and has been set aside."
-      }
-    </p>
-    <button on.click={Files.download(File([state.unread_text()], "unreadable-book.json"))}>
-      "Download what was saved"
-    </button>
-    if not state.is_unreadable { <button on.click={erase_unread_book()}>"Erase it"</button> }
-  </div>
-}
-
-action erase_unread_book() {
-  skip if running
-
-  question = "Erase the book that couldn’t be read?"
-  if await questions.confirm(question, "Erase", is_destructive: true) { state.erase_unread_book() }
 }
