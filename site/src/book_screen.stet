@@ -67,18 +67,17 @@ fn download() {
 
 view OpenCopyButton() {
   var found: Book? = none
+  var brought_back = List<PersonId>()
   var answers = Answers {}
 
   live plan = if @found is some(other)
       and not state.is_sample
       and combining.have_someone_in_common(state.book, other) {
-    some(combining.plan(state.book, other, @answers, 0))
+    some(combining.plan(state.book, other, @brought_back, @answers, 0))
   } else {
     none
   }
 
-  // This is apart from the other answers, so that typing a name doesn't count everything again.
-  live brought_back = @answers.brought_back
   live counted = if @found is some(other) and not state.is_sample {
     replaced = replacing.replace(state.book, other, @brought_back, Occasion { time: 0, number: 0 })
     some(differences.in_replacing(state.book, replaced))
@@ -91,14 +90,14 @@ view OpenCopyButton() {
 
     text = await Files.read_text(file) else ""
     @found = state.read_copy(text)
-    @answers = Answers {}
+    (@brought_back, @answers) = ([], Answers {})
     if @found is none {
       toasts.show("That file isn’t a copy of a book. Nothing was changed.", kind: :error)
     }
   }
 
   fn combine() {
-    if state.combine(@found.take() else return, @answers) {
+    if state.combine(@found.take() else return, @brought_back, @answers) {
       toasts.show("The two are combined.", kind: :success)
     } else {
       toasts.show(
@@ -128,7 +127,7 @@ view OpenCopyButton() {
       <form class="copy" on.submit={combine()}>
         <h2>"Open this copy of {other.title}?"</h2>
         <p>"It lists {other.people.size.with_noun("friend", "friends")}."</p>
-        <RemovedPeople other={other} brought_back={edit @answers.brought_back}/>
+        <RemovedPeople other={other} brought_back={edit @brought_back}/>
         <section class="combining">
           <h3>"If you combine the two"</h3>
           if @plan is some(plan) {

@@ -1,5 +1,6 @@
 // Combining a copy with a book. In each function, `here` is the book that's open and `other` is the
-// copy, and `ours` and `theirs` are their ledgers.
+// copy, and `ours` and `theirs` are their ledgers. As in replacing, `brought_back` has the copy's
+// ids for those who were removed here and are to return.
 import time { Date }
 import ./book { Book, Identity, PersonId, has_request }
 import ./care
@@ -12,10 +13,9 @@ import ./removals
 import ./requests
 import ./sameness { Sameness }
 
+// The answers to what only combining asks.
 pub data Answers {
-  // Those who are to stay though they were removed: from this book, by their ids in the copy, and
-  // from the copy.
-  brought_back: List<PersonId> = [],
+  // Those who are to stay though they were removed from the copy.
   kept: List<Identity> = [],
   // Those who I say have taken back their request.
   taken_back: List<Identity> = [],
@@ -40,17 +40,17 @@ pub fn have_someone_in_common(here: Book, other: Book) -> Bool {
 
 // Returns the combined book, or none if there can't be one with these answers. It's `here` itself
 // if the copy has nothing to add, even to its history.
-pub fn combine(here: Book, other: Book, answers: Answers, now: Stamp) -> Book? {
-  claim if result is some(book) and plan(here, other, answers, now) returns planned {
+pub fn combine(here: Book, other: Book, brought_back: [PersonId], answers: Answers, now: Stamp) -> Book? {
+  claim if result is some(book) and plan(here, other, brought_back, answers, now) returns planned {
     identical(book, here) or identical(book, planned.book)
   }
 
-  planned = plan(here, other, answers, now)
+  planned = plan(here, other, brought_back, answers, now)
   if not have_someone_in_common(here, other) or planned.shared_name is not none { return none }
   if ledger.of(planned.book) == ledger.of(here) { here } else { planned.book }
 }
 
-pub fn plan(here: Book, other: Book, answers: Answers, now: Stamp) -> Plan {
+pub fn plan(here: Book, other: Book, brought_back: [PersonId], answers: Answers, now: Stamp) -> Plan {
   // Whoever has a request here still has it, under whichever identity, unless I say otherwise.
   claim every asker: Identity {
     if has_request(here, asker) {
@@ -77,9 +77,8 @@ pub fn plan(here: Book, other: Book, answers: Answers, now: Stamp) -> Plan {
   var (ours, theirs) = ledgers(here, other)
   same = copy ours.same
   var merged = merging.merge(ours, theirs)
-  brought_back =
-    answers.brought_back.filter_map(id => same.person(try other.people.get(id)?.identity))
-  left_out = removals.left_out(ours, theirs, answers.kept + brought_back)
+  returning = brought_back.filter_map(id => same.person(try other.people.get(id)?.identity))
+  left_out = removals.left_out(ours, theirs, answers.kept + returning)
   removed_there = listed_and_removed(ours, theirs)
 
   clashes = namesakes.clashes(merged, ours, left_out)
@@ -151,13 +150,14 @@ spec fn has_taken_back(here: Book, other: Book, same: Sameness, who: Identity) -
 pub proof fn combining_gets_no_asker_suggested(
   here: Book,
   other: Book,
+  brought_back: [PersonId],
   answers: Answers,
   now: Stamp,
   asker: Identity,
   today: Date,
 ) {
   require has_request(here, asker) or has_request(other, asker)
-  claim if plan(here, other, answers, now) returns planned
+  claim if plan(here, other, brought_back, answers, now) returns planned
       and care.review(planned.book, today) returns review {
     who = planned.book.history.same.person(asker)
     (if has_request(here, asker) {

@@ -2,7 +2,7 @@
 import json
 import ./book { Book, Call, Details, Person, PersonId, new_identity }
 import ./calendar
-import ./combining { Answers }
+import ./combining { Answers, Plan }
 import ./helpers { first_book, today }
 import ./history { Occasion }
 import ./replacing
@@ -98,9 +98,13 @@ pub fn replaced_as_older(here: Book, other: Book) -> Book {
   opened
 }
 
-pub fn combine(edit here: Book, other: Book, answers: Answers = Answers {}) {
+pub fn plan(here: Book, other: Book, answers: Answers = Answers {}, brought_back: [PersonId] = []) -> Plan {
+  combining.plan(here, other, brought_back, answers, 0)
+}
+
+pub fn combine(edit here: Book, other: Book, answers: Answers = Answers {}, brought_back: [PersonId] = []) {
   file = json.decode<Book>(json.encode(other))
-  here = combining.combine(here, file, answers, 0) else panic("the books can be combined")
+  here = combining.combine(here, file, brought_back, answers, 0) else panic("the books can be combined")
 }
 
 // Each combines the other's copy. They then have to agree, and to have nothing more to give.

@@ -1,8 +1,8 @@
 // Helpers for generated tests, in which books change at random and drift apart.
 import random
-import ./book { Book, Call, Details, Identity, Status, Trip, new_identity }
+import ./book { Book, Call, Details, Identity, PersonId, Status, Trip, new_identity }
 import ./combining { Answers }
-import ./devices { change, combine }
+import ./devices { change, combine, plan }
 import ./helpers { today }
 
 // Makes a change to anyone but Cora, who keeps the books in common. A call's note is `note`.
@@ -41,14 +41,15 @@ pub fn make_change(edit book: Book, dice: [Int], identity: Identity, turn: Int, 
 // How every question is answered.
 pub data Policy { keeps: Bool, confirms: Bool, makes_one: Bool, new_name: Text }
 
-pub fn answers_by(policy: Policy, here: Book, other: Book) -> Answers {
+// Returns who is brought back, and the other answers.
+pub fn answers_by(policy: Policy, here: Book, other: Book) -> (List<PersonId>, Answers) {
+  back = other.people.keys().filter(_ => policy.keeps)
   var answers = Answers {}
   if policy.keeps {
-    answers.brought_back = other.people.keys()
-    answers.kept = combining.plan(here, other, answers, 0).removed_there.map(it => it.identity)
+    answers.kept = plan(here, other, brought_back: back).removed_there.map(it => it.identity)
   }
 
-  for at, clash in combining.plan(here, other, answers, 0).clashes {
+  for at, clash in plan(here, other, answers: answers, brought_back: back).clashes {
     answers.clashes[clash.pair()] = if policy.makes_one {
       :one_person
     } else {
@@ -57,10 +58,11 @@ pub fn answers_by(policy: Policy, here: Book, other: Book) -> Answers {
   }
 
   if policy.confirms {
-    answers.taken_back = combining.plan(here, other, answers, 0).taken_back.map(it => it.identity)
+    asked = plan(here, other, answers: answers, brought_back: back)
+    answers.taken_back = asked.taken_back.map(it => it.identity)
   }
 
-  answers
+  (back, answers)
 }
 
 // Returns two books that began as one and drifted apart, first with no history and then with it.
@@ -85,7 +87,8 @@ pub fn drifted(seed: u32) -> (Book, Book) {
   var (one, other) = (books[0], books[1])
   if luck.below(2) == 0 {
     policy = Policy { keeps: luck.below(2) == 0, confirms: true, makes_one: true, new_name: "" }
-    combine(edit one, other, answers: answers_by(policy, one, other))
+    (brought_back, answers) = answers_by(policy, one, other)
+    combine(edit one, other, answers: answers, brought_back: brought_back)
   }
 
   if luck.below(2) == 0 { (one, other) } else { (other, one) }

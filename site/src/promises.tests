@@ -54,8 +54,9 @@ fn expect_requests_to_reach(here: Book, other: Book, result: Book) {
 
 // `deleted` is all that anyone has ever deleted by hand.
 fn combined(here: Book, other: Book, policy: Policy, deleted: [(Identity, Text)]) -> Book {
-  answers = answers_by(policy, here, other)
-  result = combining.combine(here, other, answers, 0) else panic("every question was answered")
+  (brought_back, answers) = answers_by(policy, here, other)
+  result = combining.combine(here, other, brought_back, answers, 0)
+    else panic("every question was answered")
   same = result.history.same
   removed = (here.removed.keys() + other.removed.keys()).map(it => same.person(it))
   accounted_for = (holdings(result) + deleted).map(((who, what)) => (same.person(who), what))

@@ -1,7 +1,8 @@
 import ./book { Book }
 import ./combining { Answers }
 import ./devices {
-  add_friend, change, combine, exchange, id, person, replaced_as_older, set_request, two_devices,
+  add_friend, change, combine, exchange, id, person, plan, replaced_as_older, set_request,
+  two_devices,
 }
 import ./helpers { gil, today }
 import ./sample
@@ -9,7 +10,7 @@ import ./sample
 fn has_asked(book: Book, name: Str) -> Bool { person(book, name).wants_no_contact }
 
 fn asked_about(here: Book, other: Book) -> List<Text> {
-  combining.plan(here, other, Answers {}, 0).taken_back.map(it => it.name)
+  plan(here, other).taken_back.map(it => it.name)
 }
 
 test "a take-back needs a yes on each device, and the request doesn't return meanwhile" {

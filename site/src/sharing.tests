@@ -3,7 +3,7 @@
 import random
 import ./book { Book, Call, Details, Identity, Person, Status, Trip }
 import ./combining { Answers }
-import ./devices { change, combine }
+import ./devices { change, combine, plan }
 import ./helpers { today }
 
 // `who` is the number in a person's identity, or 0.
@@ -213,11 +213,10 @@ fn Device.expect_to_agree(self) {
   }
 }
 
-// Returns answers that say yes to everything that the dialog would ask.
+// Returns answers that say yes to everything that only combining would ask.
 fn yes_to_all(here: Book, other: Book) -> Answers {
-  asked = combining.plan(here, other, Answers {}, 0)
+  asked = plan(here, other)
   Answers {
-    brought_back: other.people.keys(),
     kept: asked.removed_there.map(it => it.identity),
     taken_back: asked.taken_back.map(it => it.identity),
   }
@@ -245,7 +244,8 @@ test "however the work is shared, each device has what the rules say" (seed: u32
         file = files[files.size - 1 - luck.below(min(files.size, 5))]
         says_yes = luck.below(2) == 0
         answers = if says_yes { yes_to_all(device.book, file.book) } else { Answers {} }
-        combine(edit device.book, file.book, answers: answers)
+        brought_back = file.book.people.keys().filter(_ => says_yes)
+        combine(edit device.book, file.book, answers: answers, brought_back: brought_back)
         device.model.combine(file.model, says_yes)
       }
       else =>

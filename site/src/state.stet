@@ -83,11 +83,11 @@ pub fn replace(found: Book, brought_back: [PersonId], counted: Differences?) -> 
 }
 
 // Combines a copy with the newest saved book. Returns false if that can't be done.
-pub fn combine(found: Book, answers: Answers) -> Bool {
+pub fn combine(found: Book, brought_back: [PersonId], answers: Answers) -> Bool {
   now = Clock.now().ms()
   @saved.change(it => {
     if it.is_sample { return false }
-    combined = combining.combine(it.book, found, answers, now) else return false
+    combined = combining.combine(it.book, found, brought_back, answers, now) else return false
     if combined != it.book { it = it.replaced_by(combined) }
     true
   })
