@@ -10,6 +10,7 @@ import ./beginning { SampleNotice }
 import ./book
 import ./book_screen
 import ./calls_screen
+import ./copy_dialog
 import ./friend_screen
 import ./friends_screen
 import ./missed_screen
@@ -39,8 +40,8 @@ claim before state.note_change(was, now) {
 
 // Starting a new book and opening a copy don't go through that, so each has just one way in.
 claim never uses state.start_book except [beginning.NewBookDialog]
-claim never uses state.replace except [book_screen.OpenCopyButton]
-claim never uses state.combine except [book_screen.OpenCopyButton]
+claim never uses state.replace except [copy_dialog.CopyDialog]
+claim never uses state.combine except [copy_dialog.CopyDialog]
 
 // Every Undo and question is asked by code that sees whether the book was replaced meanwhile.
 claim never uses toasts.show_with_button except [questions.offer_undo]

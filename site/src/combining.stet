@@ -40,7 +40,13 @@ pub fn have_someone_in_common(here: Book, other: Book) -> Bool {
 
 // Returns the combined book, or none if there can't be one with these answers. It's `here` itself
 // if the copy has nothing to add, even to its history.
-pub fn combine(here: Book, other: Book, brought_back: [PersonId], answers: Answers, now: Stamp) -> Book? {
+pub fn combine(
+  here: Book,
+  other: Book,
+  brought_back: [PersonId],
+  answers: Answers,
+  now: Stamp,
+) -> Book? {
   claim if result is some(book) and plan(here, other, brought_back, answers, now) returns planned {
     identical(book, here) or identical(book, planned.book)
   }
@@ -50,7 +56,13 @@ pub fn combine(here: Book, other: Book, brought_back: [PersonId], answers: Answe
   if ledger.of(planned.book) == ledger.of(here) { here } else { planned.book }
 }
 
-pub fn plan(here: Book, other: Book, brought_back: [PersonId], answers: Answers, now: Stamp) -> Plan {
+pub fn plan(
+  here: Book,
+  other: Book,
+  brought_back: [PersonId],
+  answers: Answers,
+  now: Stamp,
+) -> Plan {
   // Whoever has a request here still has it, under whichever identity, unless I say otherwise.
   claim every asker: Identity {
     if has_request(here, asker) {

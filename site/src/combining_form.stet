@@ -1,45 +1,47 @@
 // The part of a copy's dialog that says what combining would do, and asks what it has to.
 import ./combining { Answers, Plan }
-import ./differences
+import ./copy_parts { Counts, PeopleQuestion }
 import ./namesakes { Choice, Clash, Pair }
-import ./person_checkbox { PersonCheckbox }
 import ./person_dialog { tidy }
+import ./previews { CombiningPreview }
 import ./state
 
-pub view CombiningForm(plan: Plan, edit answers: Answers) {
-  lines = differences.between(state.book, plan.book).lines
+// There's no `preview` if the two can't be combined.
+pub view CombiningForm(preview: CombiningPreview?, edit answers: Answers) {
+  if preview is some(it) {
+    <Counts counted={it.counted}/>
+    if it.counted.lines.is_empty() { <NothingNew plan={it.plan}/> }
+    <Questions plan={it.plan} answers={edit @answers}/>
+  } else if state.is_sample {
+    <p>"They can’t be combined, since the book that’s open is only the sample."</p>
+  } else {
+    <p>
+      "They can’t be combined, since they have nobody in common. Books that were started separately have different people, even where the names are the same."
+    </p>
+  }
+}
 
-  if not lines.is_empty() {
-    <ul class="differences">
-      for line in lines { <li>{line}</li> }
-    </ul>
-  } else if plan.removed_there.is_empty() and plan.taken_back.is_empty() {
+view NothingNew(plan: Plan) {
+  if plan.removed_there.is_empty() and plan.taken_back.is_empty() {
     <p>"There’s nothing new in this copy."</p>
   } else {
     <p>"There’s nothing new in this copy, apart from what’s asked here."</p>
   }
-  if not plan.removed_there.is_empty() {
-    <fieldset>
-      <legend>"Removed from the copy, but in this book"</legend>
-      <p class="hint">"They’ll be left out, unless you keep them."</p>
-      for person in plan.removed_there {
-        <PersonCheckbox id={person.identity} chosen={edit @answers.kept}>
-          "Keep {person.name}"
-        </PersonCheckbox>
-      }
-    </fieldset>
-  }
-  if not plan.taken_back.is_empty() {
-    <fieldset>
-      <legend>"Requests for no contact that the copy took back"</legend>
-      <p class="hint">"Has each said that a call would be welcome? If not, their request stays."</p>
-      for person in plan.taken_back {
-        <PersonCheckbox id={person.identity} chosen={edit @answers.taken_back}>
-          "Yes, {person.name} took it back"
-        </PersonCheckbox>
-      }
-    </fieldset>
-  }
+}
+
+view Questions(plan: Plan, edit answers: Answers) {
+  <PeopleQuestion
+    title="Removed from the copy, but in this book"
+    hint="They’ll be left out, unless you keep them."
+    people={plan.removed_there.map(it => (it.identity, "Keep {it.name}"))}
+    chosen={edit @answers.kept}
+  />
+  <PeopleQuestion
+    title="Requests for no contact that the copy took back"
+    hint="Has each said that a call would be welcome? If not, their request stays."
+    people={plan.taken_back.map(it => (it.identity, "Yes, {it.name} took it back"))}
+    chosen={edit @answers.taken_back}
+  />
   for clash in plan.clashes key clash.pair() {
     <SameName clash={clash} choices={edit @answers.clashes}/>
   }

@@ -1,22 +1,19 @@
 // The part of a copy's dialog that says what replacing would do.
-import ./book { Book, PersonId }
-import ./differences { Differences }
-import ./replacing
-import ./state
+import ./copy_parts { Counts }
+import ./previews { ReplacingPreview }
+import ./replacing { Warnings }
 
-pub view ReplacingForm(other: Book, brought_back: [PersonId], counted: Differences) {
-  if not counted.lines.is_empty() {
-    <ul>
-      for line in counted.lines { <li>{line}</li> }
-    </ul>
+// There's no `preview` while the sample is open.
+pub view ReplacingForm(preview: ReplacingPreview?) {
+  <p>"The copy takes the place of all that’s here. Requests not to be contacted will be kept."</p>
+  if preview is some(it) {
+    <Counts counted={it.counted}/>
+    if it.counted.changes_or_deletes { <p><strong>"This can’t be undone."</strong></p> }
+    <WishesLeftOut warnings={it.warnings}/>
   }
-  if counted.changes_or_deletes { <p><strong>"This can’t be undone."</strong></p> }
-  <WishesLeftOut other={other} brought_back={brought_back}/>
 }
 
-view WishesLeftOut(other: Book, brought_back: [PersonId]) {
-  warnings = replacing.warnings(state.book, other, brought_back)
-
+view WishesLeftOut(warnings: Warnings) {
   for warning in warnings.requests {
     name = warning.name
 

@@ -1,1 +1,0 @@
-.differences > li { margin: 0; }
