@@ -1,11 +1,11 @@
 // Looking after the book itself: its name, its copies, and how it decides.
-import browser
 import icons { Icon }
 import json
 import unicode
 import ./app { Layout }
 import ./beginning { NewBookButton }
 import ./copy_dialog { OpenCopyButton }
+import ./downloads
 import ./explanation { Explanation }
 import ./state
 
@@ -52,5 +52,5 @@ fn rename(typed: Str) {
 }
 
 fn download() {
-  Files.download(File([json.encode(state.book)], "friends-we-have-missed-{state.today}.json"))
+  downloads.offer("friends-we-have-missed-{state.today}.json", json.encode(state.book))
 }

@@ -1,5 +1,5 @@
 // The notice that every screen has while there's a saved book that can't be read.
-import browser
+import ./downloads
 import ./questions
 import ./state
 
@@ -12,7 +12,7 @@ pub view UnreadableNotice() {
         "A book that was saved in this browser couldn’t be read, and has been set aside."
       }
     </p>
-    <button on.click={Files.download(File([state.unread_text()], "unreadable-book.json"))}>
+    <button on.click={downloads.offer("unreadable-book.json", state.unread_text())}>
       "Download what was saved"
     </button>
     if not state.is_unreadable { <button on.click={erase_unread_book()}>"Erase it"</button> }
