@@ -7,6 +7,7 @@ import time { Date }
 import unicode
 import ./calendar { Week }
 import ./history { History }
+import ./no_contact { Removal }
 import ./spelling
 
 pub type PersonId = distinct Int
@@ -96,7 +97,8 @@ pub data Call {
   note: Text = "",
 }
 
-// A request not to be contacted. It has its maker's name for as long as it may go to a namesake.
+// The request of someone who isn't listed. no_contact.stet says how it goes with the other shapes
+// that a request has, and for how long it has a name.
 pub data Request { key maker: Identity, name: Text? }
 
 pub type Book {
@@ -325,8 +327,12 @@ pub fn Book.remember_removed(edit self, identities: [Identity]) {
   }
 
   @removed.extend(identities)
-  for edit request in @remembered {
-    if identities.has(request.maker) { request.name = none }
+  erase_names(edit @remembered, Removal(identities: Set.of(identities)))
+}
+
+fn erase_names(edit requests: List<Request>, removal: Removal) {
+  for edit request in requests {
+    if removal.erases(request.maker, request.name) { request.name = none }
   }
 }
 
@@ -396,10 +402,7 @@ pub fn Book.remove_person(edit self, id: PersonId) {
 
   if @people.get(id) is some(person) {
     @removed.add(person.identity)
-    for edit request in @remembered {
-      if request.has_name_of(person) { request.name = none }
-    }
-
+    erase_names(edit @remembered, Removal(names: [person.details.name]))
     if person.wants_no_contact {
       @remembered.push(Request { maker: person.identity, name: none })
     }

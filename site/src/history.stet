@@ -34,6 +34,7 @@ pub type Origin = noted(Int) | older(fingerprint: Int)
 pub type Home = noted(Int) | older(id: HouseholdId, member: Identity, is_founder: Bool)
 
 // One time that someone asked not to be contacted. An older request has the number 0.
+// no_contact.stet says what these are for.
 pub data Asking { maker: Identity, number: Int }
 
 // `trips` is by fingerprint, and includes those that were deleted.

@@ -73,12 +73,12 @@ pub fn SharedCall.without(self, removed: Set<Identity>) -> SharedCall {
   }
 }
 
-// `askings` says whose each request is. `absent_askers` has the name of each, for as long as their
-// request may go to a namesake.
+// `askings` says whose each request is. `remembered` has the names of the askers who aren't listed,
+// as a book's does. no_contact.stet has more.
 pub data Wishes {
   askings: Map<Asking, Identity>,
   taken_back: Set<Asking>,
-  absent_askers: Map<Identity, Text?>,
+  remembered: Map<Identity, Text?>,
   removed: Set<Identity>,
 }
 
@@ -97,7 +97,7 @@ pub fn Ledger.has(self, record: Record) -> Bool { @records.get(record)?.value ==
 
 pub fn Ledger.name_of(self, identity: Identity) -> Text? {
   if @people.get(identity) is some(profile) { return profile.name.value }
-  @wishes.absent_askers.get(identity) else none
+  @wishes.remembered.get(identity) else none
 }
 
 pub fn Ledger.person_named(self, name: Str) -> Identity? {
@@ -132,7 +132,7 @@ pub fn of(book: Book) -> Ledger {
     wishes: Wishes {
       askings: Map.of(past.askings.keys(), it => (it, it.maker)),
       taken_back: past.taken_back,
-      absent_askers: Map.of(book.remembered, it => (it.maker, it.name)),
+      remembered: Map.of(book.remembered, it => (it.maker, it.name)),
       removed: book.removed,
     },
     same: past.same,
@@ -203,7 +203,7 @@ pub fn Ledger.to_book(self, here: Book) -> Book {
     people: @people_with(ids),
     sheets: @sheets_with(ids),
     calls: Map.of_pairs(ids.calls.map((origin, id) => (id, @calls[origin].with_ids(ids)))),
-    remembered: @wishes.absent_askers.map((maker, name) => Request { maker, name }),
+    remembered: @wishes.remembered.map((maker, name) => Request { maker, name }),
     removed: @wishes.removed,
     history: @history_with(ids),
     next_id: ids.next,

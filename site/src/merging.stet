@@ -221,15 +221,15 @@ pub spec fn is_collapsed(ledger: Ledger) -> Bool {
 
 // A book that has removed one of the two, and lists the other, hasn't removed that person.
 fn collapsed_wishes(wishes: Wishes, same: Sameness, people: Map<Identity, Profile>) -> Wishes {
-  var absent_askers = Map<Identity, Text?>()
-  for maker, name in wishes.absent_askers {
-    requests.add_name(edit absent_askers, same.person(maker), name)
+  var remembered = Map<Identity, Text?>()
+  for maker, name in wishes.remembered {
+    requests.add_name(edit remembered, same.person(maker), name)
   }
 
   Wishes {
     askings: Map.of(wishes.askings.keys(), it => (it, same.person(it.maker))),
     taken_back: copy wishes.taken_back,
-    absent_askers,
+    remembered,
     removed: Set.of(wishes.removed.map(it => same.person(it))).filter(it => not people.has(it)),
   }
 }

@@ -1,7 +1,7 @@
 // Leaving out of a combined ledger those who were removed from either book.
 import ./book { Identity }
 import ./ledger { Ledger, Record }
-import ./spelling
+import ./no_contact { Removal }
 
 // Returns everyone who was removed from either book, unless one still has them and they're `kept`.
 pub fn left_out(ours: Ledger, theirs: Ledger, kept: [Identity]) -> Set<Identity> {
@@ -43,11 +43,10 @@ pub fn leave_out(edit merged: Ledger, removed: Set<Identity>) {
     ((old merged).wishes.askings, (old merged).same),
   )
 
-  names = Set.of(removed.filter_map(it => spelling.key(try merged.people.get(it)?.name.value)))
-  for maker, edit name in merged.wishes.absent_askers {
-    if removed.has(maker) or (name is some(known) and names.has(spelling.key(known))) {
-      name = none
-    }
+  names = removed.filter_map(it => merged.people.get(it)?.name.value)
+  removal = Removal(identities: removed, names: names)
+  for maker, edit name in merged.wishes.remembered {
+    if removal.erases(maker, name) { name = none }
   }
 
   merged.wishes.removed = removed

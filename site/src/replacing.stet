@@ -8,6 +8,7 @@ import time { Date }
 import ./book { Book, Identity, Person, PersonId, Request, has_request }
 import ./care
 import ./history { Occasion }
+import ./no_contact
 import ./spelling
 
 // Returns the book that's open afterward.
@@ -340,14 +341,16 @@ fn strays_from(here: Book, other: Book) -> List<Request> {
 // Whether this person in the copy gets a stray request, in place of its maker.
 fn is_namesake(here: Book, stray: Request, person: Person) -> Bool {
   stray.has_name_of(person)
-    and not here.lists(person.identity)
-    and (stray.maker is not :in_sample(_) or person.identity is :in_sample(_))
+    and no_contact.can_inherit(stray.maker, person.identity, here.lists(person.identity))
 }
 
-// A real request keeps its name until it finds a real namesake, whose own it then is to take back.
+// Only replacing can part a book from someone who wasn't removed, so only here does a request come
+// to be remembered with a name. It gets none if it has found its namesake already, or if the copy
+// has removed its maker. Nor does one from the sample, which no real book should be warned of.
 fn name_to_keep(here: Book, other: Book, stray: Request) -> Text? {
-  is_passed_on =
-    other.people.any((_, it) => is_namesake(here, stray, it) and it.identity is not :in_sample(_))
+  is_passed_on = other.people.any(
+    (_, it) => is_namesake(here, stray, it) and no_contact.ends_search(it.identity)
+  )
   if is_passed_on or other.removed.has(stray.maker) or stray.maker is :in_sample(_) {
     none
   } else {

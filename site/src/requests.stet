@@ -1,8 +1,9 @@
 // What becomes of requests for no contact when two ledgers are combined. No clock has a say in it.
-// `ours` is this book's, and `theirs` is the copy's.
+// `ours` is this book's, and `theirs` is the copy's. no_contact.stet says how requests are kept.
 import ./book { Identity }
 import ./history { Asking }
 import ./ledger { Ledger, Wishes }
+import ./no_contact
 import ./sameness { Sameness }
 
 // Whether the copy took back this book's request, and no other of theirs holds.
@@ -83,7 +84,7 @@ pub fn merge(ours: Wishes, theirs: Wishes, confirmed: [Identity]) -> Wishes {
     }
   }
 
-  for maker, name in theirs.absent_askers { add_name(edit merged.absent_askers, maker, name) }
+  for maker, name in theirs.remembered { add_name(edit merged.remembered, maker, name) }
   merged
 }
 
@@ -95,8 +96,9 @@ pub fn add_name(edit names: Map<Identity, Text?>, maker: Identity, theirs: Text?
   }
 }
 
-// As in replacing a book, the request of an asker who is absent or left out goes to a namesake,
-// unless the book that had it lists them too.
+// Gives the request of an asker who is absent or left out to a namesake who can inherit it. Who can
+// is as in replacing. The rest differs because both books' people stay here, so either's request
+// can find one, and because the askings are what say who has asked.
 pub fn pass_to_namesakes(edit merged: Ledger, ours: Ledger, theirs: Ledger) {
   claim identical(merged, Ledger { ..old merged, wishes: merged.wishes })
   claim every it, whose in (old merged).wishes.askings { merged.wishes.askings.get(it) == whose }
@@ -119,8 +121,7 @@ pub fn pass_to_namesakes(edit merged: Ledger, ours: Ledger, theirs: Ledger) {
 
 fn is_owed(side: Ledger, maker: Identity, namesake: Identity) -> Bool {
   side.wishes.has_request(maker)
-    and not side.people.has(namesake)
-    and (maker is not :in_sample(_) or namesake is :in_sample(_))
+    and no_contact.can_inherit(maker, namesake, side.people.has(namesake))
 }
 
 // Every device gives the same request, so that taking it back once is enough, even if the namesake
@@ -135,12 +136,11 @@ fn pass_on(edit wishes: Wishes, maker: Identity, namesake: Identity, same: Samen
     }
   }
 
-  if namesake is not :in_sample(_) { wishes.absent_askers[maker] = none }
+  if no_contact.ends_search(namesake) { wishes.remembered[maker] = none }
 }
 
 // Remembers each asker who isn't listed, and nobody else.
 pub fn remember_absent(edit merged: Ledger) {
   absent = merged.wishes.askings.values().filter(it => not merged.people.has(it))
-  merged.wishes.absent_askers =
-    Map.of(absent, it => (it, merged.wishes.absent_askers.get(it) else none))
+  merged.wishes.remembered = Map.of(absent, it => (it, merged.wishes.remembered.get(it) else none))
 }
