@@ -86,70 +86,41 @@ pub fn plan(
     }
   }
 
+  // 1. Put both books in the terms that they share.
   var (ours, theirs) = ledgers(here, other)
-  same = copy ours.same
-  var merged = merging.merge(ours, theirs)
-  returning = brought_back.filter_map(id => same.person(try other.people.get(id)?.identity))
+
+  // 2. Decide who is left out. That comes before the names, since they share one with nobody.
+  returning = brought_back.filter_map(id => ours.same.person(try other.people.get(id)?.identity))
   left_out = removals.left_out(ours, theirs, answers.kept + returning)
   removed_there = listed_and_removed(ours, theirs)
 
-  clashes = namesakes.clashes(merged, ours, left_out)
-  for clash in clashes {
-    invariant sameness.keeps_together(same, merged.same)
+  // 3. Let the later changes win. Only then is each name known, and so which of them clash.
+  var entries = merging.merge(ours.entries, theirs.entries), same = copy ours.same
+  clashes = namesakes.clashes(entries, ours.entries, left_out)
+  namesakes.settle(edit entries, edit same, clashes, answers.clashes, now)
 
-    if answers.clashes.get(clash.pair()) is some(choice) {
-      namesakes.settle(edit merged, clash, choice, now)
-    }
+  // 4. Make one of whatever has turned out to be one. Older calls are matched only now, since two
+  // can be alike just because their people were called one.
+  older.join_calls(edit same, ours, theirs)
+  if same != ours.same {
+    (ours, theirs) = (collapsed(ours, same), collapsed(theirs, same))
+    entries = merging.collapsed_entries(entries, same)
   }
 
-  // The rest comes after that, since someone may now have another's calls and requests too.
-  older.join_calls(edit merged.same, ours, theirs)
-  prove ledger.has_requests_of(ours.wishes, here, merged.same)
-  prove ledger.has_requests_of(theirs.wishes, other, merged.same)
-  if merged.same != same {
-    (ours, theirs) = (collapsed(ours, merged.same), collapsed(theirs, merged.same))
-    merged = collapsed(merged, merged.same)
-  }
-
-  prove every asker: Identity {
-    if has_request(here, asker) { ours.wishes.has_request(merged.same.person(asker)) }
-  }
-
-  prove every it, whose in ours.wishes.askings { whose == merged.same.person(it.maker) }
-  prove every it, whose in theirs.wishes.askings { whose == merged.same.person(it.maker) }
-  prove ledger.has_requests_of(theirs.wishes, other, merged.same)
-  prove every it in ours.wishes.taken_back { here.history.taken_back.has(it) }
-  prove every it in theirs.wishes.taken_back { other.history.taken_back.has(it) }
-  merged.wishes = requests.merge(ours.wishes, theirs.wishes, answers.taken_back)
-  prove every it, whose in theirs.wishes.askings {
-    merged.wishes.askings.get(it) == whose or has_taken_back(here, other, merged.same, whose)
-  }
-
-  prove every asker: Identity {
-    who = merged.same.person(asker)
-    if has_request(other, asker) {
-      merged.wishes.has_request(who) or has_taken_back(here, other, merged.same, who)
-    }
-  }
-
+  // 5. Merge the requests, now that one person has those of both. Ask about any that were taken
+  // back while everyone's name is still there.
+  asked = requests.merge(ours.requests, theirs.requests, answers.taken_back)
+  var merged = Ledger { entries, requests: asked, removed: Set(), same }
   taken_back = take_backs(ours, theirs, merged)
+
+  // 6. Leave people out. Only then is it known which askers are absent, and which sheets are empty.
   removals.leave_out(edit merged, left_out)
   requests.pass_to_namesakes(edit merged, ours, theirs)
   requests.remember_absent(edit merged)
-  merging.open_empty_sheets(edit merged)
+  merging.open_empty_sheets(edit merged.entries)
 
-  prove every it: Identity {
-    if ours.wishes.has_request(it) { merged.wishes.has_request(it) or answers.taken_back.has(it) }
-  }
-
-  prove every asker: Identity {
-    who = merged.same.person(asker)
-    if has_request(other, asker) {
-      merged.wishes.has_request(who) or has_taken_back(here, other, merged.same, who)
-    }
-  }
-
-  shared_name = namesakes.clashes(merged, ours, left_out).first()?.first.name
+  // A new name may itself be taken, so the clashes are looked for again.
+  shared_name = namesakes.clashes(merged.entries, ours.entries, left_out).first()?.first.name
   Plan { book: merged.to_book(here), removed_there, taken_back, clashes, shared_name }
 }
 
@@ -186,13 +157,13 @@ pub proof fn combining_gets_no_asker_suggested(
 
 // Returns both books' ledgers, in which whatever either knows to be one is one.
 fn ledgers(here: Book, other: Book) -> (Ledger, Ledger) {
-  claim ledger.has_requests_of(result.0.wishes, here, result.0.same)
+  claim ledger.has_requests_of(result.0.requests, here, result.0.same)
     and merging.is_collapsed(result.0)
-  claim ledger.has_requests_of(result.1.wishes, other, result.0.same)
+  claim ledger.has_requests_of(result.1.requests, other, result.0.same)
     and merging.is_collapsed(result.1)
     and identical(result.1.same, result.0.same)
-  claim every it in result.0.wishes.taken_back { here.history.taken_back.has(it) }
-  claim every it in result.1.wishes.taken_back { other.history.taken_back.has(it) }
+  claim every it in result.0.requests.taken_back { here.history.taken_back.has(it) }
+  claim every it in result.1.requests.taken_back { other.history.taken_back.has(it) }
 
   var same = here.history.same.union(other.history.same)
   (ours, theirs) = (collapsed(ledger.of(here), same), collapsed(ledger.of(other), same))
@@ -201,14 +172,14 @@ fn ledgers(here: Book, other: Book) -> (Ledger, Ledger) {
 }
 
 fn listed_and_removed(ours: Ledger, theirs: Ledger) -> List<Named> {
-  ours.people
-    .filter((identity, _) => theirs.wishes.removed.has(identity))
+  ours.entries.people
+    .filter((identity, _) => theirs.removed.has(identity))
     .map((identity, profile) => Named { identity, name: profile.name.value })
 }
 
 // Someone whose name neither book has can't be asked about, so their request stays.
 fn take_backs(ours: Ledger, theirs: Ledger, merged: Ledger) -> List<Named> {
-  Set.of(ours.wishes.askings.values())
-    .filter(maker => requests.is_taken_back(ours.wishes, theirs.wishes, maker))
+  Set.of(ours.requests.askings.values())
+    .filter(maker => requests.is_taken_back(ours.requests, theirs.requests, maker))
     .filter_map(identity => Named { identity, name: try merged.name_of(identity) })
 }

@@ -75,68 +75,70 @@ pub fn SharedCall.without(self, removed: Set<Identity>) -> SharedCall {
 
 // `askings` says whose each request is. `remembered` has the names of the askers who aren't listed,
 // as a book's does. no_contact.stet has more.
-pub data Wishes {
+pub data Requests {
   askings: Map<Asking, Identity>,
   taken_back: Set<Asking>,
   remembered: Map<Identity, Text?>,
-  removed: Set<Identity>,
 }
 
-// `trips` and `calls` have the contents of the records of those kinds.
-pub data Ledger {
+// All that goes by its latest change. `trips` and `calls` have the contents of the records of those
+// kinds.
+pub data Entries {
   title: Dated<Text>,
   people: Map<Identity, Profile>,
   records: Map<Record, Dated<Bool>>,
   trips: Map<Int, Trip>,
   calls: Map<Origin, SharedCall>,
-  wishes: Wishes,
-  same: Sameness,
 }
 
-pub fn Ledger.has(self, record: Record) -> Bool { @records.get(record)?.value == true }
+// Each part is merged by a rule of its own.
+pub data Ledger { entries: Entries, requests: Requests, removed: Set<Identity>, same: Sameness }
+
+pub fn Entries.has(self, record: Record) -> Bool { @records.get(record)?.value == true }
 
 pub fn Ledger.name_of(self, identity: Identity) -> Text? {
-  if @people.get(identity) is some(profile) { return profile.name.value }
-  @wishes.remembered.get(identity) else none
+  if @entries.people.get(identity) is some(profile) { return profile.name.value }
+  @requests.remembered.get(identity) else none
 }
 
-pub fn Ledger.person_named(self, name: Str) -> Identity? {
+pub fn Entries.person_named(self, name: Str) -> Identity? {
   wanted = spelling.key(name)
   @people.keys().first_where(it => spelling.key(@people[it].name.value) == wanted)
 }
 
-pub fn Wishes.has_request(self, maker: Identity) -> Bool { @askings.any((_, it) => it == maker) }
+pub fn Requests.has_request(self, maker: Identity) -> Bool { @askings.any((_, it) => it == maker) }
 
-// Each request in the book is among the wishes, made by someone who `same` says is that person.
-pub spec fn has_requests_of(wishes: Wishes, book: Book, same: Sameness) -> Bool {
+// Each request in the book is among these, made by someone who `same` says is that person.
+pub spec fn has_requests_of(requests: Requests, book: Book, same: Sameness) -> Bool {
   every maker: Identity {
     if has_request(book, maker) {
-      any it, _ in wishes.askings { same.person(it.maker) == same.person(maker) }
+      any it, _ in requests.askings { same.person(it.maker) == same.person(maker) }
     }
   }
 }
 
 pub fn of(book: Book) -> Ledger {
-  claim has_requests_of(result.wishes, book, book.history.same)
-  claim every it in result.wishes.taken_back { book.history.taken_back.has(it) }
+  claim has_requests_of(result.requests, book, book.history.same)
+  claim every it in result.requests.taken_back { book.history.taken_back.has(it) }
 
   past = history.completed(book)
   people = book.people.values()
   trips = people.flat_map(it => it.trips)
-  Ledger {
+  entries = Entries {
     title: Dated { value: book.title, at: past.title },
     people: Map.of(people, it => (it.identity, profile_of(it, past))),
     records: records_of(book, past),
     trips: Map.of(trips, it => (history.trip_fingerprint(it), it)),
     calls: Map.of_pairs(book.calls.map((id, call) => (past.origins[id], shared(call, book)))),
-    wishes: Wishes {
-      askings: Map.of(past.askings.keys(), it => (it, it.maker)),
-      taken_back: past.taken_back,
-      remembered: Map.of(book.remembered, it => (it.maker, it.name)),
-      removed: book.removed,
-    },
-    same: past.same,
   }
+
+  requests = Requests {
+    askings: Map.of(past.askings.keys(), it => (it, it.maker)),
+    taken_back: past.taken_back,
+    remembered: Map.of(book.remembered, it => (it.maker, it.name)),
+  }
+
+  Ledger { entries, requests, removed: book.removed, same: past.same }
 }
 
 fn profile_of(person: Person, past: History) -> Profile {
@@ -195,16 +197,16 @@ fn records_of(book: Book, past: History) -> Map<Record, Dated<Bool>> {
 // Returns the ledger as a book for the device that has `here`.
 pub fn Ledger.to_book(self, here: Book) -> Book {
   claim identical(result.history.same, @same)
-  claim every _, it in result.people { it.wants_no_contact == @wishes.has_request(it.identity) }
+  claim every _, it in result.people { it.wants_no_contact == @requests.has_request(it.identity) }
 
   ids = renumbering.for_ledger(self, here)
   book.assembled(
-    @title.value,
+    @entries.title.value,
     people: @people_with(ids),
-    sheets: @sheets_with(ids),
-    calls: Map.of_pairs(ids.calls.map((origin, id) => (id, @calls[origin].with_ids(ids)))),
-    remembered: @wishes.remembered.map((maker, name) => Request { maker, name }),
-    removed: @wishes.removed,
+    sheets: @entries.sheets_with(ids),
+    calls: Map.of_pairs(ids.calls.map((origin, id) => (id, @entries.calls[origin].with_ids(ids)))),
+    remembered: @requests.remembered.map((maker, name) => Request { maker, name }),
+    removed: @removed,
     history: @history_with(ids),
     next_id: ids.next,
   )
@@ -212,13 +214,13 @@ pub fn Ledger.to_book(self, here: Book) -> Book {
 
 fn Ledger.people_with(self, ids: Ids) -> Map<PersonId, Person> {
   var trips = Map<Identity, List<Trip>>()
-  for record, state in @records {
+  for record, state in @entries.records {
     if state.value and record is :trip(traveler, fingerprint) {
-      trips.get_or_insert(traveler, []).push(@trips[fingerprint])
+      trips.get_or_insert(traveler, []).push(@entries.trips[fingerprint])
     }
   }
 
-  people = @people.map((identity, profile) => Person {
+  people = @entries.people.map((identity, profile) => Person {
     id: ids.people[identity],
     identity,
     household: ids.homes[profile.home.value],
@@ -227,14 +229,14 @@ fn Ledger.people_with(self, ids: Ids) -> Map<PersonId, Person> {
       phone: profile.phone.value,
       is_on_committee: profile.is_on_committee.value,
     },
-    wants_no_contact: @wishes.has_request(identity),
+    wants_no_contact: @requests.has_request(identity),
     trips: trips.get(identity) else [],
   })
 
   Map.of(people, it => (it.id, it))
 }
 
-fn Ledger.sheets_with(self, ids: Ids) -> Map<Week, Sheet> {
+fn Entries.sheets_with(self, ids: Ids) -> Map<Week, Sheet> {
   var sheets = Map<Week, Sheet>()
   for record, state in @records {
     match record {
@@ -248,7 +250,7 @@ fn Ledger.sheets_with(self, ids: Ids) -> Map<Week, Sheet> {
   sheets
 }
 
-fn Ledger.status(self, week: Week) -> book.Status {
+fn Entries.status(self, week: Week) -> book.Status {
   if @has(:cancellation(week)) { return :canceled }
   if @has(:finish(week)) { :finished } else { :open }
 }
@@ -265,15 +267,15 @@ fn SharedCall.with_ids(self, ids: Ids) -> Call {
 
 fn Ledger.history_with(self, ids: Ids) -> History {
   var past = History {
-    title: @title.at,
+    title: @entries.title.at,
     origins: Map.of_pairs(ids.calls.map((origin, id) => (id, origin))),
     homes: Map.of_pairs(ids.homes.map((home, id) => (id, home))),
-    askings: Set.of(@wishes.askings.keys()),
-    taken_back: @wishes.taken_back,
+    askings: Set.of(@requests.askings.keys()),
+    taken_back: @requests.taken_back,
     same: @same,
   }
 
-  for identity, profile in @people {
+  for identity, profile in @entries.people {
     past.people[ids.people[identity]] = PersonStamps {
       name: profile.name.at,
       phone: profile.phone.at,
@@ -282,8 +284,8 @@ fn Ledger.history_with(self, ids: Ids) -> History {
     }
   }
 
-  for record, state in @records {
-    if record is :finish(week) and state.value and @has(:cancellation(week)) {
+  for record, state in @entries.records {
+    if record is :finish(week) and state.value and @entries.has(:cancellation(week)) {
       past.sheets.get_or_insert(week, SheetStamps {}).hides_finish = true
     }
 

@@ -1,13 +1,13 @@
-// Which version wins where two ledgers differ. `ours` is this book's, and `theirs` is the copy's.
+// Which version wins where two ledgers' entries differ. `ours` is this book's, and `theirs` is the
+// copy's.
 import ./book { Identity }
 import ./calendar { Week }
 import ./history { Asking, Dated, Origin }
-import ./ledger { Ledger, Profile, Record, SharedCall, Wishes }
+import ./ledger { Entries, Ledger, Profile, Record, Requests, SharedCall }
 import ./requests
 import ./sameness { Sameness }
 
-// This leaves the wishes as ours, since those never go by the clock.
-pub fn merge(ours: Ledger, theirs: Ledger) -> Ledger {
+pub fn merge(ours: Entries, theirs: Entries) -> Entries {
   claim is_merge_of(result, ours, theirs)
 
   // Nothing that stands in either is lost, unless the other has undone it since.
@@ -22,8 +22,6 @@ pub fn merge(ours: Ledger, theirs: Ledger) -> Ledger {
   claim every fingerprint: Int {
     result.trips.has(fingerprint) == (ours.trips.has(fingerprint) or theirs.trips.has(fingerprint))
   }
-
-  claim identical((result.wishes, result.same), (ours.wishes, ours.same))
 
   var merged = copy ours
   merged.title = later(ours.title, theirs.title)
@@ -67,7 +65,7 @@ pub fn merge(ours: Ledger, theirs: Ledger) -> Ledger {
   merged
 }
 
-spec fn is_undone_later(record: Record, holder: Ledger, other: Ledger) -> Bool {
+spec fn is_undone_later(record: Record, holder: Entries, other: Entries) -> Bool {
   other.records.get(record) is some(undone)
     and not undone.value
     and holder.records.get(record) is some(held)
@@ -83,7 +81,7 @@ spec fn keeps_call(was: SharedCall, now: SharedCall?) -> Bool {
 }
 
 // It has what either has, and the later version of what both have.
-spec fn is_merge_of(merged: Ledger, ours: Ledger, theirs: Ledger) -> Bool {
+spec fn is_merge_of(merged: Entries, ours: Entries, theirs: Entries) -> Bool {
   is_winner(merged.title, ours.title, theirs.title)
     and (every it: Identity {
       is_winning_profile(merged.people.get(it), ours.people.get(it), theirs.people.get(it))
@@ -128,7 +126,7 @@ spec fn is_winner<T: Equal + Copy + Owned>(
 
 // If I combine a copy and its device then combines mine, both have the same, and combining either
 // copy again changes nothing.
-pub proof fn an_exchange_settles(ours: Ledger, theirs: Ledger) {
+pub proof fn an_exchange_settles(ours: Entries, theirs: Entries) {
   claim if merge(ours, theirs) returns mine and merge(theirs, mine) returns yours {
     agree(mine, yours)
       and (if merge(mine, theirs) returns again { agree(again, mine) })
@@ -138,7 +136,7 @@ pub proof fn an_exchange_settles(ours: Ledger, theirs: Ledger) {
   }
 }
 
-spec fn agree(one: Ledger, other: Ledger) -> Bool {
+spec fn agree(one: Entries, other: Entries) -> Bool {
   one.title == other.title
     and (every it: Identity { one.people.get(it) == other.people.get(it) })
     and (every it: Record { one.records.get(it) == other.records.get(it) })
@@ -181,11 +179,20 @@ fn add_call(edit calls: Map<Origin, SharedCall>, origin: Origin, theirs: SharedC
 // them.
 pub fn collapsed(whole: Ledger, same: Sameness) -> Ledger {
   claim identical(result.same, same) and is_collapsed(result)
-  claim identical(result.wishes.taken_back, whole.wishes.taken_back)
+  claim identical(result.requests.taken_back, whole.requests.taken_back)
   claim every it: Asking {
-    result.wishes.askings.has(it) == whole.wishes.askings.has(it)
+    result.requests.askings.has(it) == whole.requests.askings.has(it)
   }
 
+  entries = collapsed_entries(whole.entries, same)
+
+  // A book that has removed one of the two, and lists the other, hasn't removed that person.
+  removed =
+    Set.of(whole.removed.map(it => same.person(it))).filter(it => not entries.people.has(it))
+  Ledger { entries, requests: collapsed_requests(whole.requests, same), removed, same: copy same }
+}
+
+pub fn collapsed_entries(whole: Entries, same: Sameness) -> Entries {
   var people = Map<Identity, Profile>()
   for identity, profile in whole.people {
     home = Dated { ..profile.home, value: same.home(profile.home.value) }
@@ -203,56 +210,45 @@ pub fn collapsed(whole: Ledger, same: Sameness) -> Ledger {
   for record, state in whole.records { add_record(edit records, record.given(same), state) }
   var calls = Map<Origin, SharedCall>()
   for origin, call in whole.calls { add_call(edit calls, same.call(origin), call.given(same)) }
-  wishes = collapsed_wishes(whole.wishes, same, people)
-  Ledger {
-    title: whole.title,
-    people,
-    records,
-    trips: copy whole.trips,
-    calls,
-    wishes,
-    same: copy same,
-  }
+  Entries { title: whole.title, people, records, trips: copy whole.trips, calls }
 }
 
 pub spec fn is_collapsed(ledger: Ledger) -> Bool {
-  every asking, whose in ledger.wishes.askings { whose == ledger.same.person(asking.maker) }
+  every asking, whose in ledger.requests.askings { whose == ledger.same.person(asking.maker) }
 }
 
-// A book that has removed one of the two, and lists the other, hasn't removed that person.
-fn collapsed_wishes(wishes: Wishes, same: Sameness, people: Map<Identity, Profile>) -> Wishes {
+fn collapsed_requests(whole: Requests, same: Sameness) -> Requests {
   var remembered = Map<Identity, Text?>()
-  for maker, name in wishes.remembered {
+  for maker, name in whole.remembered {
     requests.add_name(edit remembered, same.person(maker), name)
   }
 
-  Wishes {
-    askings: Map.of(wishes.askings.keys(), it => (it, same.person(it.maker))),
-    taken_back: copy wishes.taken_back,
+  Requests {
+    askings: Map.of(whole.askings.keys(), it => (it, same.person(it.maker))),
+    taken_back: copy whole.taken_back,
     remembered,
-    removed: Set.of(wishes.removed.map(it => same.person(it))).filter(it => not people.has(it)),
   }
 }
 
 // A finished sheet with no ticks would make the whole meeting absent.
-pub fn open_empty_sheets(edit ledger: Ledger) {
-  claim identical(ledger, Ledger { ..old ledger, records: ledger.records })
+pub fn open_empty_sheets(edit entries: Entries) {
+  claim identical(entries, Entries { ..old entries, records: entries.records })
   claim every record: Record {
-    record is :finish(_) or ledger.records.get(record) == (old ledger).records.get(record)
+    record is :finish(_) or entries.records.get(record) == (old entries).records.get(record)
   }
 
   claim every week: Week {
-    ledger.has(:finish(week))
-      == ((old ledger).has(:finish(week)) and any it: Identity { ledger.has(:tick(week, it)) })
+    entries.has(:finish(week))
+      == ((old entries).has(:finish(week)) and any it: Identity { entries.has(:tick(week, it)) })
   }
 
   var attended = Set<Week>()
-  for record, state in ledger.records {
+  for record, state in entries.records {
     invariant every week in attended {
-      any it: Identity { ledger.has(:tick(week, it)) }
+      any it: Identity { entries.has(:tick(week, it)) }
     }
 
-    invariant every it, was in ledger.records {
+    invariant every it, was in entries.records {
       if was.value and it is :tick(week, _) { _rest.has(it) or attended.has(week) }
     }
 
@@ -260,10 +256,10 @@ pub fn open_empty_sheets(edit ledger: Ledger) {
   }
 
   prove every week: Week {
-    attended.has(week) == (any it: Identity { ledger.has(:tick(week, it)) })
+    attended.has(week) == (any it: Identity { entries.has(:tick(week, it)) })
   }
 
-  for record, edit state in ledger.records {
+  for record, edit state in entries.records {
     if state.value and record is :finish(week) and not attended.has(week) {
       state = Dated { value: false, at: state.at + 1 }
     }

@@ -1,9 +1,9 @@
 // Two people who would have one name in a combined book.
 import ./book { Identity }
 import ./history { Dated, Stamp }
-import ./ledger { Ledger, Named, Profile }
+import ./ledger { Entries, Named, Profile }
 import ./merging { over }
-import ./sameness
+import ./sameness { Sameness }
 import ./spelling
 
 // `first` has the name in this book. `second` may be in it too, under `second_name_here`.
@@ -14,7 +14,7 @@ pub type Choice = one_person | rename_first(Text) | rename_second(Text)
 
 pub fn Clash.pair(self) -> Pair { (@first.identity, @second.identity) }
 
-pub fn clashes(merged: Ledger, ours: Ledger, left_out: Set<Identity>) -> List<Clash> {
+pub fn clashes(merged: Entries, ours: Entries, left_out: Set<Identity>) -> List<Clash> {
   var by_name = Map<Text, List<Named>>()
   for identity, profile in merged.people {
     if left_out.has(identity) { continue }
@@ -34,16 +34,28 @@ pub fn clashes(merged: Ledger, ours: Ledger, left_out: Set<Identity>) -> List<Cl
   found
 }
 
-fn name_in(ours: Ledger, person: Named) -> Text? { ours.people.get(person.identity)?.name.value }
+fn name_in(ours: Entries, person: Named) -> Text? { ours.people.get(person.identity)?.name.value }
 
-// People who are called one are only made to agree here. `merging.collapsed` then leaves just one.
-pub fn settle(edit merged: Ledger, clash: Clash, choice: Choice, now: Stamp) {
-  claim sameness.keeps_together((old merged).same, merged.same)
+// People who are called one are only made to agree here. Collapsing by `same` then leaves just one.
+pub fn settle(
+  edit merged: Entries,
+  edit same: Sameness,
+  found: [Clash],
+  choices: Map<Pair, Choice>,
+  now: Stamp,
+) {
+  claim sameness.keeps_together(old same, same)
 
-  match choice {
-    :one_person => make_one(edit merged, clash.first.identity, clash.second.identity)
-    :rename_first(name) => rename(edit merged.people[clash.first.identity], name, now)
-    :rename_second(name) => rename(edit merged.people[clash.second.identity], name, now)
+  for clash in found {
+    invariant sameness.keeps_together(old same, same)
+
+    (first, second) = clash.pair()
+    choice = choices.get((first, second)) else continue
+    match choice {
+      :one_person => make_one(edit merged, edit same, first, second)
+      :rename_first(name) => rename(edit merged.people[first], name, now)
+      :rename_second(name) => rename(edit merged.people[second], name, now)
+    }
   }
 }
 
@@ -51,10 +63,10 @@ fn rename(edit profile: Profile, name: Str, now: Stamp) {
   profile.name = Dated { value: name, at: history.stamp_after(profile.name.at, now) }
 }
 
-fn make_one(edit merged: Ledger, first: Identity, second: Identity) {
+fn make_one(edit merged: Entries, edit same: Sameness, first: Identity, second: Identity) {
   (ours, theirs) = (merged.people[first], merged.people[second])
-  merged.same.join_people(first, second)
-  sameness.join(edit merged.same.homes, ours.home.value, theirs.home.value)
+  same.join_people(first, second)
+  sameness.join(edit same.homes, ours.home.value, theirs.home.value)
   one = Profile {
     name: over(ours.name, theirs.name),
     phone: if ours.phone.value.is_empty() {

@@ -9,9 +9,9 @@ import ./sameness { Sameness }
 pub fn join_homes(edit same: Sameness, ours: Ledger, theirs: Ledger) {
   claim identical(same.people, (old same).people)
 
-  for identity, profile in ours.people {
+  for identity, profile in ours.entries.people {
     here = profile.home
-    there = theirs.people.get(identity)?.home else continue
+    there = theirs.entries.people.get(identity)?.home else continue
     if here.at == 0
         and there.at == 0
         and here.value is :older(id, _, has_founder)
@@ -27,8 +27,8 @@ pub fn join_homes(edit same: Sameness, ours: Ledger, theirs: Ledger) {
 pub fn join_calls(edit same: Sameness, ours: Ledger, theirs: Ledger) {
   claim identical(same.people, (old same).people)
 
-  removed_here = Set.of(ours.wishes.removed.map(it => same.person(it)))
-  removed_there = Set.of(theirs.wishes.removed.map(it => same.person(it)))
+  removed_here = Set.of(ours.removed.map(it => same.person(it)))
+  removed_there = Set.of(theirs.removed.map(it => same.person(it)))
   var waiting = unknown_to(ours, theirs, same)
   for (origin, call) in unknown_to(theirs, ours, same) {
     at = waiting.find_where(
@@ -41,8 +41,8 @@ pub fn join_calls(edit same: Sameness, ours: Ledger, theirs: Ledger) {
 
 // Returns the older calls that only `holder` has.
 fn unknown_to(other: Ledger, holder: Ledger, same: Sameness) -> List<(Origin, SharedCall)> {
-  holder.calls
-    .filter((origin, _) => origin is :older(_) and not other.records.has(:call(origin)))
+  holder.entries.calls
+    .filter((origin, _) => origin is :older(_) and not other.entries.records.has(:call(origin)))
     .map((origin, call) => (origin, call.given(same)))
 }
 

@@ -7,12 +7,13 @@ import ./no_contact { Removal }
 pub fn left_out(ours: Ledger, theirs: Ledger, kept: [Identity]) -> Set<Identity> {
   claim every it: Identity {
     result.has(it)
-      == ((ours.wishes.removed.has(it) or theirs.wishes.removed.has(it))
-        and not (kept.has(it) and (ours.people.has(it) or theirs.people.has(it))))
+      == ((ours.removed.has(it) or theirs.removed.has(it))
+        and not (kept.has(it) and (ours.entries.people.has(it) or theirs.entries.people.has(it))))
   }
 
-  (copy ours.wishes.removed).union(theirs.wishes.removed)
-    .filter(it => not (kept.has(it) and (ours.people.has(it) or theirs.people.has(it))))
+  (copy ours.removed).union(theirs.removed).filter(
+    it => not (kept.has(it) and (ours.entries.people.has(it) or theirs.entries.people.has(it)))
+  )
 }
 
 // Does what removing them by hand would. None of it counts as deleted, since another device may yet
@@ -20,39 +21,42 @@ pub fn left_out(ours: Ledger, theirs: Ledger, kept: [Identity]) -> Set<Identity>
 pub fn leave_out(edit merged: Ledger, removed: Set<Identity>) {
   // They go, with their ticks and trips and their part in calls, and nothing of anyone else's does.
   claim every it: Identity {
-    merged.people.get(it) == if removed.has(it) { none } else { (old merged).people.get(it) }
+    merged.entries.people.get(it)
+      == if removed.has(it) { none } else { (old merged).entries.people.get(it) }
   }
 
   claim every record: Record {
-    merged.records.get(record)
+    merged.entries.records.get(record)
       == if record.person() is some(it) and removed.has(it) {
         none
       } else {
-        (old merged).records.get(record)
+        (old merged).entries.records.get(record)
       }
   }
 
-  claim every origin, was in (old merged).calls {
+  claim every origin, was in (old merged).entries.calls {
     every it in was.reached {
-      (merged.calls.get(origin) is some(now) and now.reached.has(it)) == not removed.has(it)
+      (merged.entries.calls.get(origin) is some(now) and now.reached.has(it)) == not removed.has(it)
     }
   }
 
   claim identical(
-    (merged.wishes.askings, merged.same),
-    ((old merged).wishes.askings, (old merged).same),
+    (merged.requests.askings, merged.same),
+    ((old merged).requests.askings, (old merged).same),
   )
 
-  names = removed.filter_map(it => merged.people.get(it)?.name.value)
+  names = removed.filter_map(it => merged.entries.people.get(it)?.name.value)
   removal = Removal(identities: removed, names: names)
-  for maker, edit name in merged.wishes.remembered {
+  for maker, edit name in merged.requests.remembered {
     if removal.erases(maker, name) { name = none }
   }
 
-  merged.wishes.removed = removed
-  merged.people.retain((identity, _) => not removed.has(identity))
-  merged.records.retain((record, _) => not (record.person() is some(it) and removed.has(it)))
+  merged.removed = removed
+  merged.entries.people.retain((identity, _) => not removed.has(identity))
+  merged.entries.records.retain(
+    (record, _) => not (record.person() is some(it) and removed.has(it))
+  )
 
-  for _, edit call in merged.calls { call = call.without(removed) }
-  merged.calls.retain((_, call) => not call.reached.is_empty())
+  for _, edit call in merged.entries.calls { call = call.without(removed) }
+  merged.entries.calls.retain((_, call) => not call.reached.is_empty())
 }

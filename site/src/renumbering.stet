@@ -30,7 +30,7 @@ pub fn for_ledger(ledger: Ledger, here: Book) -> Ids {
   calls = Map.of(here.calls.keys(), id => (same.call(past.origins[id]), id))
 
   var ids = Ids { people: Map(), homes: Map(), calls: Map(), next: here.unused_id() }
-  for identity, profile in ledger.people {
+  for identity, profile in ledger.entries.people {
     ids.people[identity] = people.get(identity) else PersonId(new_id(edit ids.next))
     home = profile.home.value
     if not ids.homes.has(home) {
@@ -38,8 +38,8 @@ pub fn for_ledger(ledger: Ledger, here: Book) -> Ids {
     }
   }
 
-  for origin, _ in ledger.calls {
-    if ledger.has(:call(origin)) {
+  for origin, _ in ledger.entries.calls {
+    if ledger.entries.has(:call(origin)) {
       ids.calls[origin] = calls.get(origin) else CallId(new_id(edit ids.next))
     }
   }

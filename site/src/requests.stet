@@ -2,16 +2,16 @@
 // `ours` is this book's, and `theirs` is the copy's. no_contact.stet says how requests are kept.
 import ./book { Identity }
 import ./history { Asking }
-import ./ledger { Ledger, Wishes }
+import ./ledger { Ledger, Requests }
 import ./no_contact
 import ./sameness { Sameness }
 
 // Whether the copy took back this book's request, and no other of theirs holds.
-pub fn is_taken_back(ours: Wishes, theirs: Wishes, maker: Identity) -> Bool {
+pub fn is_taken_back(ours: Requests, theirs: Requests, maker: Identity) -> Bool {
   ours.has_request(maker) and not standing(ours, theirs).any((_, it) => it == maker)
 }
 
-fn standing(ours: Wishes, theirs: Wishes) -> Map<Asking, Identity> {
+fn standing(ours: Requests, theirs: Requests) -> Map<Asking, Identity> {
   claim every it: Asking {
     result.get(it)
       == if ours.taken_back.has(it) or theirs.taken_back.has(it) {
@@ -40,8 +40,8 @@ fn standing(ours: Wishes, theirs: Wishes) -> Map<Asking, Identity> {
   askings.filter((it, _) => not ours.taken_back.has(it) and not theirs.taken_back.has(it))
 }
 
-// `confirmed` are those who I say have taken their request back. This leaves the removals as ours.
-pub fn merge(ours: Wishes, theirs: Wishes, confirmed: [Identity]) -> Wishes {
+// `confirmed` are those who I say have taken their request back.
+pub fn merge(ours: Requests, theirs: Requests, confirmed: [Identity]) -> Requests {
   // This book's request never goes without a yes.
   claim every maker: Identity {
     if ours.has_request(maker) and not confirmed.has(maker) { result.has_request(maker) }
@@ -100,47 +100,53 @@ pub fn add_name(edit names: Map<Identity, Text?>, maker: Identity, theirs: Text?
 // is as in replacing. The rest differs because both books' people stay here, so either's request
 // can find one, and because the askings are what say who has asked.
 pub fn pass_to_namesakes(edit merged: Ledger, ours: Ledger, theirs: Ledger) {
-  claim identical(merged, Ledger { ..old merged, wishes: merged.wishes })
-  claim every it, whose in (old merged).wishes.askings { merged.wishes.askings.get(it) == whose }
+  claim identical(merged, Ledger { ..old merged, requests: merged.requests })
+  claim every it, whose in (old merged).requests.askings {
+    merged.requests.askings.get(it) == whose
+  }
 
-  for maker in Set.of(merged.wishes.askings.values()).filter(it => not merged.people.has(it)) {
+  for maker in Set.of(merged.requests.askings.values())
+      .filter(it => not merged.entries.people.has(it)) {
     // The combined book keeps no name for someone who was removed, but one of the two may have it.
-    names: List<Text?> = if merged.wishes.removed.has(maker) {
+    names: List<Text?> = if merged.removed.has(maker) {
       [ours.name_of(maker), theirs.name_of(maker)]
     } else {
       [merged.name_of(maker)]
     }
 
-    for namesake in names.filter_map(it => merged.person_named(try it)) {
+    for namesake in names.filter_map(it => merged.entries.person_named(try it)) {
       if is_owed(ours, maker, namesake) or is_owed(theirs, maker, namesake) {
-        pass_on(edit merged.wishes, maker, namesake, merged.same)
+        pass_on(edit merged.requests, maker, namesake, merged.same)
       }
     }
   }
 }
 
 fn is_owed(side: Ledger, maker: Identity, namesake: Identity) -> Bool {
-  side.wishes.has_request(maker)
-    and no_contact.can_inherit(maker, namesake, side.people.has(namesake))
+  side.requests.has_request(maker)
+    and no_contact.can_inherit(maker, namesake, side.entries.people.has(namesake))
 }
 
 // Every device gives the same request, so that taking it back once is enough, even if the namesake
 // has since been called one with someone else.
-fn pass_on(edit wishes: Wishes, maker: Identity, namesake: Identity, same: Sameness) {
-  claim every it, whose in (old wishes).askings { wishes.askings.get(it) == whose }
+fn pass_on(edit requests: Requests, maker: Identity, namesake: Identity, same: Sameness) {
+  claim every it, whose in (old requests).askings { requests.askings.get(it) == whose }
 
-  for asking in wishes.askings.filter((_, it) => it == maker).keys() {
+  for asking in requests.askings.filter((_, it) => it == maker).keys() {
     number = asking.number + 1
-    if not wishes.taken_back.any(it => it.number == number and same.person(it.maker) == namesake) {
-      _ = wishes.askings.get_or_insert(Asking { maker: namesake, number }, namesake)
+    if not requests.taken_back.any(
+      it => it.number == number and same.person(it.maker) == namesake
+    ) {
+      _ = requests.askings.get_or_insert(Asking { maker: namesake, number }, namesake)
     }
   }
 
-  if no_contact.ends_search(namesake) { wishes.remembered[maker] = none }
+  if no_contact.ends_search(namesake) { requests.remembered[maker] = none }
 }
 
 // Remembers each asker who isn't listed, and nobody else.
 pub fn remember_absent(edit merged: Ledger) {
-  absent = merged.wishes.askings.values().filter(it => not merged.people.has(it))
-  merged.wishes.remembered = Map.of(absent, it => (it, merged.wishes.remembered.get(it) else none))
+  absent = merged.requests.askings.values().filter(it => not merged.entries.people.has(it))
+  merged.requests.remembered =
+    Map.of(absent, it => (it, merged.requests.remembered.get(it) else none))
 }
