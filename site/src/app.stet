@@ -14,10 +14,10 @@ import ./copy_dialog
 import ./friend_screen
 import ./friends_screen
 import ./missed_screen
+import ./names
 import ./questions
 import ./replacing
 import ./roll_screen
-import ./spelling
 import ./state
 import ./unreadable { UnreadableNotice }
 
@@ -48,7 +48,7 @@ claim never uses toasts.show_with_button except [questions.offer_undo]
 claim never uses dialog.confirm except [questions.confirm]
 
 // Names are compared by one rule. Only an older book's identities are still worked out by another.
-claim never uses unicode.name_key except [spelling.key, book.Person.upgrade]
+claim never uses unicode.name_key except [names.key, book.Person.upgrade]
 
 pub view Layout(children: view()) {
   <div class="shell">

@@ -2,6 +2,7 @@
 import router
 import ./calendar { Week }
 import ./friend { Friend }
+import ./names
 import ./seating { Point }
 import ./state
 import ./ticks
@@ -56,6 +57,6 @@ view Place(friend: Friend, seat: Seat, at: Point) {
     on.click={router.push("/friends/{friend.person.id}")}
   >
     <circle cx={at.x} cy={at.y} r="0.38"/>
-    <text x={at.x} y={at.y + 0.1}>{words.initials(friend.name())}</text>
+    <text x={at.x} y={at.y + 0.1}>{names.initials(friend.name())}</text>
   </g>
 }

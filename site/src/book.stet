@@ -7,8 +7,8 @@ import time { Date }
 import unicode
 import ./calendar { Week }
 import ./history { History }
+import ./names
 import ./no_contact { Removal }
-import ./spelling
 
 pub type PersonId = distinct Int
 pub type HouseholdId = distinct Int
@@ -43,7 +43,7 @@ pub Person is Json {
 
   // Each device has to infer the same identity by itself. That outlasts a removal, so its check is
   // far too short to give the name back. Saved books hold these checks, so this can't follow
-  // `spelling.key`.
+  // `names.key`.
   fn upgrade(take old: PersonV1) -> Person {
     name_check = u16.wrap(fnv.hash_32(unicode.name_key(old.details.name)))
     Person {
@@ -217,8 +217,8 @@ pub fn Person.back_after(self, day: Date) -> Date? {
 }
 
 pub fn Book.people_named(self, name: Str) -> List<Person> {
-  wanted = spelling.key(name)
-  @people.values().filter(person => spelling.key(person.details.name) == wanted)
+  wanted = names.key(name)
+  @people.values().filter(person => names.key(person.details.name) == wanted)
 }
 
 pub fn Book.person_named(self, name: Str) -> Person? { @people_named(name).first() }
@@ -239,7 +239,7 @@ pub fn Book.askers(self) -> List<Identity> {
 }
 
 pub fn Request.has_name_of(self, person: Person) -> Bool {
-  @name is some(name) and spelling.key(name) == spelling.key(person.details.name)
+  @name is some(name) and names.key(name) == names.key(person.details.name)
 }
 
 pub fn Book.members(self, household: HouseholdId) -> List<Person> {
@@ -402,7 +402,7 @@ pub fn Book.remove_person(edit self, id: PersonId) {
 
   if @people.get(id) is some(person) {
     @removed.add(person.identity)
-    erase_names(edit @remembered, Removal(names: [person.details.name]))
+    erase_names(edit @remembered, Removal(called: [person.details.name]))
     if person.wants_no_contact {
       @remembered.push(Request { maker: person.identity, name: none })
     }

@@ -4,10 +4,10 @@ import unicode
 import widgets/dialog
 import widgets/toasts
 import ./book { Call, CallKind, Person, PersonId }
+import ./names
 import ./person_checkbox { PersonCheckbox }
 import ./questions
 import ./state
-import ./words
 
 pub view CallDialog(people: [Person], suggested: PersonId? = none, on.close) {
   var caller = suggested
@@ -39,7 +39,7 @@ pub view CallDialog(people: [Person], suggested: PersonId? = none, on.close) {
 
   <dialog.AlertDialog aria-label="Record a call" on.close={on.close()}>
     <form on.submit={save()}>
-      <h2>"A call to {words.names(people.map(it => it.details.name))}"</h2>
+      <h2>"A call to {names.together(people.map(it => it.details.name))}"</h2>
       <div class="pair">
         <label>
           "Who called"

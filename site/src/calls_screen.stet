@@ -4,9 +4,9 @@ import locale
 import ./app { Layout }
 import ./book { Call, CallId, Person }
 import ./call_dialog { CallDialog }
+import ./names
 import ./questions
 import ./state
-import ./words
 
 pub view CallsScreen() at "/calls" in Layout {
   calls = newest_first()
@@ -59,7 +59,7 @@ view CallList(calls: [(CallId, Call)]) {
 
 view Entry(id: CallId, call: Call) {
   people = state.book.people
-  names = words.names(call.reached.filter_map(it => people.get(it)?.details.name))
+  reached = names.together(call.reached.filter_map(it => people.get(it)?.details.name))
   caller = if call.caller is some(it) and people.get(it) is some(known) {
     known.details.name
   } else {
@@ -70,13 +70,13 @@ view Entry(id: CallId, call: Call) {
 
   <li class="call">
     <div>
-      <strong>{names}</strong>
+      <strong>{reached}</strong>
       <small>"{day} · {caller} · {call.kind.label}"</small>
       if not call.note.is_empty() { <p class="note">{call.note}</p> }
     </div>
     <button
       class="ghost icon"
-      aria-label="Remove the call to {names} on {day}"
+      aria-label="Remove the call to {reached} on {day}"
       on.click={remove(id, call)}
     >
       <Icon name={icons.x}/>

@@ -1,8 +1,8 @@
 // The part of a copy's dialog that says what combining would do, and asks what it has to.
 import ./combining { Answers, Plan }
 import ./copy_parts { Counts, PeopleQuestion }
+import ./names
 import ./namesakes { Choice, Clash, Pair }
-import ./person_dialog { tidy }
 import ./previews { CombiningPreview }
 import ./state
 
@@ -73,7 +73,7 @@ view SameName(clash: Clash, edit choices: Map<Pair, Choice>) {
 
   fn answer(picked: Pick?, typed: Str) {
     (@pick, @new_name) = (picked, typed)
-    name = tidy(typed)
+    name = names.tidy(typed)
     match picked {
       some(:one_person) => @choices[clash.pair()] = :one_person
       some(:rename_first) if not name.is_empty() => @choices[clash.pair()] = :rename_first(name)

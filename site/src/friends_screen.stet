@@ -1,12 +1,12 @@
 // Everyone in the book, with their rhythm.
 import fields
 import time { Date }
-import unicode
 import extra/data_table { DataTable, Query }
 import ./app { Layout }
 import ./book { PersonId }
 import ./friend { Friend, Standing }
 import ./friend_screen { FriendLink }
+import ./names
 import ./person_dialog { AddFriendButton, PersonDialog }
 import ./ribbon { Legend, Ribbon }
 import ./state
@@ -19,16 +19,11 @@ Row is fields.Fields
 fn row_for(friend: Friend) -> Row {
   Row {
     id: Int(friend.person.id),
-    name: words.filing_name(friend.name()),
+    name: names.filing_name(friend.name()),
     pace: friend.rhythm?.pace.label else "No rhythm yet",
     last_seen: friend.last_seen(),
     standing: friend.standing.label,
   }
-}
-
-// The table's search ignores capitals and apostrophes by itself, but not every kind of space.
-fn with_plain_spaces(query: Query) -> Query {
-  Query { ..query, search: unicode.split_where(query.search, it => it.is_space()).join(" ") }
 }
 
 pub view FriendsScreen() at "/friends" in Layout {
@@ -47,7 +42,7 @@ pub view FriendsScreen() at "/friends" in Layout {
     @columns,
     @query,
     default_sort: "name",
-    on.query: @query = with_plain_spaces(value),
+    on.query: @query = Query { ..value, search: names.with_plain_spaces(value.search) },
   )
   live on_committee = state.book.people.count((_, it) => it.details.is_on_committee)
 

@@ -6,9 +6,9 @@ import ./book {
 }
 import ./calendar { Week }
 import ./history { Asking, Dated, History, Home, Origin, PersonStamps, SheetStamps }
+import ./names
 import ./renumbering { Ids }
 import ./sameness { Sameness }
-import ./spelling
 
 // Something that either stands or has been undone.
 pub type Record =
@@ -102,8 +102,8 @@ pub fn Ledger.name_of(self, identity: Identity) -> Text? {
 }
 
 pub fn Entries.person_named(self, name: Str) -> Identity? {
-  wanted = spelling.key(name)
-  @people.keys().first_where(it => spelling.key(@people[it].name.value) == wanted)
+  wanted = names.key(name)
+  @people.keys().first_where(it => names.key(@people[it].name.value) == wanted)
 }
 
 pub fn Requests.has_request(self, maker: Identity) -> Bool { @askings.any((_, it) => it == maker) }

@@ -3,8 +3,8 @@ import ./book { Identity }
 import ./history { Dated, Stamp }
 import ./ledger { Entries, Named, Profile }
 import ./merging { over }
+import ./names
 import ./sameness { Sameness }
-import ./spelling
 
 // `first` has the name in this book. `second` may be in it too, under `second_name_here`.
 pub data Clash { first: Named, second: Named, second_name_here: Text? }
@@ -19,13 +19,13 @@ pub fn clashes(merged: Entries, ours: Entries, left_out: Set<Identity>) -> List<
   for identity, profile in merged.people {
     if left_out.has(identity) { continue }
     name = profile.name.value
-    by_name.get_or_insert(spelling.key(name), []).push(Named { identity, name })
+    by_name.get_or_insert(names.key(name), []).push(Named { identity, name })
   }
 
   var found = List<Clash>()
   for name, people in by_name {
     if people.size == 1 { continue }
-    ordered = people.sorted_by(it => spelling.key(name_in(ours, it) else "") != name)
+    ordered = people.sorted_by(it => names.key(name_in(ours, it) else "") != name)
     for second in ordered[1..] {
       found.push(Clash { first: ordered[0], second, second_name_here: name_in(ours, second) })
     }

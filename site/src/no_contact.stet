@@ -15,7 +15,7 @@
 // A remembered request has its maker's name only so that it can go to a namesake. It gets the name
 // in `replacing.name_to_keep`, and loses it by `ends_search` or by a `Removal`.
 import ./book { Identity }
-import ./spelling
+import ./names
 
 // Whether someone who has an absent asker's name gets their request. They don't if the book that
 // had the request `lists_namesake`, since it knew them as someone else. Nor does a request in the
@@ -31,11 +31,11 @@ pub fn ends_search(heir: Identity) -> Bool { heir is not :in_sample(_) }
 // People who are being removed, known by their identities, their names or both.
 pub type Removal { identities: Set<Identity>, name_keys: Set<Text> }
 
-pub fn Removal.new(identities: Set<Identity> = Set(), names: [Text] = []) -> Removal {
-  Removal { identities, name_keys: Set.of(names.map(it => spelling.key(it))) }
+pub fn Removal.new(identities: Set<Identity> = Set(), called: [Text] = []) -> Removal {
+  Removal { identities, name_keys: Set.of(called.map(it => names.key(it))) }
 }
 
 // A book holds no name of anyone who was removed, even as the name on a namesake's request.
 pub fn Removal.erases(self, maker: Identity, name: Text?) -> Bool {
-  @identities.has(maker) or (name is some(known) and @name_keys.has(spelling.key(known)))
+  @identities.has(maker) or (name is some(known) and @name_keys.has(names.key(known)))
 }

@@ -1,9 +1,9 @@
 // The form for adding a friend to the book, or for changing their details.
 import icons { Icon }
-import unicode
 import widgets/dialog
 import ./book { Details, HouseholdId, Person, new_identity }
 import ./households
+import ./names
 import ./state
 
 // With no `person`, it adds one. It then stays open for the next, since a book begins with many.
@@ -22,7 +22,7 @@ pub view PersonDialog(person: Person? = none, on.close) {
   live homes = households.of(state.book.people.values().filter(it => it.id != person?.id))
 
   fn save() {
-    typed = Details { name: tidy(@name), phone: tidy(@phone), is_on_committee: @is_on_committee }
+    typed = Details { name: names.tidy(@name), phone: names.tidy(@phone), is_on_committee: @is_on_committee }
     details = with_changes(person?.details else typed, @first_details else typed, typed)
     @problem = objection(details.name, person, @has_agreed) else ""
     if not @problem.is_empty() { return }
@@ -104,8 +104,6 @@ fn shared_home(person: Person?) -> HouseholdId? {
   home = try person?.household
   if state.book.members(home).size > 1 { home } else { none }
 }
-
-pub fn tidy(typed: Str) -> Text { unicode.trim(typed).words().list().join(" ") }
 
 fn objection(name: Str, person: Person?, has_agreed: Bool) -> Text? {
   if name.is_empty() { return "Give their name." }

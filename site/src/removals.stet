@@ -45,8 +45,8 @@ pub fn leave_out(edit merged: Ledger, removed: Set<Identity>) {
     ((old merged).requests.askings, (old merged).same),
   )
 
-  names = removed.filter_map(it => merged.entries.people.get(it)?.name.value)
-  removal = Removal(identities: removed, names: names)
+  their_names = removed.filter_map(it => merged.entries.people.get(it)?.name.value)
+  removal = Removal(identities: removed, called: their_names)
   for maker, edit name in merged.requests.remembered {
     if removal.erases(maker, name) { name = none }
   }

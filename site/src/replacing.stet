@@ -8,8 +8,8 @@ import time { Date }
 import ./book { Book, Identity, Person, PersonId, Request, has_request }
 import ./care
 import ./history { Occasion }
+import ./names
 import ./no_contact
-import ./spelling
 
 // Returns the book that's open afterward.
 pub fn replace(here: Book, other: Book, brought_back: [PersonId], occasion: Occasion) -> Book {
@@ -208,7 +208,7 @@ spec fn is_owed_request(here: Book, opened: Book, person: Person) -> Bool {
 // else.
 spec fn stands_in(here: Book, opened: Book, person: Person, maker: Identity, name: Str) -> Bool {
   not opened.lists(maker)
-    and spelling.key(name) == spelling.key(person.details.name)
+    and names.key(name) == names.key(person.details.name)
     and (every _, listed in here.people { listed.identity != person.identity })
     and (if maker is :in_sample(_) { person.identity is :in_sample(_) })
 }

@@ -8,8 +8,8 @@ import ./app { Layout }
 import ./book { Person, Sheet, Status }
 import ./calendar { Week }
 import ./households
+import ./names
 import ./person_dialog { AddFriendButton, PersonDialog }
-import ./spelling
 import ./state
 import ./sundays { Sundays }
 
@@ -65,8 +65,8 @@ fn set_status(week: Week, status: Status) { state.change(book => book.set_status
 view Roll(week: Week, sheet: Sheet, on.add) {
   var search = ""
   live people = households.of(state.book.people.values()).flat_map(home => home.members)
-  live wanted = spelling.key(@search)
-  live found = @people.filter(it => text_search.contains(spelling.key(it.details.name), @wanted))
+  live wanted = names.key(@search)
+  live found = @people.filter(it => text_search.contains(names.key(it.details.name), @wanted))
 
   <div class="tools">
     <input type="search" aria-label="Find a name" placeholder="Find a name" value={edit @search}/>

@@ -5,6 +5,7 @@ import ./callers { Caller }
 import ./care { Suggestion }
 import ./friend { Friend }
 import ./housemate_number { HousemateNumber }
+import ./names
 import ./ribbon { Months, Ribbon }
 import ./state
 import ./ticks
@@ -12,24 +13,24 @@ import ./words
 
 pub view SuggestionCard(suggestion: Suggestion, on.record) {
   live whole_names = suggestion.missed.map(it => it.person.details.name)
-  live names = words.names(@whole_names)
-  live labels = words.labels(@whole_names)
+  live heading = names.together(@whole_names)
+  live labels = names.labels(@whole_names)
   live has_private_member = state.book.members(suggestion.household).any(it => it.wants_no_contact)
 
   <article class="card suggestion">
-    <h2>{@names}</h2>
+    <h2>{@heading}</h2>
     for at, friend in suggestion.missed key friend.person.id {
       <Absence friend={friend} label={if @labels.size > 1 { @labels.get(at) } else { none }}/>
     }
     <HousemateNumber people={suggestion.missed.map(it => it.person)}/>
     if @has_private_member {
       <p class="alert warning">
-        "Someone else at this home has asked not to be contacted. Ask only for {@names}."
+        "Someone else at this home has asked not to be contacted. Ask only for {@heading}."
       </p>
     }
     <footer>
       <SuggestedCaller caller={suggestion.caller}/>
-      <button class="primary" aria-label="Record a call to {@names}" on.click={on.record()}>
+      <button class="primary" aria-label="Record a call to {@heading}" on.click={on.record()}>
         "Record a call"
       </button>
     </footer>

@@ -1,60 +1,15 @@
 // The sentences that the page uses about people.
 import locale
 import time { Date }
-import unicode
 import ./calendar
 import ./friend { Friend }
 import ./rhythm
 import ./season { Season }
-import ./spelling
 
 // The year is left out when it's plain which one is meant.
 pub fn day(date: Date, today: Date) -> Text {
   if time.days_between(date, today).abs() > 300 { return locale.date(date, :long) }
   "{locale.month_name(date.month)} {date.day}"
-}
-
-pub fn last_name(name: Str) -> Str { name.cut_last(' ').1 else name }
-
-// This is what a name is sorted by, as in "Pemberton Ruth Pemberton".
-pub fn filing_name(name: Str) -> Text { "{last_name(name)} {name}" }
-
-pub fn initials(name: Str) -> Text {
-  if name.has(' ') { initial(name) + initial(last_name(name)) } else { initial(name) }
-}
-
-fn initial(word: Str) -> Text {
-  for letter in word.chars { return "{letter}" }
-  ""
-}
-
-// Names can be shortened only if each is two words, and no two have the same first word. If so,
-// this returns each one's first name and last name.
-fn in_parts(people: [Text]) -> List<(Text, Text)>? {
-  var parts = List<(Text, Text)>(), first_names = Set<Text>()
-  for name in people {
-    [first, last] = unicode.words(name) else return none
-    if not first_names.add(spelling.key(first)) { return none }
-    parts.push((first, last))
-  }
-
-  parts
-}
-
-// Where it can be, a last name that everyone shares is said once, as in "Ruth and Amos Pemberton".
-pub fn names(people: [Text]) -> Text {
-  if in_parts(people) is some(parts)
-      and parts.last() is some((_, shared))
-      and parts.all(((_, last)) => spelling.key(last) == spelling.key(shared)) {
-    return "{locale.list(parts.map(it => it.0))} {shared}"
-  }
-
-  locale.list(people)
-}
-
-// Returns what to call each of these people, to tell them from the others.
-pub fn labels(people: [Text]) -> List<Text> {
-  if in_parts(people) is some(parts) { parts.map(it => it.0) } else { people }
 }
 
 pub fn habit(friend: Friend) -> Text {

@@ -3,7 +3,13 @@ import random
 import ./book { Book }
 import ./devices { add_friend, change, combine, plan, replaced_as_older }
 
-const names = ["pat o'brien", "pat obrien", "pát o'brien", "pato' brien", "ka'ahu d'arcy o'neil"]
+const spellings = [
+  "pat o'brien",
+  "pat obrien",
+  "pát o'brien",
+  "pato' brien",
+  "ka'ahu d'arcy o'neil",
+]
 
 // Types a name with any capitals, apostrophes and spaces.
 fn typed(name: Str, seed: u32) -> Text {
@@ -34,8 +40,8 @@ fn has_asked(book: Book) -> Bool { book.people.values()[1].wants_no_contact }
 test "two names are the same everywhere or nowhere, however they're typed" (one: u32, other: u32) {
   var meeting = Book("Test Meeting")
   add_friend(edit meeting, 0, "Cora")
-  for first in names {
-    for second in names {
+  for first in spellings {
+    for second in spellings {
       is_same = first == second
       tablet = with_friend(meeting, typed(first, one), has_asked: true)
       phone = with_friend(meeting, typed(second, other))
