@@ -5,7 +5,7 @@ import ./friend { Friend }
 import ./names
 import ./seating { Point }
 import ./state
-import ./ticks
+import ./strokes
 import ./words
 
 table Seat | label: Str {
@@ -16,7 +16,7 @@ table Seat | label: Str {
 
 fn seat_of(friend: Friend, week: Week) -> Seat {
   if friend.standing == :missed { return :missed }
-  if ticks.tick(friend, week) == :present { :present } else { :empty }
+  if strokes.stroke(friend, week) == :present { :present } else { :empty }
 }
 
 pub view Benches(week: Week) {

@@ -12,7 +12,7 @@ import ./person_dialog { PersonDialog }
 import ./questions
 import ./ribbon { Legend, Months, Ribbon }
 import ./state
-import ./ticks
+import ./strokes
 import ./travel { Travel }
 import ./words
 
@@ -81,10 +81,10 @@ view History(friend: Friend) {
     <div class="years">
       for year in first_year..=this_year {
         <span class="year">"{year}"</span>
-        <Ribbon friend={friend} weeks={ticks.sundays_in(year)}/>
+        <Ribbon friend={friend} weeks={strokes.sundays_in(year)}/>
       }
       <span></span>
-      <Months weeks={ticks.sundays_in(this_year)}/>
+      <Months weeks={strokes.sundays_in(this_year)}/>
     </div>
     <Legend/>
   </section>

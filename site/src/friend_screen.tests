@@ -17,10 +17,10 @@ test "a friend's page says what's unusual for them, and draws each year since th
 
   // She came on November 22 and December 6 and 20, and then four times from January 3.
   expect tab.texts(css(".year")) == ["2026", "2027"]
-  expect tab.count(css(".years > :nth-child(2) .tick-present")) == 3
+  expect tab.count(css(".years > :nth-child(2) .stroke-present")) == 3
   expect tab.attribute(css(".years > :nth-child(4) > :first-child"), "data-tip")
     == "Jan 3, 2027: Present"
-  expect tab.count(css(".years > :nth-child(4) .tick-present")) == 4
+  expect tab.count(css(".years > :nth-child(4) .stroke-present")) == 4
 }
 
 test "a newcomer who came back after a year, and then stopped, is listed after three meetings" {
@@ -37,8 +37,8 @@ test "a newcomer who came back after a year, and then stopped, is listed after t
     expect tab.has_text(css(".reason"), "For them, it’s unusual to miss 3 in a row.")
 
     // Her year away is still drawn as Sundays when she wasn't there.
-    expect tab.count(css(".years .tick-absent")) == (if missed < 3 { 52 + missed } else { 52 })
-    expect tab.count(css(".years .tick-missed")) == (if missed < 3 { 0 } else { missed })
+    expect tab.count(css(".years .stroke-absent")) == (if missed < 3 { 52 + missed } else { 52 })
+    expect tab.count(css(".years .stroke-missed")) == (if missed < 3 { 0 } else { missed })
 
     tab.click(request)
     expect listed(tab).is_empty()
@@ -49,9 +49,9 @@ test "a newcomer who came back after a year, and then stopped, is listed after t
 test "a request for no contact hides their number, and is taken back only on purpose" {
   tab = open_tab("/")
   tab.click("More about Theo Okafor")
-  expect tab.is_visible("(610) 555-0108") and tab.count(css(".years .tick-missed")) == 14
+  expect tab.is_visible("(610) 555-0108") and tab.count(css(".years .stroke-missed")) == 14
   tab.click(request)
-  expect not tab.is_visible("(610) 555-0108") and tab.count(css(".years .tick-missed")) == 0
+  expect not tab.is_visible("(610) 555-0108") and tab.count(css(".years .stroke-missed")) == 0
 
   tab.click(request)
   tab.click("Cancel")

@@ -1,7 +1,7 @@
 .directory { --background: var(--card); min-width: 0; }
 .who { display: grid; padding-block: 0.2rem; }
 .who small { color: var(--muted-foreground); font-weight: 400; }
-.year { --tick-height: 1.3rem; width: clamp(13rem, 38vw, 30rem); }
+.year { --stroke-height: 1.3rem; width: clamp(13rem, 38vw, 30rem); }
 
 .standing-missed, .standing-called { background: var(--missed-soft); color: var(--foreground); }
 .standing-traveling, .standing-in_season { background: color-mix(in srgb, var(--away) 22%, transparent); color: var(--foreground); }

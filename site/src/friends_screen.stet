@@ -10,7 +10,7 @@ import ./names
 import ./person_dialog { AddFriendButton, PersonDialog }
 import ./ribbon { Legend, Ribbon }
 import ./state
-import ./ticks
+import ./strokes
 import ./words
 
 data Row { id: Int, name: Text, pace: Text, last_seen: Date?, standing: Text }
@@ -71,7 +71,7 @@ view Cell(friend: Friend, row: Row, field: Str) {
   match field {
     "name" => <div class="who"><FriendLink person={friend.person}/><small>{row.pace}</small></div>
     "year" => <div class="year">
-      <Ribbon friend={friend} weeks={ticks.past_year(state.this_week)}/>
+      <Ribbon friend={friend} weeks={strokes.past_year(state.this_week)}/>
     </div>
     "last_seen" => if row.last_seen is some(day) {
       {words.day(day, state.today)}

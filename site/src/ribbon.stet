@@ -2,25 +2,25 @@
 import locale
 import ./calendar { Week }
 import ./friend { Friend }
-import ./ticks { Tick }
+import ./strokes { Stroke }
 
 pub view Ribbon(friend: Friend, weeks: [Week]) {
-  drawn = weeks.map(week => ticks.tick(friend, week))
-  present = drawn.count(tick => tick == :present).with_noun("time", "times")
+  drawn = weeks.map(week => strokes.stroke(friend, week))
+  present = drawn.count(stroke => stroke == :present).with_noun("time", "times")
 
   <div
     class="ribbon"
     role="img"
     aria-label="{friend.name()} came {present} in these {weeks.size} weeks"
   >
-    for at, tick in drawn key at {
-      <i class="tick tick-{tick.name}" data-tip={tip(tick, weeks[at])}></i>
+    for at, stroke in drawn key at {
+      <i class="stroke stroke-{stroke.name}" data-tip={tip(stroke, weeks[at])}></i>
     }
   </div>
 }
 
-fn tip(tick: Tick, week: Week) -> Text? {
-  if tick == :blank { none } else { "{locale.date(calendar.sunday(week))}: {tick.label}" }
+fn tip(stroke: Stroke, week: Week) -> Text? {
+  if stroke == :blank { none } else { "{locale.date(calendar.sunday(week))}: {stroke.label}" }
 }
 
 // Names each month under its first Sunday, unless that's too near the end for the name to fit.
@@ -37,8 +37,8 @@ pub view Months(weeks: [Week]) {
 
 pub view Legend() {
   <ul class="legend" aria-label="What the marks mean">
-    for tick in Tick.all if tick != :blank {
-      <li><i class="tick tick-{tick.name}"></i>{tick.label}</li>
+    for stroke in Stroke.all if stroke != :blank {
+      <li><i class="stroke stroke-{stroke.name}"></i>{stroke.label}</li>
     }
   </ul>
 }

@@ -8,10 +8,10 @@ with test_tabs
 // and a dash for blank.
 fn drawn(tab: BrowserTab) -> Text {
   var line = ""
-  for place in 1..=tab.count(css(".ribbon .tick")) {
-    class = tab.attribute(css(".ribbon .tick:nth-child({place})"), "class") else ""
-    kind =
-      Tick.all.find_where(tick => class.contains("tick-{tick.name}")) else panic("no such tick")
+  for place in 1..=tab.count(css(".ribbon .stroke")) {
+    class = tab.attribute(css(".ribbon .stroke:nth-child({place})"), "class") else ""
+    kind = Stroke.all.find_where(stroke => class.contains("stroke-{stroke.name}"))
+      else panic("no such stroke")
     line.push("x.!stc?-"[kind])
   }
 
@@ -28,7 +28,7 @@ test "a ribbon draws each of the last 52 Sundays as what it was" {
   tab = open_book(book)
   expect drawn(tab) == "-".repeat(34) + "xxxxx.xxxx!!t!?!c!"
   expect tab.attribute(css(".ribbon"), "aria-label") == "Ann came 9 times in these 52 weeks"
-  expect tab.attribute(css(".ribbon .tick-canceled"), "data-tip") == "Feb 21, 2027: Canceled"
+  expect tab.attribute(css(".ribbon .stroke-canceled"), "data-tip") == "Feb 21, 2027: Canceled"
 
   // The year begins on March 8, so April's first Sunday is its fifth.
   expect tab.texts(css(".months span:nth-child(5)")) == ["Apr"]

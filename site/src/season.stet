@@ -2,6 +2,9 @@
 import ./attendance { Gap, Mark }
 import ./calendar { weeks_in_year }
 
+// A shorter spell away is never a long one, however often someone comes.
+const shortest_spell = 6
+
 // A season takes this many weeks that they were away in both of two years running.
 const least_overlap = 6
 
@@ -132,7 +135,7 @@ fn long_spells(marks: [Mark]) -> List<Gap> {
       >= gaps.count(gap => time_away(marks, gap) <= typical)
   }
 
-  gaps.filter(gap => weeks_away(marks, gap) >= max(least_overlap, 2 * typical + 3))
+  gaps.filter(gap => weeks_away(marks, gap) >= max(shortest_spell, 2 * typical + 3))
 }
 
 fn weeks_away(marks: [Mark], gap: Gap) -> Size {

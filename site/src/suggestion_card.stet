@@ -8,7 +8,7 @@ import ./housemate_number { HousemateNumber }
 import ./names
 import ./ribbon { Months, Ribbon }
 import ./state
-import ./ticks
+import ./strokes
 import ./words
 
 pub view SuggestionCard(suggestion: Suggestion, on.record) {
@@ -39,7 +39,7 @@ pub view SuggestionCard(suggestion: Suggestion, on.record) {
 
 view Absence(friend: Friend, label: Text?) {
   phone = friend.person.details.phone
-  weeks = ticks.past_year(state.this_week)
+  weeks = strokes.past_year(state.this_week)
 
   <div class="absence">
     <p class="reason">

@@ -4,7 +4,7 @@ import ./calendar { Week }
 import ./friend { Friend }
 import ./rhythm
 
-pub table Tick | label: Str {
+pub table Stroke | label: Str {
   present      | "Present"
   absent       | "Not there"
   missed       | "Missed"
@@ -17,7 +17,7 @@ pub table Tick | label: Str {
 
 // `week` may be outside the book, as at either end of a year. A week is blank then, and until the
 // person's first visit.
-pub fn tick(friend: Friend, week: Int) -> Tick {
+pub fn stroke(friend: Friend, week: Int) -> Stroke {
   // Nothing is drawn as an absence that isn't one.
   claim if result is :absent | :missed | :in_season {
     friend.marks.get(week - friend.first) == :absent
