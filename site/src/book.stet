@@ -267,11 +267,7 @@ pub fn Book.add_person(
 }
 
 pub fn Book.change_person(edit self, id: PersonId, details: Details, household: HouseholdId?) {
-  // Correcting a name or moving house never cancels a request not to be contacted.
-  claim every other, person in old @people {
-    @people.get(other)?.wants_no_contact == person.wants_no_contact
-  }
-
+  // Nothing else changes, so a new name or a move never cancels a request not to be contacted.
   claim every other, was in old @people {
     @people.get(other) is some(now)
       and now

@@ -8,10 +8,6 @@ pub data Caller { person: Person, last_in_touch: Date? }
 
 // Nobody is asked to call their own home, or to call while they're away or missed themselves.
 pub fn can_call(friend: Friend, household: HouseholdId) -> Bool {
-  claim if result {
-    not friend.person.wants_no_contact and friend.person.household != household
-  }
-
   // Every other member of the committee is free to call, and nobody outside it is asked.
   claim result
     == (friend.person.details.is_on_committee

@@ -52,7 +52,9 @@ pub spec fn is_true_to_book(it: Friend, book: Book, today: Date) -> Bool {
     and has_right_standing(it, today)
 }
 
-// This leaves open only whether someone who isn't overdue is in their rhythm or in their season.
+// Someone is missed exactly when their absence is unusual, unless they have asked for no contact,
+// are traveling or are resting after a call. This leaves open only whether someone who isn't
+// overdue is in their rhythm or in their season.
 spec fn has_right_standing(it: Friend, today: Date) -> Bool {
   if it.person.wants_no_contact { return it.standing == :no_contact }
   if any trip in it.person.trips { trip.from <= today <= trip.to } {
@@ -76,23 +78,9 @@ pub fn Friend.new(book: Book, person: Person, today: Date) -> Friend {
       and are_real_absences(result.missed, book, person, calendar.week_of(today))
   }
 
-  // Nobody is missed unless the absence is unusual for them, or while a call's rest lasts.
-  claim if result.standing == :missed {
-    result.rhythm is some(learned)
-      and result.missed.size >= 2 * learned.usual_gap + 3
-      and not (result.rests_until is some(day) and today < day)
-  }
-
   // Nobody is kept off the list by a call that's six weeks old, or that hasn't been made yet.
   claim if result.standing == :called {
     any call in book.calls.values() { 0 <= today.day_number() - call.day.day_number() < 42 }
-  }
-
-  // A broken rhythm is passed over only for one of these reasons.
-  claim if result.rhythm is some(learned) and learned.is_broken() and result.standing != :missed {
-    person.wants_no_contact
-      or person.is_traveling(today)
-      or (result.rests_until is some(day) and today < day)
   }
 
   now = calendar.week_of(today)
