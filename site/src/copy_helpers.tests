@@ -16,7 +16,9 @@ pub fn said_of_combining(tab: BrowserTab) -> List<Text> {
 pub const no_undo = "This can’t be undone."
 
 // Returns the counts, and then the sentence that follows them if anything would be lost.
-pub fn said_of_replacing(tab: BrowserTab) -> List<Text> { tab.texts(css(".replacing li, .replacing strong")) }
+pub fn said_of_replacing(tab: BrowserTab) -> List<Text> {
+  tab.texts(css(".replacing li, .replacing strong"))
+}
 
 pub fn looks_dangerous(tab: BrowserTab) -> Bool {
   tab.texts(css("dialog button.danger")) == ["Replace the book"]

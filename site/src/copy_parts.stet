@@ -11,7 +11,12 @@ pub view Counts(counted: Differences) {
 }
 
 // Asks the same thing of each of `people`, who are given with the words for their checkboxes.
-pub view PeopleQuestion<Id: Key + Copy + Owned>(title: Str, hint: Str, people: [(Id, Text)], edit chosen: List<Id>) {
+pub view PeopleQuestion<Id: Key + Copy + Owned>(
+  title: Str,
+  hint: Str,
+  people: [(Id, Text)],
+  edit chosen: List<Id>,
+) {
   if not people.is_empty() {
     <fieldset>
       <legend>{title}</legend>

@@ -98,13 +98,24 @@ pub fn replaced_as_older(here: Book, other: Book) -> Book {
   opened
 }
 
-pub fn plan(here: Book, other: Book, answers: Answers = Answers {}, brought_back: [PersonId] = []) -> Plan {
+pub fn plan(
+  here: Book,
+  other: Book,
+  answers: Answers = Answers {},
+  brought_back: [PersonId] = [],
+) -> Plan {
   combining.plan(here, other, brought_back, answers, 0)
 }
 
-pub fn combine(edit here: Book, other: Book, answers: Answers = Answers {}, brought_back: [PersonId] = []) {
+pub fn combine(
+  edit here: Book,
+  other: Book,
+  answers: Answers = Answers {},
+  brought_back: [PersonId] = [],
+) {
   file = json.decode<Book>(json.encode(other))
-  here = combining.combine(here, file, brought_back, answers, 0) else panic("the books can be combined")
+  here =
+    combining.combine(here, file, brought_back, answers, 0) else panic("the books can be combined")
 }
 
 // Each combines the other's copy. They then have to agree, and to have nothing more to give.

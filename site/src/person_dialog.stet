@@ -22,7 +22,12 @@ pub view PersonDialog(person: Person? = none, on.close) {
   live homes = households.of(state.book.people.values().filter(it => it.id != person?.id))
 
   fn save() {
-    typed = Details { name: names.tidy(@name), phone: names.tidy(@phone), is_on_committee: @is_on_committee }
+    typed = Details {
+      name: names.tidy(@name),
+      phone: names.tidy(@phone),
+      is_on_committee: @is_on_committee,
+    }
+
     details = with_changes(person?.details else typed, @first_details else typed, typed)
     @problem = objection(details.name, person, @has_agreed) else ""
     if not @problem.is_empty() { return }

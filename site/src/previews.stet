@@ -13,7 +13,12 @@ pub data CombiningPreview { counted: Differences, plan: Plan }
 pub data ReplacingPreview { counted: Differences, warnings: Warnings }
 
 // Returns none if the two have nobody in common.
-pub fn of_combining(here: Book, other: Book, brought_back: [PersonId], answers: Answers) -> CombiningPreview? {
+pub fn of_combining(
+  here: Book,
+  other: Book,
+  brought_back: [PersonId],
+  answers: Answers,
+) -> CombiningPreview? {
   if not combining.have_someone_in_common(here, other) { return none }
   plan = combining.plan(here, other, brought_back, answers, undated.time)
   CombiningPreview { counted: differences.between(here, plan.book), plan }

@@ -5,14 +5,14 @@ import ./friend { Friend }
 import ./rhythm
 
 pub table Stroke | label: Str {
-  present      | "Present"
-  absent       | "Not there"
-  missed       | "Missed"
-  in_season    | "Usual season away"
-  traveling    | "Announced travel"
-  canceled     | "Canceled"
-  unrecorded   | "Not recorded"
-  blank        | "Not in the book"
+  present        | "Present"
+  absent         | "Not there"
+  missed         | "Missed"
+  in_season      | "Usual season away"
+  traveling      | "Announced travel"
+  canceled       | "Canceled"
+  unrecorded     | "Not recorded"
+  blank          | "Not in the book"
 }
 
 // `week` may be outside the book, as at either end of a year. A week is blank then, and until the
