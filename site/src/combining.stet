@@ -109,6 +109,7 @@ pub fn plan(
 
   // 5. Merge the requests, now that one person has those of both. Ask about any that were taken
   // back while everyone's name is still there.
+  proof no_request_is_lost(here, other, ours, theirs, same, answers.taken_back)
   asked = requests.merge(ours.requests, theirs.requests, answers.taken_back)
   var merged = Ledger { entries, requests: asked, removed: Set(), same }
   taken_back = take_backs(ours, theirs, merged)
@@ -127,6 +128,33 @@ pub fn plan(
 spec fn has_taken_back(here: Book, other: Book, same: Sameness, who: Identity) -> Bool {
   (any it in here.history.taken_back { same.person(it.maker) == who })
     or (any it in other.history.taken_back { same.person(it.maker) == who })
+}
+
+// `side` has each request of `book`, for whoever `same` says made it, and no take-back but its own.
+spec fn speaks_for(side: Ledger, book: Book, same: Sameness) -> Bool {
+  ledger.has_requests_of(side.requests, book, same)
+    and (every it, whose in side.requests.askings { whose == same.person(it.maker) })
+    and (every it in side.requests.taken_back { book.history.taken_back.has(it) })
+}
+
+// This carries the plan's claims through step 5. The steps after it lose no asking.
+proof fn no_request_is_lost(
+  here: Book,
+  other: Book,
+  ours: Ledger,
+  theirs: Ledger,
+  same: Sameness,
+  confirmed: [Identity],
+) {
+  require speaks_for(ours, here, same) and speaks_for(theirs, other, same)
+  claim if requests.merge(ours.requests, theirs.requests, confirmed) returns merged {
+    every asker: Identity {
+      who = same.person(asker)
+      merged.has_request(who)
+        or ((not has_request(here, asker) or confirmed.has(who))
+          and (not has_request(other, asker) or has_taken_back(here, other, same, who)))
+    }
+  }
 }
 
 // The harm that the rule for requests is there to prevent.
@@ -153,17 +181,20 @@ pub proof fn combining_gets_no_asker_suggested(
           and suggestion.caller?.person.identity != who
       })
   }
+
+  if plan(here, other, brought_back, answers, now) returns planned
+      and care.review(planned.book, today) returns review {
+    prove every it in review.friends { planned.book.people.values().has(it.person) }
+    prove every suggestion in review.suggestions {
+      (every it in suggestion.missed { planned.book.people.values().has(it.person) })
+        and (if suggestion.caller is some(it) { planned.book.people.values().has(it.person) })
+    }
+  }
 }
 
 // Returns both books' ledgers, in which whatever either knows to be one is one.
 fn ledgers(here: Book, other: Book) -> (Ledger, Ledger) {
-  claim ledger.has_requests_of(result.0.requests, here, result.0.same)
-    and merging.is_collapsed(result.0)
-  claim ledger.has_requests_of(result.1.requests, other, result.0.same)
-    and merging.is_collapsed(result.1)
-    and identical(result.1.same, result.0.same)
-  claim every it in result.0.requests.taken_back { here.history.taken_back.has(it) }
-  claim every it in result.1.requests.taken_back { other.history.taken_back.has(it) }
+  claim speaks_for(result.0, here, result.0.same) and speaks_for(result.1, other, result.0.same)
 
   var same = here.history.same.union(other.history.same)
   (ours, theirs) = (collapsed(ledger.of(here), same), collapsed(ledger.of(other), same))
