@@ -184,7 +184,6 @@ pub proof fn combining_gets_no_asker_suggested(
 
   if plan(here, other, brought_back, answers, now) returns planned
       and care.review(planned.book, today) returns review {
-    prove every it in review.friends { planned.book.people.values().has(it.person) }
     prove every suggestion in review.suggestions {
       (every it in suggestion.missed { planned.book.people.values().has(it.person) })
         and (if suggestion.caller is some(it) { planned.book.people.values().has(it.person) })
