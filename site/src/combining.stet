@@ -194,6 +194,7 @@ pub proof fn combining_gets_no_asker_suggested(
 // Returns both books' ledgers, in which whatever either knows to be one is one.
 fn ledgers(here: Book, other: Book) -> (Ledger, Ledger) {
   claim speaks_for(result.0, here, result.0.same) and speaks_for(result.1, other, result.0.same)
+  claim identical(result.1.same, result.0.same)
 
   var same = here.history.same.union(other.history.same)
   (ours, theirs) = (collapsed(ledger.of(here), same), collapsed(ledger.of(other), same))
