@@ -22,15 +22,17 @@ pub data Answers {
   clashes: Map<Pair, Choice> = Map(),
 }
 
-// The combined book, given the answers so far, and what there is to ask. `removed_there` are listed
-// here and were removed from the copy. The book mustn't be used while two have a `shared_name`.
-pub data Plan {
-  book: Book,
+// What there is to ask, given the answers so far. `removed_there` are listed here and were removed
+// from the copy. The two can't be combined while there's a `shared_name`.
+pub data ToAsk {
   removed_there: List<Named>,
   taken_back: List<Named>,
   clashes: List<Clash>,
   shared_name: Text?,
 }
+
+// `book` is the combined book, given the answers so far.
+pub data Plan { book: Book, to_ask: ToAsk }
 
 pub fn have_someone_in_common(here: Book, other: Book) -> Bool {
   same = here.history.same.union(other.history.same)
@@ -52,7 +54,10 @@ pub fn combine(
   }
 
   planned = plan(here, other, brought_back, answers, now)
-  if not have_someone_in_common(here, other) or planned.shared_name is not none { return none }
+  if not have_someone_in_common(here, other) or planned.to_ask.shared_name is not none {
+    return none
+  }
+
   if ledger.of(planned.book) == ledger.of(here) { here } else { planned.book }
 }
 
@@ -122,7 +127,10 @@ pub fn plan(
 
   // A new name may itself be taken, so the clashes are looked for again.
   shared_name = namesakes.clashes(merged.entries, ours.entries, left_out).first()?.first.name
-  Plan { book: merged.to_book(here), removed_there, taken_back, clashes, shared_name }
+  Plan {
+    book: merged.to_book(here),
+    to_ask: ToAsk { removed_there, taken_back, clashes, shared_name },
+  }
 }
 
 spec fn has_taken_back(here: Book, other: Book, same: Sameness, who: Identity) -> Bool {

@@ -1,5 +1,5 @@
 // The part of a copy's dialog that says what combining would do, and asks what it has to.
-import ./combining { Answers, Plan }
+import ./combining { Answers, ToAsk }
 import ./copy_parts { Counts, PeopleQuestion }
 import ./names
 import ./namesakes { Choice, Clash, Pair }
@@ -10,8 +10,8 @@ import ./state
 pub view CombiningForm(preview: CombiningPreview?, edit answers: Answers) {
   if preview is some(it) {
     <Counts counted={it.counted}/>
-    if it.counted.lines.is_empty() { <NothingNew plan={it.plan}/> }
-    <Questions plan={it.plan} answers={edit @answers}/>
+    if it.counted.lines.is_empty() { <NothingNew to_ask={it.to_ask}/> }
+    <Questions to_ask={it.to_ask} answers={edit @answers}/>
   } else if state.is_sample {
     <p>"They can’t be combined, since the book that’s open is only the sample."</p>
   } else {
@@ -21,31 +21,31 @@ pub view CombiningForm(preview: CombiningPreview?, edit answers: Answers) {
   }
 }
 
-view NothingNew(plan: Plan) {
-  if plan.removed_there.is_empty() and plan.taken_back.is_empty() {
+view NothingNew(to_ask: ToAsk) {
+  if to_ask.removed_there.is_empty() and to_ask.taken_back.is_empty() {
     <p>"There’s nothing new in this copy."</p>
   } else {
     <p>"There’s nothing new in this copy, apart from what’s asked here."</p>
   }
 }
 
-view Questions(plan: Plan, edit answers: Answers) {
+view Questions(to_ask: ToAsk, edit answers: Answers) {
   <PeopleQuestion
     title="Removed from the copy, but in this book"
     hint="They’ll be left out, unless you keep them."
-    people={plan.removed_there.map(it => (it.identity, "Keep {it.name}"))}
+    people={to_ask.removed_there.map(it => (it.identity, "Keep {it.name}"))}
     chosen={edit @answers.kept}
   />
   <PeopleQuestion
     title="Requests for no contact that the copy took back"
     hint="Has each said that a call would be welcome? If not, their request stays."
-    people={plan.taken_back.map(it => (it.identity, "Yes, {it.name} took it back"))}
+    people={to_ask.taken_back.map(it => (it.identity, "Yes, {it.name} took it back"))}
     chosen={edit @answers.taken_back}
   />
-  for clash in plan.clashes key clash.pair() {
+  for clash in to_ask.clashes key clash.pair() {
     <SameName clash={clash} choices={edit @answers.clashes}/>
   }
-  if plan.shared_name is some(name) {
+  if to_ask.shared_name is some(name) {
     <p class="warning" role="status">
       "The books can’t be combined while two people would be called {name}."
     </p>

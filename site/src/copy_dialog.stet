@@ -54,7 +54,7 @@ view CopyDialog(other: Book, on.close) {
     some(previews.of_replacing(state.book, other, @brought_back))
   }
 
-  live can_combine = @if_combined is some(it) and it.plan.shared_name is none
+  live can_combine = @if_combined is some(it) and it.to_ask.shared_name is none
   live is_risky = @if_combined is none or @if_replaced?.counted.changes_or_deletes == true
 
   <dialog.AlertDialog aria-label="Open a copy" on.close={on.close()}>

@@ -2,7 +2,7 @@
 import json
 import ./book { Book, Call, Details, Person, PersonId, new_identity }
 import ./calendar
-import ./combining { Answers, Plan }
+import ./combining { Answers, ToAsk }
 import ./helpers { first_book, today }
 import ./history { Occasion }
 import ./replacing
@@ -98,13 +98,13 @@ pub fn replaced_as_older(here: Book, other: Book) -> Book {
   opened
 }
 
-pub fn plan(
+pub fn to_ask(
   here: Book,
   other: Book,
   answers: Answers = Answers {},
   brought_back: [PersonId] = [],
-) -> Plan {
-  combining.plan(here, other, brought_back, answers, 0)
+) -> ToAsk {
+  combining.plan(here, other, brought_back, answers, 0).to_ask
 }
 
 pub fn combine(

@@ -2,7 +2,7 @@
 import random
 import ./book { Book, Call, Details, Identity, PersonId, Status, Trip, new_identity }
 import ./combining { Answers }
-import ./devices { change, combine, plan }
+import ./devices { change, combine, to_ask }
 import ./helpers { today }
 
 // Makes a change to anyone but Cora, who keeps the books in common. A call's note is `note`.
@@ -46,10 +46,10 @@ pub fn answers_by(policy: Policy, here: Book, other: Book) -> (List<PersonId>, A
   back = other.people.keys().filter(_ => policy.keeps)
   var answers = Answers {}
   if policy.keeps {
-    answers.kept = plan(here, other, brought_back: back).removed_there.map(it => it.identity)
+    answers.kept = to_ask(here, other, brought_back: back).removed_there.map(it => it.identity)
   }
 
-  for at, clash in plan(here, other, answers: answers, brought_back: back).clashes {
+  for at, clash in to_ask(here, other, answers: answers, brought_back: back).clashes {
     answers.clashes[clash.pair()] = if policy.makes_one {
       :one_person
     } else {
@@ -58,7 +58,7 @@ pub fn answers_by(policy: Policy, here: Book, other: Book) -> (List<PersonId>, A
   }
 
   if policy.confirms {
-    asked = plan(here, other, answers: answers, brought_back: back)
+    asked = to_ask(here, other, answers: answers, brought_back: back)
     answers.taken_back = asked.taken_back.map(it => it.identity)
   }
 

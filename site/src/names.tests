@@ -1,7 +1,7 @@
 // Wherever names are compared, it mustn't matter how each was typed.
 import random
 import ./book { Book }
-import ./devices { add_friend, change, combine, plan, replaced_as_older }
+import ./devices { add_friend, change, combine, replaced_as_older, to_ask }
 
 const spellings = [
   "pat o'brien",
@@ -46,7 +46,7 @@ test "two names are the same everywhere or nowhere, however they're typed" (one:
       tablet = with_friend(meeting, typed(first, one), has_asked: true)
       phone = with_friend(meeting, typed(second, other))
       expect (tablet.person_named(typed(second, other)) is not none) == is_same
-      expect plan(tablet, phone).clashes.is_empty() != is_same
+      expect to_ask(tablet, phone).clashes.is_empty() != is_same
       expect has_asked(replaced_as_older(tablet, phone)) == is_same
 
       // A request that's only remembered finds a namesake, and loses its name if one is removed.

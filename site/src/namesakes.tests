@@ -1,7 +1,7 @@
 import ./book { Book, Details, Trip }
 import ./combining { Answers }
 import ./devices {
-  add_friend, change, combine, exchange, homes, id, person, plan, set_details, talk_with, tick,
+  add_friend, change, combine, exchange, homes, id, person, set_details, talk_with, tick, to_ask,
   two_devices, visits,
 }
 import ./helpers { today }
@@ -30,7 +30,7 @@ fn two_dees() -> (Book, Book) {
 }
 
 fn answering(here: Book, other: Book, choice: Choice) -> Answers {
-  clashes = plan(here, other).clashes
+  clashes = to_ask(here, other).clashes
   Answers { clashes: Map.of(clashes, it => (it.pair(), choice)) }
 }
 
@@ -38,7 +38,7 @@ test "one person has the records of both, this book's details and one household"
   var (tablet, phone) = two_dees()
   tick(edit tablet, 8, "Dee Moss", 0)
   tick(edit tablet, 9, "Dee Moss", 0, is_present: false)
-  expect plan(tablet, phone).shared_name == "Dee Moss"
+  expect to_ask(tablet, phone).shared_name == "Dee Moss"
   exchange(edit tablet, edit phone, answers: answering(tablet, phone, :one_person))
   dee = person(phone, "Dee Moss")
   expect dee.details == Details { name: "Dee Moss", phone: "555-0104" }
@@ -75,7 +75,7 @@ test "either can be renamed, but not to a name that's taken" {
   var (tablet, phone) = two_dees()
   for name in ["DEE MOSS", "fay moss"] {
     answers = answering(tablet, phone, :rename_second(name))
-    expect plan(tablet, phone, answers: answers).shared_name is not none
+    expect to_ask(tablet, phone, answers: answers).shared_name is not none
   }
 
   is_ours = each(false, true)
@@ -89,7 +89,7 @@ test "two whom both books list can be given one name, and this book's is the one
   var (tablet, phone) = two_devices()
   set_details(edit tablet, 1, "Ann Reed", Details { name: "Sam", phone: "555-0101" })
   set_details(edit phone, 2, "Gil Hartman", Details { name: "SAM", phone: "555-0102" })
-  clashes = plan(tablet, phone).clashes
+  clashes = to_ask(tablet, phone).clashes
   expect clashes.map(it => (it.first.name, it.second_name_here)) == [("Sam", "Gil Hartman")]
   exchange(edit tablet, edit phone, answers: answering(tablet, phone, :one_person))
   expect phone.people.size == 2 and person(phone, "Sam").details.phone == "555-0101"
@@ -100,6 +100,6 @@ test "someone who is left out shares a name with nobody" {
   gil = person(phone, "Gil Hartman")
   change(edit phone, 1, it => it.remove_person(gil.id))
   add_friend(edit phone, 2, "Gil Hartman")
-  expect plan(tablet, phone).clashes.is_empty()
-  expect plan(tablet, phone, answers: Answers { kept: [gil.identity] }).clashes.size == 1
+  expect to_ask(tablet, phone).clashes.is_empty()
+  expect to_ask(tablet, phone, answers: Answers { kept: [gil.identity] }).clashes.size == 1
 }

@@ -2,7 +2,7 @@ import json
 import ./book { Book, Trip }
 import ./combining { Answers }
 import ./devices {
-  change, combine, exchange, id, move, person, plan, records, talk_with, tick, two_devices,
+  change, combine, exchange, id, move, person, records, talk_with, tick, to_ask, two_devices,
 }
 import ./helpers { gil, today }
 
@@ -25,8 +25,8 @@ fn with_gil_removed() -> (Book, Book) {
 
 test "someone who was removed is named, and left out of both books as if removed there" {
   var (tablet, phone) = with_gil_removed()
-  expect plan(tablet, phone).removed_there.map(it => it.name) == [gil]
-  expect plan(phone, tablet).removed_there.is_empty()
+  expect to_ask(tablet, phone).removed_there.map(it => it.name) == [gil]
+  expect to_ask(phone, tablet).removed_there.is_empty()
   expected = records(phone)
   if each(false, true) {
     exchange(edit tablet, edit phone)

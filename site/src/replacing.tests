@@ -2,7 +2,7 @@ import json
 import ./book { Details }
 import ./combining { Answers }
 import ./devices {
-  add_friend, change, combine, exchange, id, person, plan, set_details, set_request, two_devices,
+  add_friend, change, combine, exchange, id, person, set_details, set_request, to_ask, two_devices,
 }
 import ./helpers { add, gil, small_meeting, today }
 
@@ -16,7 +16,7 @@ test "a request that's carried into a copy is still the one that another device 
   set_request(edit phone, 1, gil, false)
   open_copy(edit tablet, if each(false, true) { early } else { phone })
   expect person(tablet, gil).wants_no_contact
-  expect plan(tablet, phone).taken_back.map(it => it.name) == [gil]
+  expect to_ask(tablet, phone).taken_back.map(it => it.name) == [gil]
 }
 
 test "what was taken back here doesn't return by combining, after the book has been replaced" {

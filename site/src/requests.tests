@@ -1,7 +1,7 @@
 import ./book { Book }
 import ./combining { Answers }
 import ./devices {
-  add_friend, change, combine, exchange, id, person, plan, replaced_as_older, set_request,
+  add_friend, change, combine, exchange, id, person, replaced_as_older, set_request, to_ask,
   two_devices,
 }
 import ./helpers { gil, today }
@@ -10,7 +10,7 @@ import ./sample
 fn has_asked(book: Book, name: Str) -> Bool { person(book, name).wants_no_contact }
 
 fn asked_about(here: Book, other: Book) -> List<Text> {
-  plan(here, other).taken_back.map(it => it.name)
+  to_ask(here, other).taken_back.map(it => it.name)
 }
 
 test "a take-back needs a yes on each device, and the request doesn't return meanwhile" {

@@ -3,7 +3,7 @@
 import random
 import ./book { Book, Call, Details, Identity, Person, Status, Trip }
 import ./combining { Answers }
-import ./devices { change, combine, plan }
+import ./devices { change, combine, to_ask }
 import ./helpers { today }
 
 // `who` is the number in a person's identity, or 0.
@@ -215,7 +215,7 @@ fn Device.expect_to_agree(self) {
 
 // Returns answers that say yes to everything that only combining would ask.
 fn yes_to_all(here: Book, other: Book) -> Answers {
-  asked = plan(here, other)
+  asked = to_ask(here, other)
   Answers {
     kept: asked.removed_there.map(it => it.identity),
     taken_back: asked.taken_back.map(it => it.identity),
