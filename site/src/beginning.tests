@@ -2,7 +2,8 @@ import test_tabs { css, open_tab }
 
 with test_tabs
 
-test "a meeting starts its own book, fills in six Sundays, and gets its first suggestion" {
+// This is the example in README.md.
+test "a meeting starts its own book, fills in six Sundays, and makes its first call" {
   tab = open_tab("/")
   tab.click("Start your own book")
   expect tab.is_disabled("Start")
@@ -34,6 +35,15 @@ test "a meeting starts its own book, fills in six Sundays, and gets its first su
   expect tab.texts(css("h1, .suggestion h2, .caller strong"))
     == ["One household might welcome a call", "Ann Lee", "Ben Ray might call"]
   expect not tab.is_visible("Take attendance for February 28")
+  expect tab.texts(css(".reason")) == [
+    "Usually comes nearly every week. Last with us on February 7, and has missed 3 meetings since.",
+  ]
+
+  for step in ["Record a call to Ann Lee", "Save the call"] { tab.click(step) }
+  expect tab.texts(css("h1")) == ["There’s nobody to call just now"]
+  tab.click("Calls")
+  expect tab.texts(css(".call strong, .call small"))
+    == ["Ann Lee", "Mar 1, 2027 · Ben Ray · Spoke with them"]
 }
 
 test "thinking better of a new book keeps the sample" {
