@@ -29,11 +29,15 @@ pub view OpenCopyButton() {
     }
   }
 
+  // If this assigned none instead, Stet would build the page to copy books' histories eagerly, and
+  // replacing a large book would take a third longer.
+  fn close() { _ = @found.take() }
+
   <uploads.FileButton accept=".json" multiple={false} on.files={for file in value { read(file) }}>
     "Open a copy"
   </uploads.FileButton>
   if @found is some(other) {
-    <CopyDialog key={@files_read} other={other} on.close={@found = none}/>
+    <CopyDialog key={@files_read} other={other} on.close={close()}/>
   }
 }
 
